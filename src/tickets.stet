@@ -1,0 +1,29 @@
+// A sender's address can be forged, so a client has to bring back a ticket that was sent to its
+// address before the server does anything for it. Tickets aren't stored, so forged hellos can't
+// fill the server's memory.
+import addr
+import sha256
+import ./wire { Ticket }
+
+pub shared port Tickets = Issuer { issue }
+
+// A ticket's number is the time that it was issued, in microseconds since `started`.
+pub type Issuer { key: List<u8>, started: MonotonicTime, last_number: u64 = 0 }
+
+// Each run of the server has its own key, so a restart voids every ticket.
+pub fn Issuer.new() -> Issuer { Issuer { key: Random.bytes(32), started: Clock.monotonic() } }
+
+pub fn Issuer.issue(edit self, to: addr.Endpoint, now: MonotonicTime) -> Ticket {
+  // No two tickets have the same number.
+  claim result.number == @last_number and @last_number > old @last_number
+
+  @last_number = max(@last_number + 1, @number_at(now))
+  Ticket { number: @last_number, seal: @seal(@last_number, to) }
+}
+
+fn Issuer.number_at(self, now: MonotonicTime) -> u64 { u64((now - @started).micros()) }
+
+fn Issuer.seal(self, number: u64, holder: addr.Endpoint) -> u64 {
+  message = concat([number.be_bytes(), holder.port.be_bytes(), holder.address.bytes()])
+  sha256.hmac_bytes(@key, message).be64(0) else panic("a digest has 32 bytes")
+}
