@@ -19,3 +19,27 @@ A datagram that's damaged, or isn't exactly one of the messages below, is ignore
 
 ## Tickets
 A client begins with a hello whose ticket is all zeros, and the welcome has a new ticket. That's good for one transfer, from the same address and port.
+
+## The code
+A file is cut into `k` blocks of 1,024 bytes, and the last is filled up with zeros. A packet's payload is the exclusive-or of the blocks that its seed chooses, counted from 0. A file of no bytes has no blocks, so its payloads are all zeros.
+
+    def blocks_of(seed, k):
+        state = seed
+
+        def roll(sides):  # SplitMix64
+            nonlocal state
+            state = (state + 0x9E3779B97F4A7C15) % 2**64
+            z = (state ^ (state >> 30)) * 0xBF58476D1CE4E5B9 % 2**64
+            z = (z ^ (z >> 27)) * 0x94D049BB133111EB % 2**64
+            return (z ^ (z >> 31)) % sides
+
+        kind = roll(32)
+        if kind == 0:
+            picks = 1
+        elif kind <= 2:
+            picks = 128
+        else:
+            picks = min(1 + 65536 // (1 + roll(65536)), 128)
+        return {roll(k) for _ in range(min(picks, k))}
+
+About half of all packets mix one or two blocks. Any seeds will do, in any order.
