@@ -1,0 +1,154 @@
+// Rebuilds a file's blocks from packets that determine them.
+//
+// A packet with one unknown block solves it, and *peeling* that block out of the other packets
+// leaves more with only one. When none is left, peeling is stuck. A block is then *set aside* and
+// treated as known, so that peeling can go on, and only the blocks that were set aside need
+// Gaussian elimination. That's known as inactivation decoding.
+import ./fountain { Block, block_size, xor_into }
+
+// The payload is the exclusive-or of the blocks, which are all different.
+pub data Equation { blocks: List<Size>, payload: Block }
+
+// `eliminated` is how many of the blocks needed elimination.
+pub data Solution { padded: List<u8>, eliminated: Size }
+
+// There has to be one equation for each block, and none may be redundant.
+pub fn solve(equations: [Equation]) -> Solution {
+  plan = make_plan(equations)
+  var values = List.filled(equations.size, List.filled(block_size, u8(0)))
+  for at, value in solve_set_aside(equations, plan) { values[plan.set_aside[at]] = value }
+
+  peel(edit values, equations, plan.steps)
+  Solution { padded: values.flatten(), eliminated: plan.set_aside.size }
+}
+
+// ## Planning
+
+// The equation has only this block unknown, after the earlier steps.
+data Step { equation: Size, block: Size }
+
+data Plan { steps: List<Step>, set_aside: List<Size> }
+
+type Planner {
+  mixed_in: List<List<Size>>,  // For each block, the equations that have it.
+  unknown_counts: List<Size>,  // For each equation.
+  is_known: List<Bool>,
+  ready: List<Size>,  // Equations whose count has come down to one.
+}
+
+fn Planner.new(equations: [Equation]) -> Planner {
+  var mixed_in = List.filled(equations.size, List<Size>()), ready = List<Size>()
+  for at, equation in equations {
+    for block in equation.blocks { mixed_in[block].push(at) }
+
+    if equation.blocks.size == 1 { ready.push(at) }
+  }
+
+  Planner {
+    mixed_in,
+    unknown_counts: equations.map(equation => equation.blocks.size),
+    is_known: List.filled(equations.size, false),
+    ready,
+  }
+}
+
+fn make_plan(equations: [Equation]) -> Plan {
+  var planner = Planner.new(equations), plan = Plan { steps: [], set_aside: [] }
+  for _ in 0..equations.size {
+    if planner.next_step(equations) is some(step) {
+      plan.steps.push(step)
+      planner.mark_known(step.block)
+    } else {
+      block = planner.block_to_set_aside(equations)
+      plan.set_aside.push(block)
+      planner.mark_known(block)
+    }
+  }
+
+  plan
+}
+
+// Returns none if peeling is stuck.
+fn Planner.next_step(edit self, equations: [Equation]) -> Step? {
+  loop {
+    equation = try @ready.pop()
+
+    // Another equation may have solved its last block meanwhile.
+    if equations[equation].blocks.first_where(block => not @is_known[block]) is some(block) {
+      return Step { equation, block }
+    }
+  }
+}
+
+// Chooses the most widely mixed block of the equation that's closest to being peeled.
+fn Planner.block_to_set_aside(self, equations: [Equation]) -> Size {
+  closest = @unknown_counts.find_min_by(count => (count == 0, count)) else panic("no equations")
+  unknown = equations[closest].blocks.filter(block => not @is_known[block])
+  unknown.max_by(block => @mixed_in[block].size) else panic("a block is in no equation")
+}
+
+fn Planner.mark_known(edit self, block: Size) {
+  @is_known[block] = true
+  for equation in @mixed_in[block] {
+    @unknown_counts[equation] -= 1
+    if @unknown_counts[equation] == 1 { @ready.push(equation) }
+  }
+}
+
+// ## Solving
+
+// Fills in the value of each step's block, which has to be all zeros until then.
+fn peel(edit values: [List<u8>], equations: [Equation], steps: [Step]) {
+  for step in steps {
+    values[step.block] = remainder(equations[step.equation], values)
+  }
+}
+
+// Returns what's left of a payload once its blocks' values are taken out.
+fn remainder(equation: Equation, values: [List<u8>]) -> List<u8> {
+  var row = copy equation.payload[..]
+  row.grow_to(values[0].size, 0)
+  for block in equation.blocks { xor_into(edit row, values[block]) }
+
+  row
+}
+
+// Peels once with the blocks that were set aside as unknowns. A *row* is a payload followed by a
+// bit for each of them, which says whether it's still mixed in. The equations that peeling didn't
+// use then mix only those, and there are just enough.
+fn solve_set_aside(equations: [Equation], plan: Plan) -> List<List<u8>> {
+  row_size = block_size + plan.set_aside.size.ceil_div(8)
+  var values = List.filled(equations.size, List.filled(row_size, u8(0)))
+  for unknown, block in plan.set_aside { values[block][byte_of(unknown)] = bit_of(unknown) }
+
+  peel(edit values, equations, plan.steps)
+
+  used = Set.of(plan.steps.map(step => step.equation))
+  var rows = List<List<u8>>()
+  for at, equation in equations {
+    if not used.has(at) { rows.push(remainder(equation, values)) }
+  }
+
+  eliminate(edit rows)
+  rows.map(row => copy row[..block_size])
+}
+
+fn byte_of(unknown: Size) -> Int { block_size + unknown / 8 }
+
+fn bit_of(unknown: Size) -> u8 { u8(1) << (unknown % 8) }
+
+fn has_unknown(row: [u8], unknown: Size) -> Bool { (row[byte_of(unknown)] & bit_of(unknown)) != 0 }
+
+// Gauss-Jordan elimination. It leaves each row with only the unknown of the same number.
+fn eliminate(edit rows: [List<u8>]) {
+  for unknown in 0..rows.size {
+    offset = rows[unknown..].find_where(row => has_unknown(row, unknown))
+      else panic("an equation is redundant")
+    rows.swap(unknown, unknown + offset)
+
+    pivot = copy rows[unknown]
+    for at in 0..rows.size {
+      if at != unknown and has_unknown(rows[at], unknown) { xor_into(edit rows[at], pivot) }
+    }
+  }
+}
