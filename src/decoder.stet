@@ -1,0 +1,49 @@
+// Collects the packets of one file until they determine it, and then rebuilds and checks it.
+import ./fountain { BlockCount, Manifest, Packet }
+import ./rank { Rank }
+import ./solver { Equation }
+import ./verified { Verified }
+
+// How a transfer went. `extra` is how many more packets arrived than there are blocks, and
+// `eliminated` is how many blocks peeling couldn't solve.
+pub data Report { blocks: BlockCount, extra: u64, eliminated: BlockCount }
+
+Report is Shown {
+  fn text(self) -> Text {
+    peeled = "{@blocks - @eliminated} peeled, {@eliminated} by elimination"
+    "{@blocks.with_noun("block", "blocks")} ({peeled}), extra packets: {@extra}"
+  }
+}
+
+// Redundant packets aren't kept, so a decoder never holds more packets than the file has blocks.
+pub type Decoder {
+  pub readonly manifest: Manifest,
+  rank: Rank,
+  useful: List<Equation> = [],
+  extra: u64 = 0,
+}
+
+pub fn Decoder.new(manifest: Manifest) -> Decoder {
+  Decoder { manifest, rank: Rank.new(manifest.block_count()) }
+}
+
+// How many more useful packets it takes to determine every block.
+pub fn Decoder.missing(self) -> BlockCount { @rank.missing }
+
+pub fn Decoder.add(edit self, take packet: Packet) {
+  blocks = fountain.blocks_of(packet.seed, @rank.block_count)
+  if @rank.add(blocks) {
+    @useful.push(Equation { blocks, payload: take packet.payload })
+  } else {
+    @extra += 1
+  }
+}
+
+// Returns none if the file that the packets describe doesn't match the manifest.
+pub fn Decoder.rebuild(self) -> (Verified, Report)? {
+  require @missing() == 0
+
+  solution = solver.solve(@useful)
+  report = Report { blocks: @rank.block_count, extra: @extra, eliminated: solution.eliminated }
+  (try verified.verify(@manifest, take solution.padded), report)
+}

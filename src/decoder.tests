@@ -1,0 +1,70 @@
+import random
+import ./fountain { Source }
+import ./model { Model }
+
+fn file_of(length: Size) -> List<u8> {
+  var rng = random.new(length)
+  rng.bytes(length)
+}
+
+// Adds the packets with seeds from 0 up, until there are enough.
+fn decoder_for(manifest: Manifest, make_packet: fn(u64) -> Packet) -> Decoder {
+  var decoder = Decoder.new(manifest), seed: u64 = 0
+  while decoder.missing() > 0 {
+    decoder.add(make_packet(seed))
+    seed += 1
+  }
+
+  decoder
+}
+
+test "a file of any length is rebuilt" {
+  contents = file_of(each(0, 1, 1023, 1024, 1025, 2048, 70_000, 300_001))
+  source = Source.new(contents)
+  (file, report) =
+    decoder_for(source.manifest, seed => source.packet(seed)).rebuild() else panic("no match")
+  expect file.contents == contents and report.blocks == contents.size.ceil_div(1024)
+}
+
+test "in any order and with any repeats, it finishes when the model does" (seeds: List<u8>) {
+  contents = file_of(5000)
+  source = Source.new(contents)
+  var decoder = Decoder.new(source.manifest), model = Model.new(), received = 0
+  for seed in seeds + List.filled_by(100, seed => u8(seed)) {
+    decoder.add(source.packet(seed))
+    _ = model.add(fountain.blocks_of(seed, 5))
+    received += 1
+    expect decoder.missing() == 5 - model.rank()
+    if model.rank() == 5 { break }
+  }
+
+  (file, report) = decoder.rebuild() else panic("no match")
+  expect file.contents == contents and report.extra == received - 5
+}
+
+test "a file with a wrong byte isn't released" {
+  source = Source.new(file_of(5000))
+  at = each(0, 1023)
+  decoder = decoder_for(source.manifest, seed => {
+    var packet = source.packet(seed)
+    if seed == 0 { packet.payload[at] ^= 1 }
+    packet
+  })
+
+  expect decoder.rebuild() is none
+}
+
+test "a file isn't released under a wrong length, even if the rest is zeros" {
+  source = Source.new(concat([file_of(100), [0, 0]]))
+  manifest = Manifest { ..source.manifest, length: each(100, 101, 103) }
+  expect decoder_for(manifest, seed => source.packet(seed)).rebuild() is none
+}
+
+test "a file isn't released if only its start matches the manifest" {
+  source = Source.new(copy "abcdef".bytes)
+  manifest = Source.new(copy "abc".bytes).manifest
+  expect decoder_for(manifest, seed => source.packet(seed)).rebuild() is none
+}
+
+expect "{Report { blocks: 10, extra: 2, eliminated: 3 }}"
+  == "10 blocks (7 peeled, 3 by elimination), extra packets: 2"
