@@ -15,7 +15,29 @@ A datagram that's damaged, or isn't exactly one of the messages below, is ignore
 | Kind | Name | Body |
 |-|-|-|
 | `H` | hello | |
+| `G` | get | packets a second (2, not zero), name (the rest, in UTF-8) |
+| `P` | put | length (4), SHA-256 (32), name (the rest, in UTF-8) |
+| `D` | packet | seed (8), payload (1,024) |
+| `S` | stop | |
 | `w` | welcome | |
+| `x` | expired | |
+| `d` | packet | length (4), SHA-256 (32), seed (8), payload (1,024) |
+| `p` | progress | useful packets still missing (4) |
+| `k` | stored | blocks (4), extra packets (8), blocks that needed elimination (4) |
+| `a` | already stored | |
+| `s` | stopped | |
+| `r` | refused | reason (1) |
+
+| Reason | Meaning |
+|-|-|
+| 1 | The name isn't allowed |
+| 2 | There's no such file |
+| 3 | The file is larger than 16 MiB |
+| 4 | A different file has that name |
+| 5 | The rebuilt file doesn't match its length and checksum |
+| 6 | The server has too many transfers. Ask again |
+| 7 | The server's disk is full |
+| 8 | The server failed. An upload may or may not have been saved |
 
 ## Tickets
 A client begins with a hello whose ticket is all zeros, and the welcome has a new ticket. That's good for one transfer, from the same address and port.

@@ -26,5 +26,6 @@ fn handle_datagram(socket: net.Socket, sender: net.Peer, datagram: [u8]) {
       ticket = Tickets.issue(endpoint, Clock.monotonic())
       _ = Udp.reply(socket, sender, Reply.welcome.encode(ticket))
     }
+    :get(_) | :put(_) | :packet(_) | :stop => {}
   }
 }

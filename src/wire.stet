@@ -1,6 +1,8 @@
 // The datagrams that clients and the server exchange, as PROTOCOL.md describes them.
 import crc
 import cursor { Cursor }
+import ./decoder { Report }
+import ./fountain { BlockCount, FileSize, Manifest, Packet }
 
 const magic = "FTN1"
 
@@ -12,37 +14,137 @@ pub data Ticket { number: u64, seal: u64 }
 
 pub const no_ticket = Ticket { number: 0, seal: 0 }
 
-pub type Request = hello
+// In packets a second.
+pub type Rate = Int where 1 <= it <= 65_535
 
-pub type Reply = welcome
+// The name and the length are as the client sent them, so that the server can say what's wrong.
+pub data Download { name: Text, rate: Rate }
+pub data Upload { name: Text, length: u32, checksum: [u8; 32] }
 
-// The bytes aren't a message of this protocol, or they were damaged on the way.
-pub data Malformed {}
+pub type Request = hello | get(Download) | put(Upload) | packet(Packet) | stop
+
+pub type Reply =
+  | welcome
+  | expired
+  | packet(Manifest, Packet)
+  | progress(missing: BlockCount)
+  | stored(Report)
+  | already_stored
+  | stopped
+  | refused(Refusal)
+
+pub table Refusal | code: u8 | message: Literal {
+  bad_name        | 1        | "that name isn't allowed"
+  not_found       | 2        | "there's no such file"
+  too_large       | 3        | "the file is larger than 16 MiB"
+  name_taken      | 4        | "a different file has that name"
+  mismatch        | 5        | "the rebuilt file doesn't match its length and checksum"
+  busy            | 6        | "the server has too many transfers"
+  disk_full       | 7        | "the server's disk is full"
+  failed          | 8        | "the server failed"
+}
+
+pub Refusal is Shown {
+  fn text(self) -> LogLine { "{@message}" }
+}
+
+// The bytes aren't a message of this protocol.
+data Malformed {}
 
 pub fn Request.encode(self, ticket: Ticket) -> List<u8> {
   match self {
     :hello => frame('H', ticket, [])
+    :get(Download { name, rate }) => frame('G', ticket, concat([u16(rate).be_bytes(), name]))
+    :put(Upload { name, length, checksum }) =>
+      frame('P', ticket, concat([length.be_bytes(), checksum, name]))
+    :packet(packet) => frame('D', ticket, packet_bytes(packet))
+    :stop => frame('S', ticket, [])
   }
 }
 
 pub fn Reply.encode(self, ticket: Ticket) -> List<u8> {
   match self {
     :welcome => frame('w', ticket, [])
+    :expired => frame('x', ticket, [])
+    :packet(Manifest { length, checksum }, packet) =>
+      frame('d', ticket, concat([u32(length).be_bytes(), checksum, packet_bytes(packet)]))
+    :progress(missing) => frame('p', ticket, u32(missing).be_bytes())
+    :stored(Report { blocks, extra, eliminated }) => {
+      body = concat([u32(blocks).be_bytes(), extra.be_bytes(), u32(eliminated).be_bytes()])
+      frame('k', ticket, body)
+    }
+    :already_stored => frame('a', ticket, [])
+    :stopped => frame('s', ticket, [])
+    :refused(refusal) => frame('r', ticket, [refusal.code])
   }
 }
 
-pub fn decode_request(datagram: [u8]) -> (Ticket, Request)? {
-  unframe(datagram, (kind, edit _body) => match kind {
-    'H' => Request.hello
+fn packet_bytes(packet: Packet) -> List<u8> { concat([packet.seed.be_bytes(), packet.payload]) }
+
+pub fn decode_request(datagram: [u8]) -> (Ticket, Request)? { unframe(datagram, read_request) }
+
+pub fn decode_reply(datagram: [u8]) -> (Ticket, Reply)? { unframe(datagram, read_reply) }
+
+fn read_request(kind: u8, edit body: Cursor) -> Request {
+  match kind {
+    'H' => :hello
+    'G' => {
+      rate = Rate.of(body.be16()) else fail Malformed {}
+      :get(Download { rate, name: read_name(edit body) })
+    }
+    'P' => {
+      length = body.be32()
+      checksum = read_checksum(edit body)
+      :put(Upload { length, checksum, name: read_name(edit body) })
+    }
+    'D' => :packet(read_packet(edit body))
+    'S' => :stop
     else => fail Malformed {}
-  })
+  }
 }
 
-pub fn decode_reply(datagram: [u8]) -> (Ticket, Reply)? {
-  unframe(datagram, (kind, edit _body) => match kind {
-    'w' => Reply.welcome
+fn read_reply(kind: u8, edit body: Cursor) -> Reply {
+  match kind {
+    'w' => :welcome
+    'x' => :expired
+    'd' => {
+      length = FileSize.of(body.be32()) else fail Malformed {}
+      manifest = Manifest { length, checksum: read_checksum(edit body) }
+      :packet(manifest, read_packet(edit body))
+    }
+    'p' => :progress(read_block_count(edit body))
+    'k' => {
+      blocks = read_block_count(edit body)
+      extra = body.be64()
+      :stored(Report { blocks, extra, eliminated: read_block_count(edit body) })
+    }
+    'a' => :already_stored
+    's' => :stopped
+    'r' => {
+      code = body.u8()
+      :refused(Refusal.all.first_where(refusal => refusal.code == code) else fail Malformed {})
+    }
     else => fail Malformed {}
-  })
+  }
+}
+
+fn read_name(edit body: Cursor) -> Text {
+  body.bytes(body.remaining()).utf8() else fail Malformed {}
+}
+
+fn read_checksum(edit body: Cursor) -> [u8; 32] {
+  var checksum = [u8(0); 32]
+  checksum.copy_from(body.bytes(32))
+  checksum
+}
+
+fn read_block_count(edit body: Cursor) -> BlockCount {
+  BlockCount.of(body.be32()) else fail Malformed {}
+}
+
+fn read_packet(edit body: Cursor) -> Packet {
+  seed = body.be64()
+  Packet { seed, payload: copy body.bytes(fountain.block_size) }
 }
 
 fn frame(kind: u8, ticket: Ticket, body: [u8]) -> List<u8> {

@@ -1,3 +1,32 @@
+import codec
+
+// A Packet's payload has to be a whole block, which a generated list seldom is.
+fn packet_of(seed: u64, fill: u8) -> Packet { Packet { seed, payload: List.filled(1024, fill) } }
+
+test "a message has the bytes that the protocol says" {
+  request = Request.get(Download { name: "a.txt", rate: 1000 })
+  expect codec.hex(request.encode(Ticket { number: 1, seal: 2 }))
+    == "46544e3147" + "0000000000000001" + "0000000000000002" + "03e8612e747874" + "a105e38b"
+}
+
+test "a packet reads back in both directions" (manifest: Manifest, seed: u64, fill: u8) {
+  request = Request.packet(packet_of(seed, fill))
+  expect decode_request(request.encode(no_ticket)) == (no_ticket, request)
+
+  reply = Reply.packet(manifest, packet_of(seed, fill))
+  expect decode_reply(reply.encode(no_ticket)) == (no_ticket, reply)
+  expect reply.encode(no_ticket).size == 1093
+}
+
+test "numbers outside their ranges are rejected" {
+  expect decode_request(frame('G', no_ticket, [0, 0, 'a'])) is none
+  expect decode_reply(frame('p', no_ticket, u32(16_385).be_bytes())) is none
+  expect decode_reply(frame('r', no_ticket, [0])) is none
+
+  too_long = concat([u32((16 << 20) + 1).be_bytes(), List.filled(32 + 8 + 1024, u8(0))])
+  expect decode_reply(frame('d', no_ticket, too_long)) is none
+}
+
 test "a request reads back as it was written" (ticket: Ticket, request: Request) {
   expect decode_request(request.encode(ticket)) == (ticket, request)
   expect decode_reply(request.encode(ticket)) is none
