@@ -1,0 +1,114 @@
+// Keeps track of which transfers are running and how the recent ones ended, by ticket number.
+// Every task shares this state, so a panic here would end the whole server.
+must not panic
+
+import addr
+import tasks
+import ./wire { Reply, Request }
+
+// The network that a client is counted under: its IPv4 address, or its IPv6 /64.
+pub type Origin = addr.Addr
+
+pub data Limits {
+  max_running: Size = 64,
+  max_per_origin: Size = 16,
+  max_inbox: Size = 1024,
+  min_endings: Size = 10_000,  // At least this many are remembered, and at most twice as many.
+}
+
+pub shared port Transfers = Table { route, has_mail, next_mail, end }
+
+// Each transfer runs in a task of its own, which reads the client's requests from the inbox.
+type Running { origin: Origin, inbox: Deque<Request> = Deque() }
+
+// A transfer's *ending* is its last reply. That can be lost, so it's repeated to whatever else
+// arrives with the same ticket. When endings are forgotten, their tickets become void.
+pub type Table {
+  limits: Limits,
+  running: Map<u64, Running> = Map(),
+  endings: Map<u64, Reply> = Map(),
+  older_endings: Map<u64, Reply> = Map(),
+  void_through: u64 = 0,
+}
+
+pub fn Table.new(limits: Limits = Limits {}) -> Table { Table { limits } }
+
+// What the server has to do about a request.
+pub type Action = start_task | answer(Reply) | nothing
+
+const mail_arrived = tasks.Notify.new()
+
+pub fn mail_signal(number: u64) -> tasks.Notify { mail_arrived.derive(Int.wrap(number)) }
+
+// Takes a request whose ticket is genuine. Only a fresh ticket can begin a transfer.
+pub fn Table.route(
+  edit self,
+  number: u64,
+  is_fresh: Bool,
+  origin: Origin,
+  take request: Request,
+) -> Action {
+  if edit @running.get(number) is some(transfer) {
+    // What doesn't fit is lost, as on the network, and clients allow for that.
+    if transfer.inbox.size < @limits.max_inbox { transfer.inbox.push_back(request) }
+    mail_signal(number).wake_all()
+    return :nothing
+  }
+
+  if @ending(number) is some(reply) { return :answer(reply) }
+  if not is_fresh or number <= @void_through { return :answer(:expired) }
+
+  match request {
+    :get(_) | :put(_) => {
+      if not @has_room_for(origin) { return :answer(:refused(:busy)) }
+      @running[number] = Running { origin }
+      :start_task
+    }
+    :stop => {
+      // It may have overtaken the request that it's meant to stop.
+      @remember(number, :stopped)
+      :answer(:stopped)
+    }
+    :hello | :packet(_) => :nothing
+  }
+}
+
+pub fn Table.has_mail(self, number: u64) -> Bool {
+  @running.get(number) is some(transfer) and not transfer.inbox.is_empty()
+}
+
+pub fn Table.next_mail(edit self, number: u64) -> Request? {
+  edit transfer = @running.get(number) else return none
+  transfer.inbox.pop_front()
+}
+
+// Does nothing if the transfer has already ended.
+pub fn Table.end(edit self, number: u64, take ending: Reply) {
+  if @running.swap_remove(number) is not none { @remember(number, ending) }
+}
+
+fn Table.ending(self, number: u64) -> read Reply? {
+  @endings.get(number) else @older_endings.get(number)
+}
+
+fn Table.has_room_for(self, origin: Origin) -> Bool {
+  @running.size < @limits.max_running
+    and @running.count((_, transfer) => transfer.origin == origin) < @limits.max_per_origin
+}
+
+fn Table.remember(edit self, number: u64, take ending: Reply) {
+  if @endings.size >= @limits.min_endings {
+    for forgotten, _ in @older_endings { @void_through = max(@void_through, forgotten) }
+
+    @older_endings = replace(edit @endings, Map())
+  }
+
+  @endings[number] = ending
+}
+
+pub fn origin_of(address: addr.Addr) -> Origin {
+  match address.unmapped() {
+    :v4(bits) => :v4(bits)
+    :v6(network, _) => :v6(network, 0)
+  }
+}
