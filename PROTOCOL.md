@@ -40,7 +40,12 @@ A datagram that's damaged, or isn't exactly one of the messages below, is ignore
 | 8 | The server failed. An upload may or may not have been saved |
 
 ## Tickets
-A client begins with a hello whose ticket is all zeros, and the welcome has a new ticket. That's good for one transfer, from the same address and port.
+A client begins with a hello whose ticket is all zeros, and the welcome has a new ticket. That's good for one transfer, from the same address and port, if it begins within a minute. Any other ticket is answered with *expired*, and the client should start again from hello. Tickets don't outlast a restart of the server.
+
+Any datagram may be lost, so a client repeats each request until it's answered. Once a transfer has ended, the server repeats its last reply to whatever else comes with that ticket, or says *expired* if that was long ago. A transfer whose client says nothing for 30 seconds ends with *expired*.
+
+## Downloading
+Send *get*, and repeat it several times a second to show that you're still there. The server sends packets at the rate in the first one, or at its own limit if that's lower. Each has a new seed, and the file's length and checksum. When you have enough, send *stop* until you get *stopped*.
 
 ## The code
 A file is cut into `k` blocks of 1,024 bytes, and the last is filled up with zeros. A packet's payload is the exclusive-or of the blocks that its seed chooses, counted from 0. A file of no bytes has no blocks, so its payloads are all zeros.

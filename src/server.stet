@@ -1,31 +1,85 @@
-// Reads the server's one socket, and answers each datagram.
+// Reads the server's one socket, and gives each transfer a task of its own.
+import io
 import net
+import tasks
+import ./download
+import ./link { Abandoned, Link }
 import ./tickets { Issuer, Tickets }
-import ./wire { Reply }
+import ./transfers { Table, Transfers }
+import ./wire { Rate, Refusal, Reply, Request, Ticket }
+
+pub data Server { socket: net.Socket, folder: io.Folder, max_rate: Rate }
+
+// A transfer that has a place in the table. If its task panics or runs out of memory, the cleanup
+// frees that place.
+unique type Job { client: net.Peer, ticket: Ticket, request: Request } cleanup abort(ticket)
+
+fn abort(ticket: Ticket) { Transfers.end(ticket.number, :refused(:failed)) }
 
 // Returns once it's canceled or the socket fails.
-pub fn serve(socket: net.Socket) {
-  with Tickets = Issuer.new() {
-    loop {
-      var datagram = List<u8>()
-      match Udp.receive(socket, edit datagram, wire.max_datagram_size) {
-        :ok(_, sender) => handle_datagram(socket, sender, datagram)
-        :refused | :timed_out => {}
-        :closed | :canceled | :malformed => return
-      }
-    }
+pub fn Server.run(self) {
+  with Tickets = Issuer.new(), Transfers = Table.new() {
+    tasks.workers<Job>(limits: tasks.request_limits, () => @next_job(), job => @run_job(job))
   }
 }
 
-// Only a request is answered, so two servers can't be set to answer each other forever.
-fn handle_datagram(socket: net.Socket, sender: net.Peer, datagram: [u8]) {
-  (_, request) = wire.decode_request(datagram) else return
-  endpoint = sender.endpoint() else panic("a UDP sender has an address")
-  match request {
-    :hello => {
-      ticket = Tickets.issue(endpoint, Clock.monotonic())
-      _ = Udp.reply(socket, sender, Reply.welcome.encode(ticket))
+fn Server.next_job(self) -> tasks.Next<Job> {
+  var datagram = List<u8>()
+  match Udp.receive(@socket, edit datagram, wire.max_datagram_size) {
+    :ok(_, sender) => if @handle_datagram(sender, datagram) is some(job) {
+      :ok(job)
+    } else {
+      :not_yet
     }
-    :get(_) | :put(_) | :packet(_) | :stop => {}
+    :refused | :timed_out => :not_yet
+    :closed | :canceled | :malformed => :done
+  }
+}
+
+// Only a request is answered, so two servers can't be set to answer each other forever. And unless
+// its ticket is genuine, the answer is no longer than the request.
+fn Server.handle_datagram(self, sender: net.Peer, datagram: [u8]) -> Job? {
+  (ticket, request) = try wire.decode_request(datagram)
+  endpoint = sender.endpoint() else panic("a UDP sender has an address")
+  now = Clock.monotonic()
+  if request is :hello {
+    Link.new(@socket, sender, Tickets.issue(endpoint, now)).send(:welcome)
+    return none
+  }
+
+  link = Link.new(@socket, sender, ticket)
+  if not Tickets.is_genuine(ticket, endpoint) {
+    link.send(:expired)
+    return none
+  }
+
+  origin = transfers.origin_of(endpoint.address)
+  match Transfers.route(ticket.number, Tickets.is_fresh(ticket, now), origin, request) {
+    :start_task => return Job { client: sender, ticket, request }
+    :answer(reply) => link.send(reply)
+    :nothing => {}
+  }
+
+  none
+}
+
+fn Server.run_job(self, take job: Job) {
+  var link = Link.new(@socket, job.client, job.ticket)
+  ending = @transfer(edit link, job.request) catch e {
+    match e {
+      Refusal(refusal) => Reply.refused(refusal)
+      Abandoned(_) => Reply.expired
+    }
+  }
+
+  Transfers.end(job.ticket.number, ending)
+  link.send(ending)
+}
+
+fn Server.transfer(self, edit link: Link, request: Request) -> Reply {
+  match request {
+    :get(wanted) => download.run(edit link, @folder, wanted, @max_rate)
+    :put(_) => :refused(:failed)
+    :hello | :packet(_) | :stop => panic("only a get or a put begins a transfer")
   }
 }

@@ -5,7 +5,11 @@ import addr
 import sha256
 import ./wire { Ticket }
 
-pub shared port Tickets = Issuer { issue }
+// How long after it was issued a ticket can begin a transfer. By then its address may be someone
+// else's.
+const shelf_life = 60s
+
+pub shared port Tickets = Issuer { issue, is_genuine, is_fresh }
 
 // A ticket's number is the time that it was issued, in microseconds since `started`.
 pub type Issuer { key: List<u8>, started: MonotonicTime, last_number: u64 = 0 }
@@ -19,6 +23,14 @@ pub fn Issuer.issue(edit self, to: addr.Endpoint, now: MonotonicTime) -> Ticket 
 
   @last_number = max(@last_number + 1, @number_at(now))
   Ticket { number: @last_number, seal: @seal(@last_number, to) }
+}
+
+pub fn Issuer.is_genuine(self, ticket: Ticket, holder: addr.Endpoint) -> Bool {
+  ticket.seal == @seal(ticket.number, holder)
+}
+
+pub fn Issuer.is_fresh(self, ticket: Ticket, now: MonotonicTime) -> Bool {
+  i128(@number_at(now)) - ticket.number <= shelf_life.micros()
 }
 
 fn Issuer.number_at(self, now: MonotonicTime) -> u64 { u64((now - @started).micros()) }

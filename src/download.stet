@@ -1,0 +1,19 @@
+// The server's side of a download.
+import io
+import ./fountain { Source }
+import ./link { Link }
+import ./spout { Spout }
+import ./storage
+import ./wire { Download, Rate, Reply }
+
+// Sends packets until the client says stop, and returns the transfer's last reply. The file is read
+// once, so every packet is of the same version.
+pub fn run(edit link: Link, folder: io.Folder, download: Download, max_rate: Rate) -> Reply {
+  contents = storage.read(folder, storage.parse_name(download.name))
+  var spout = Spout.new(Source.new(contents), min(download.rate, max_rate))
+  loop {
+    if link.receive(spout.time_to_next(Clock.monotonic())) is some(:stop) { return :stopped }
+
+    for packet in spout.pour(Clock.monotonic()) { link.send(:packet(spout.manifest(), packet)) }
+  }
+}

@@ -1,0 +1,40 @@
+// A transfer's line to its client.
+import net
+import tasks
+import ./transfers { Transfers }
+import ./wire { Reply, Request, Ticket }
+
+// A transfer ends if its client says nothing for this long.
+const max_silence = 30s
+
+pub type Link {
+  socket: read net.Socket,
+  client: net.Peer,
+  ticket: Ticket,
+  last_heard: MonotonicTime,
+}
+
+pub fn Link.new(socket: net.Socket, client: net.Peer, ticket: Ticket) -> Link {
+  Link { socket, client, ticket, last_heard: Clock.monotonic() }
+}
+
+// A reply that can't be sent is just one more that's lost.
+pub fn Link.send(self, reply: Reply) { _ = Udp.reply(@socket, @client, reply.encode(@ticket)) }
+
+// The client has fallen silent, or the server is shutting down.
+pub data Abandoned {}
+
+// Returns the client's next request, or none if there's none within the timeout. Other transfers
+// always get a turn first.
+pub fn Link.receive(edit self, timeout: Duration = forever) -> Request? fails Abandoned {
+  _ = tasks.yield_now()
+  number = @ticket.number
+  patience = max_silence - (Clock.monotonic() - @last_heard)
+  _ = transfers.mail_signal(number)
+    .wait_until(min(timeout, patience), () => Transfers.has_mail(number))
+
+  request = Transfers.next_mail(number)
+  if request is not none { @last_heard = Clock.monotonic() }
+  if tasks.is_canceled() or Clock.monotonic() - @last_heard >= max_silence { fail Abandoned {} }
+  request
+}

@@ -1,0 +1,39 @@
+// Helpers for the tests that run the real main on a simulated network, disk and clock.
+import random
+import server/scenarios { udp_connect_to, write_bytes }
+import ./wire { Reply, Request, Ticket }
+
+pub const server_arguments: List<Text> = ["serve", "--listen", "127.0.0.1:8090", "--root", "files"]
+
+pub fn file_of(length: Size) -> List<u8> {
+  var rng = random.new(length)
+  rng.bytes(length)
+}
+
+// Sends a datagram, unless it's empty, and returns the next to arrive. That's empty if none does.
+pub fn exchange(port_name: Str, datagram: [u8], limit: Duration = 200ms) -> List<u8> {
+  write_bytes(port_name, datagram, limit).bytes()
+}
+
+// A client that the test drives one datagram at a time, from a UDP port of its own.
+pub data Caller { name: Text, ticket: Ticket }
+
+pub fn Caller.new(name: Str) -> Caller {
+  udp_connect_to(name, 8090)
+  reply = wire.decode_reply(exchange(name, Request.hello.encode(wire.no_ticket)))
+  (ticket, :welcome) = reply else panic("no welcome")
+  Caller { name, ticket }
+}
+
+pub fn Caller.ask(self, request: Request, limit: Duration = 200ms) -> Reply? {
+  @read(exchange(@name, request.encode(@ticket), limit))
+}
+
+pub fn Caller.listen(self, limit: Duration = 2s) -> Reply? { @read(exchange(@name, [], limit)) }
+
+fn Caller.read(self, datagram: [u8]) -> Reply? {
+  if datagram.is_empty() { return none }
+  (ticket, reply) = wire.decode_reply(datagram) else panic("a malformed reply")
+  expect ticket == @ticket
+  reply
+}

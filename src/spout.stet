@@ -1,0 +1,35 @@
+// An endless supply of fresh packets, at a steady rate.
+import rate_limit { Bucket, BucketLimit }
+import ./fountain { Manifest, Packet, Source }
+import ./wire { Rate }
+
+pub type Spout { source: Source, next_seed: u64, pace: BucketLimit, allowance: Bucket }
+
+// It starts at a random seed, so that a receiver can add these packets to an earlier spout's.
+pub fn Spout.new(take source: Source, rate: Rate) -> Spout {
+  // A burst is about 5 ms of packets, which is few enough for a receiver's socket to hold.
+  pace = BucketLimit { n: rate, per: 1s, burst: 1 + rate / 200 }
+  allowance = Bucket.full(pace, Clock.monotonic())
+  Spout { source, next_seed: u64(Random.below(1 << 62)), pace, allowance }
+}
+
+pub fn Spout.manifest(self) -> Manifest { @source.manifest }
+
+// Returns the packets that the rate allows by now.
+pub fn Spout.pour(edit self, now: MonotonicTime) -> List<Packet> {
+  // Each packet has the next seed, so none is ever repeated.
+  claim every at, packet in result { packet.seed == old @next_seed + at }
+  claim @next_seed == old @next_seed + result.size
+
+  var packets = List<Packet>()
+  while @allowance.try_take(@pace, now) is :allowed {
+    packets.push(@source.packet(@next_seed))
+    @next_seed += 1
+  }
+
+  packets
+}
+
+pub fn Spout.time_to_next(self, now: MonotonicTime) -> Duration {
+  if @allowance.remaining(@pace, now) > 0 { 0s } else { @allowance.time_until_refill(@pace, now) }
+}
