@@ -1,9 +1,13 @@
 // These tests run the real main on a simulated network, disk and clock.
 import tasks
-import server/scenarios { checkpoint, kill, send_sigterm, start, wait, write_file }
-import ./decoder { Decoder }
+import server/scenarios {
+  checkpoint, kill, main_host, power_loss, read_file, read_file_bytes, send_sigterm, set_disk_fault,
+  start, wait, write_file,
+}
+import ./decoder { Decoder, Report }
+import ./fountain { Manifest, Source }
 import ./scenes { Caller, exchange, file_of, server_arguments }
-import ./wire { Download, Reply, Request, Ticket }
+import ./wire { Download, Reply, Request, Ticket, Upload }
 
 with scenarios
 
@@ -139,6 +143,174 @@ test "one address gets 16 transfers at once, even if its clients ask together" {
     expect replies.count(reply => reply == :refused(:busy)) == 2
   })
 }
+
+// ## Uploads
+
+fn put_request(name: Str, manifest: Manifest) -> Request {
+  :put(Upload { name, length: u32(manifest.length), checksum: manifest.checksum })
+}
+
+// Sends the packets with seeds from 0 up, and returns the first reply that isn't about progress.
+// Returns none if the server stops answering.
+fn upload(caller: Caller, name: Str, source: Source, declared: Manifest? = none) -> Reply? {
+  manifest = declared else source.manifest
+  var reply = try caller.ask(put_request(name, manifest)), seed: u64 = 0
+  while reply is :progress(missing) {
+    if missing == 0 {
+      reply = try caller.listen()
+    } else {
+      pushed = caller.ask(:packet(source.packet(seed)), 1ms)
+      reply = try (pushed else caller.ask(put_request(name, manifest)))
+      seed += 1
+    }
+  }
+
+  reply
+}
+
+fn text_source(text: Str) -> Source { Source.new(copy text.bytes) }
+
+// Finds a packet of a file of three blocks that mixes just these.
+fn packet_of(source: Source, blocks: [Size]) -> Request {
+  var seed: u64 = 0
+  while fountain.blocks_of(seed, 3).sorted() != blocks { seed += 1 }
+
+  :packet(source.packet(seed))
+}
+
+test "repeats aren't progress, and the packet that determines the file finishes it" {
+  with_server(() => {
+    source = Source.new(file_of(3000))
+    put = put_request("poem", source.manifest)
+    ann = Caller.new("ann")
+    since = checkpoint()
+    expect ann.ask(put) == :progress(3)
+
+    // No packet has a single block, so peeling can't start.
+    steps: List<(List<Size>, Int)> = [([0, 1], 2), ([0, 1], 2), ([1, 2], 1), ([0, 2], 1)]
+    for (blocks, missing) in steps {
+      expect ann.ask(packet_of(source, blocks)) is none
+      expect ann.ask(put) == :progress(missing)
+      expect read_file("files/poem") is none
+    }
+
+    stored = Reply.stored(Report { blocks: 3, extra: 2, eliminated: 1 })
+    expect ann.ask(packet_of(source, [0, 1, 2])) == :progress(0) and ann.listen() == stored
+    expect read_file_bytes("files/poem") == file_of(3000)
+    expect since.was_logged("extra packets: 2")
+
+    // That reply may have been lost.
+    expect ann.ask(packet_of(source, [0])) == stored and ann.ask(put) == stored
+  })
+}
+
+test "an empty file needs no packets" {
+  with_server(() => {
+    reply = upload(Caller.new("ann"), "empty", text_source(""))
+    expect reply == :stored(Report { blocks: 0, extra: 0, eliminated: 0 })
+    expect read_file("files/empty") == ""
+  })
+}
+
+test "a file that doesn't match its length or checksum isn't released" {
+  with_server(() => {
+    source = text_source("roses")
+    for manifest in [text_source("tulip").manifest, Manifest { ..source.manifest, length: 6 }] {
+      expect upload(Caller.new("ann"), "poem", source, manifest) == :refused(:mismatch)
+      expect read_file("files/poem") is none
+    }
+
+    expect upload(Caller.new("ann"), "poem", source) is some(:stored(_))
+  })
+}
+
+test "an upload never replaces a file, or leaves the folder" {
+  with_server(() => {
+    expect upload(Caller.new("ann"), "song", Source.new(song())) == :already_stored
+    for other in [file_of(4999), file_of(5001), song().reversed()] {
+      expect upload(Caller.new("ann"), "song", Source.new(other)) == :refused(:name_taken)
+    }
+
+    expect upload(Caller.new("ann"), "album", text_source("x")) == :refused(:name_taken)
+    expect upload(Caller.new("ann"), "../poem", text_source("x")) == :refused(:bad_name)
+    expect read_file_bytes("files/song") == song()
+  })
+}
+
+test "an upload that's too large is refused before any packet is sent" {
+  with_server(() => {
+    put = Request.put(Upload { name: "film", length: (16 << 20) + 1, checksum: [0; 32] })
+    expect Caller.new("ann").ask(put) == :refused(:too_large)
+  })
+}
+
+test "an upload that's stopped or abandoned leaves nothing" {
+  with_server(() => {
+    source = text_source("roses")
+    for (name, ending) in [("ann", Reply.stopped), ("bob", Reply.expired)] {
+      caller = Caller.new(name)
+      expect caller.ask(put_request("poem", source.manifest)) == :progress(1)
+      expect (if ending is :stopped { caller.ask(:stop) } else { caller.listen(31s) }) == ending
+      expect caller.ask(:packet(source.packet(0))) == ending
+    }
+
+    expect read_file("files/poem") is none
+  })
+}
+
+test "of uploads that race for a name, only those with the winner's contents are confirmed" {
+  with_server(() => {
+    texts = ["roses", "tulips", "roses"]
+    callers = List.filled_by(3, i => Caller.new("client-{i}"))
+    set_disk_fault(:slow(300ms))
+    replies = simulate(only: [], () => {
+      tasks.map_index(3, i => upload(callers[i], "poem", text_source(texts[i])))
+    })
+
+    winner = read_file("files/poem") else panic("nothing was stored")
+    for i, reply in replies {
+      if texts[i] == winner {
+        expect reply is some(:stored(_))
+      } else {
+        expect reply == :refused(:name_taken)
+      }
+    }
+  })
+}
+
+test "a full disk is reported, and uploads work again once there's room" {
+  with_server(() => {
+    set_disk_fault(:full)
+    expect upload(Caller.new("ann"), "poem", text_source("roses")) == :refused(:disk_full)
+    set_disk_fault(:ok)
+    expect upload(Caller.new("ann"), "poem", text_source("roses")) is some(:stored(_))
+  })
+}
+
+test "uploads leave the last 64 MiB of the disk alone" {
+  with_server(() => {
+    main_host().edit_disk(disk => { disk.free_bytes = (64 << 20) + 4 })
+    expect upload(Caller.new("ann"), "poem", text_source("roses")) == :refused(:disk_full)
+    expect upload(Caller.new("ann"), "poem", text_source("rose")) is some(:stored(_))
+  })
+}
+
+test "whatever fails, a file is whole or absent, and a confirmed one outlasts a power loss" {
+  with_server(() => {
+    source = text_source("roses")
+    ann = Caller.new("ann")
+    reply = simulate(() => upload(ann, "poem", source))
+    if reply is not some(:stored(_)) {
+      expect read_file("files/poem") is none | some("roses")
+      expect upload(Caller.new("bob"), "poem", source) is some(:stored(_) | :already_stored)
+    }
+
+    power_loss()
+    expect read_file("files/poem") == "roses"
+  })
+}
+
+// ## Shutting down
 
 test "SIGTERM doesn't wait for a download" {
   with_server(() => {

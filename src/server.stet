@@ -6,6 +6,7 @@ import ./download
 import ./link { Abandoned, Link }
 import ./tickets { Issuer, Tickets }
 import ./transfers { Table, Transfers }
+import ./upload
 import ./wire { Rate, Refusal, Reply, Request, Ticket }
 
 pub data Server { socket: net.Socket, folder: io.Folder, max_rate: Rate }
@@ -79,7 +80,7 @@ fn Server.run_job(self, take job: Job) {
 fn Server.transfer(self, edit link: Link, request: Request) -> Reply {
   match request {
     :get(wanted) => download.run(edit link, @folder, wanted, @max_rate)
-    :put(_) => :refused(:failed)
+    :put(offered) => upload.run(edit link, @folder, offered)
     :hello | :packet(_) | :stop => panic("only a get or a put begins a transfer")
   }
 }

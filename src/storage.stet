@@ -1,10 +1,16 @@
 // The server's folder of files.
 import io
+import sha256
+import tasks
 import ./wire { Refusal }
-import ./fountain
+import ./fountain { Manifest }
+import ./verified { Verified }
 
 // This leaves room for the longer name that a file has while it's being saved.
 const max_name_size = 200
+
+// Anyone may upload, so this much of the disk is left for the rest of the machine.
+const reserved_space = 64 << 20
 
 // One name in the folder itself. Hidden names are left for saves that haven't finished.
 pub type Name = Text where is_allowed(it)
@@ -28,7 +34,56 @@ pub fn read(folder: io.Folder, name: Name) -> List<u8> fails Refusal {
   }
 }
 
+// Returns true if this very file is safely on the disk under the name, and false if the name is
+// free.
+pub fn holds(folder: io.Folder, name: Name, manifest: Manifest) -> Bool fails Refusal {
+  contents = folder.read(name, manifest.length) catch e {
+    match e.reason {
+      :missing => return false
+      :is_folder | :link | :not_file | :too_large => fail :name_taken
+      else => fail log_failure(e)
+    }
+  }
+
+  if contents.size != manifest.length or sha256.sha256(contents) != manifest.checksum {
+    fail :name_taken
+  }
+
+  // The save that made it may have been cut off before its name was durable.
+  folder.sync(name) catch e { fail log_failure(e) }
+  folder.sync() catch e { fail log_failure(e) }
+  true
+}
+
+// A disk that doesn't say how much room it has is found to be full only by `save`.
+pub fn check_room(folder: io.Folder, length: Size) fails Refusal {
+  if Disk.free_space(folder.handle) is :ok(free) and free < reserved_space + length {
+    fail :disk_full
+  }
+}
+
+// Returns once the file is safely on the disk. It never replaces another.
+pub fn save(folder: io.Folder, name: Name, file: Verified) fails Refusal {
+  loop {
+    failure = {
+      folder.save_new(name, file.contents)
+      return
+    } catch e {
+      e
+    }
+
+    match failure.reason {
+      // Another upload of this name got there first, or is being saved now.
+      :exists => if holds(folder, name, file.manifest) { return }
+      :busy => {}
+      else => fail log_failure(failure)
+    }
+
+    if tasks.sleep(50ms) is not :woke { fail :failed }
+  }
+}
+
 fn log_failure(failure: io.Error) -> Refusal {
   Log.line("{failure}")
-  :failed
+  if failure.reason is :full { :disk_full } else { :failed }
 }

@@ -1,0 +1,48 @@
+// The server's side of an upload.
+import cores
+import io
+import tasks
+import ./decoder { Decoder, Report }
+import ./fountain { FileSize, Manifest }
+import ./link { Abandoned, Link }
+import ./storage { Name }
+import ./wire { Refusal, Reply, Upload }
+
+// Collects packets until they determine the file, and returns the transfer's last reply.
+pub fn run(edit link: Link, folder: io.Folder, upload: Upload) -> Reply {
+  name = storage.parse_name(upload.name)
+  length = FileSize.of(upload.length) else fail Refusal.too_large
+  manifest = Manifest { length, checksum: upload.checksum }
+  if storage.holds(folder, name, manifest) { return :already_stored }
+  storage.check_room(folder, length)
+
+  var decoder = Decoder.new(manifest)
+  link.send(:progress(decoder.missing()))
+  while decoder.missing() > 0 {
+    match link.receive() {
+      some(:packet(packet)) => decoder.add(packet)
+      some(:put(_)) => link.send(:progress(decoder.missing()))
+      some(:stop) => return :stopped
+      some(:hello | :get(_)) | none => {}
+    }
+  }
+
+  report = tasks.cancel_when(() => release(decoder, folder, name), () => reassure(link))
+  Log.line("stored {name}: {report}")
+  :stored(report)
+}
+
+fn release(decoder: Decoder, folder: io.Folder, name: Name) -> Report {
+  rebuilt = cores.compute(() => decoder.rebuild()) else fail Abandoned {}
+  (file, report) = rebuilt else fail Refusal.mismatch
+  storage.save(folder, name, file)
+  report
+}
+
+// Keeps telling the client that it has sent enough, so that it waits for a slow rebuild or save.
+fn reassure(link: Link) {
+  loop {
+    link.send(:progress(0))
+    if tasks.sleep(250ms) is not :woke { return }
+  }
+}
