@@ -48,7 +48,7 @@ Any datagram may be lost, so a client repeats each request until it's answered. 
 Send *get*, and repeat it several times a second to show that you're still there. The server sends packets at the rate in the first one, or at its own limit if that's lower. Each has a new seed, and the file's length and checksum. When you have enough, send *stop* until you get *stopped*.
 
 ## Uploading
-Send *put* until you get *progress*, and then send packets with any seeds. Packets aren't acknowledged. Keep repeating *put*, and each one is answered with *progress*, which counts down only for a packet that isn't an exclusive-or of earlier ones. At zero the server rebuilds the file and checks it, and you can stop sending packets. It says *stored* once the file is on its disk, or else *refused*.
+Send *put*, keep repeating it, and send packets with any seeds. Those that arrive before the first *put* are ignored. Each *put* and every 16th packet is answered with *progress*, which counts down only for a packet that isn't an exclusive-or of earlier ones. At zero the server rebuilds the file and checks it, and you can stop sending packets. It says *stored* once the file is on its disk, or else *refused*.
 
 If the server has the same file under that name, it answers *put* with *already stored*. To give up on an upload, send *stop*.
 

@@ -3,14 +3,22 @@ import cli
 import io
 import net
 import serving
+import settings
+import sockets
 import system
 import tasks
+import ./client
+import ./fountain { Source }
 import ./server { Server }
+import ./storage { Name }
+import ./verified { Verified }
 import ./wire { Rate }
 
 // Sends and receives files over lossy links, as an endless supply of mixed blocks.
 type Command =
-  | serve(ServeOptions)  // run the server
+  | serve(ServeOptions)          // run the server
+  | put(name: Name, PutOptions)  // upload a file
+  | get(name: Name, GetOptions)  // download a file
 
 Command is cli.Cli
 
@@ -18,6 +26,20 @@ data ServeOptions {
   listen: net.Address,      // the UDP address to listen on
   root: cli.File,           // the folder of files, which is made if it's missing
   max_rate: Rate = 10_000,  // the most packets a second that one download gets
+}
+
+const default_rate = 1000
+
+data PutOptions {
+  server: settings.Peer,      // the server's address
+  from: cli.File,             // the file to send
+  rate: Rate = default_rate,  // how many packets to send each second
+}
+
+data GetOptions {
+  server: settings.Peer,      // the server's address
+  to: cli.File,               // where to save the file
+  rate: Rate = default_rate,  // how many packets to ask for each second
 }
 
 fn serve(options: ServeOptions) -> u8 {
@@ -38,9 +60,33 @@ fn serve(options: ServeOptions) -> u8 {
   if was_told_to_stop { 0 } else { io.report(1, "fountain: the socket failed") }
 }
 
+fn put(name: Name, options: PutOptions) {
+  source = Source.new(io.read(options.from.path(), fountain.max_file_size))
+  match client.upload(options.server, name, source, options.rate) {
+    some(report) => Console.print("stored {name}: {report}")
+    none => Console.print("the server already has {name}")
+  }
+}
+
+fn get(name: Name, options: GetOptions) {
+  (file, report) = client.download(options.server, name, options.rate)
+  save_download(options.to.path(), file)
+  Console.print("received {name}: {report}")
+}
+
+fn save_download(path: Path, file: Verified) { io.save(path, file.contents) }
+
+// Catches Ctrl-C, so that the client has time to tell the server to stop.
+fn run_client<E>(work: fn() fails E) -> u8 {
+  _ = sockets.until_signal([:int, :term], 5s, work)
+  0
+}
+
 // The exit code is 2 for a bad command line, and 1 for any other failure.
 fn main() -> u8 {
   match cli.read<Command>("fountain") {
     :serve(options) => serve(options)
+    :put(name, options) => run_client(() => put(name, options))
+    :get(name, options) => run_client(() => get(name, options))
   }
 }

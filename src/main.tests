@@ -204,6 +204,18 @@ test "repeats aren't progress, and the packet that determines the file finishes 
   })
 }
 
+test "every 16th packet is answered, and a flood of duplicates is no progress" {
+  with_server(() => {
+    source = Source.new(file_of(3000))
+    ann = Caller.new("ann")
+    expect ann.ask(put_request("poem", source.manifest)) == :progress(3)
+    for count in 1..=32 {
+      reply = ann.ask(packet_of(source, [1]))
+      expect if count % 16 == 0 { reply == :progress(2) } else { reply is none }
+    }
+  })
+}
+
 test "an empty file needs no packets" {
   with_server(() => {
     reply = upload(Caller.new("ann"), "empty", text_source(""))

@@ -3,7 +3,7 @@ import random
 import server/scenarios { udp_connect_to, write_bytes }
 import ./wire { Reply, Request, Ticket }
 
-pub const server_arguments: List<Text> = ["serve", "--listen", "127.0.0.1:8090", "--root", "files"]
+pub const server_arguments: List<Text> = ["serve", "--listen", "0.0.0.0:8090", "--root", "files"]
 
 pub fn file_of(length: Size) -> List<u8> {
   var rng = random.new(length)

@@ -13,7 +13,9 @@ const max_name_size = 200
 const reserved_space = 64 << 20
 
 // One name in the folder itself. Hidden names are left for saves that haven't finished.
-pub type Name = Text where is_allowed(it)
+pub type Name = Text
+  where is_allowed(it),
+    "needs 1 to 200 bytes, with no leading dot, slash, backslash or control character"
 
 fn is_allowed(name: Str) -> Bool {
   1 <= name.size <= max_name_size

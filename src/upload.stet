@@ -8,6 +8,9 @@ import ./link { Abandoned, Link }
 import ./storage { Name }
 import ./wire { Refusal, Reply, Upload }
 
+// On a bad link few puts get their answer, so some packets are answered too.
+const packets_per_answer = 16
+
 // Collects packets until they determine the file, and returns the transfer's last reply.
 pub fn run(edit link: Link, folder: io.Folder, upload: Upload) -> Reply {
   name = storage.parse_name(upload.name)
@@ -16,11 +19,15 @@ pub fn run(edit link: Link, folder: io.Folder, upload: Upload) -> Reply {
   if storage.holds(folder, name, manifest) { return :already_stored }
   storage.check_room(folder, length)
 
-  var decoder = Decoder.new(manifest)
+  var decoder = Decoder.new(manifest), received = 0
   link.send(:progress(decoder.missing()))
   while decoder.missing() > 0 {
     match link.receive() {
-      some(:packet(packet)) => decoder.add(packet)
+      some(:packet(packet)) => {
+        decoder.add(packet)
+        received += 1
+        if received % packets_per_answer == 0 { link.send(:progress(decoder.missing())) }
+      }
       some(:put(_)) => link.send(:progress(decoder.missing()))
       some(:stop) => return :stopped
       some(:hello | :get(_)) | none => {}

@@ -1,0 +1,155 @@
+// These tests run the real client against the real server, on a simulated machine.
+import tasks
+import server/scenarios {
+  CommandResult, HostProcess, becomes_true, checkpoint, host, kill, main_host, read_file_bytes,
+  run_command, send_sigterm, start, start_command, udp_listen_at, wait, write_file,
+}
+import /test/relay
+import ./main
+import ./scenes { Caller, exchange, file_of, server_arguments }
+import ./wire { Reply, Request, Ticket }
+
+with scenarios
+
+const direct = "--server 127.0.0.1:8090"
+const relayed = "--server 127.0.0.1:9000"
+
+fn song() -> List<u8> { file_of(30_000) }
+
+fn with_server(loss: F64 = 0.0, scene: fn()) {
+  scenarios.run(
+    main.main,
+    settings: server_arguments.map(word => word[..]),
+    files: [("files/song", song()), ("mine", song()), ("empty", "")],
+    beside: () => relay.run(9000, 8090, loss),
+    scene,
+  )
+}
+
+test "a file goes up and comes down again, over a link that loses most datagrams" {
+  with_server(loss: each(0.0, 0.5, 0.9), () => {
+    sent = run_command("put tune --from mine {relayed}")
+    expect sent.exit_code == 0 and sent.stdout.starts_with("stored tune: 30 blocks (")
+    expect read_file_bytes("files/tune") == song()
+
+    received = run_command("get tune --to copy {relayed}")
+    expect received.exit_code == 0 and received.stdout.starts_with("received tune: 30 blocks (")
+    expect read_file_bytes("copy") == song()
+  })
+}
+
+test "an empty file goes up and comes down again" {
+  with_server(() => {
+    expect run_command("put nothing --from empty {direct}").exit_code == 0
+    expect run_command("get nothing --to copy {direct}").exit_code == 0
+    expect read_file_bytes("copy") == []
+  })
+}
+
+test "the client says what the server answered" {
+  with_server(() => {
+    expect run_command("put song --from mine {direct}")
+      == CommandResult { stdout: "the server already has song\n" }
+
+    taken = run_command("put song --from empty {direct}")
+    expect taken.exit_code == 1 and taken.stderr.contains("a different file has that name")
+
+    missing = run_command("get poem --to copy {direct}")
+    expect missing.exit_code == 1 and missing.stderr.contains("there's no such file")
+    expect read_file_bytes("copy") is none
+
+    expect run_command("get ../secret --to copy {direct}").exit_code == 2
+    expect run_command("get song --to copy --rate 0 {direct}").exit_code == 2
+  })
+}
+
+test "the client gives up on a silent server after 30 seconds" {
+  with_server(loss: 1.0, () => {
+    since = checkpoint()
+    result = run_command("get song --to copy {relayed}")
+    expect result.exit_code == 1 and result.stderr.contains("hasn't answered")
+    expect 30_000 <= checkpoint().at - since.at < 31_000
+  })
+}
+
+test "more clients than the server takes at once all get their turn" {
+  with_server(() => {
+    clients = List.filled_by(20, i => {
+      work = if i % 2 == 0 { "put tune-{i} --from mine" } else { "get song --to files/tune-{i}" }
+      start_command("{work} --rate 100 {direct}")
+    })
+
+    for i, process in clients {
+      expect process.wait_for_exit(10s) == 0 and read_file_bytes("files/tune-{i}") == song()
+    }
+  })
+}
+
+// Starts a slow transfer on another machine, and kills the server partway through it.
+fn start_and_kill_server(command: Str) -> HostProcess {
+  host("laptop").write_file("mine", song())
+  process =
+    host("laptop").start_command("{command} --rate 10 --server {main_host().address()}:8090")
+  wait(1s)
+  kill()
+  wait(1s)
+  expect process.exit_code() is none
+  process
+}
+
+test "an upload outlasts a restart of the server" {
+  with_server(() => {
+    process = start_and_kill_server("put tune --from mine")
+    start(server_arguments)
+    expect process.wait_for_exit(20s) == 0 and read_file_bytes("files/tune") == song()
+  })
+}
+
+test "a download outlasts a restart of the server, even if the file has changed" {
+  with_server(() => {
+    process = start_and_kill_server("get song --to copy")
+    contents = each(song(), song().reversed())
+    write_file("files/song", contents)
+    start(server_arguments)
+    expect process.wait_for_exit(20s) == 0 and host("laptop").read_file_bytes("copy") == contents
+  })
+}
+
+// Plays the server, until the client sends something other than a hello.
+fn next_request() -> Request {
+  loop {
+    (_, request) = wire.decode_request(exchange("fake", [], 1s)) else panic("no request")
+    if request is not :hello { return request }
+    _ = exchange("fake", Reply.welcome.encode(fake_ticket), 1ms)
+  }
+}
+
+const fake_ticket = Ticket { number: 1, seal: 2 }
+
+test "the client says stop once it has enough, and saves nothing that doesn't match" {
+  with_server(() => {
+    udp_listen_at("fake", 9001)
+    process = start_command("get song --to copy --server 127.0.0.1:9001")
+    expect next_request() is :get(_)
+
+    forged = Source.new(copy "tulip".bytes).packet(0)
+    reply = Reply.packet(Source.new(copy "roses".bytes).manifest, forged)
+    _ = exchange("fake", reply.encode(fake_ticket), 1ms)
+    expect becomes_true(1s, () => next_request() is :stop)
+
+    expect process.wait_for_exit(5s) == 1 and process.stderr().contains("doesn't match")
+    expect read_file_bytes("copy") is none
+  })
+}
+
+test "a client that's interrupted says stop" {
+  with_server(() => {
+    udp_listen_at("fake", 9001)
+    process = start_command("get song --to copy --server 127.0.0.1:9001")
+    expect next_request() is :get(_)
+
+    process.signal(:int)
+    expect becomes_true(1s, () => next_request() is :stop)
+    expect process.wait_for_exit(5s) == 130
+  })
+}

@@ -1,0 +1,121 @@
+// The client's line to the server. It gets a ticket, and repeats its request in case that's lost.
+import net
+import settings
+import tasks
+import ./wire { Refusal, Reply, Request, Ticket }
+
+// A hello is repeated fastest, since it's the only exchange that has to get through both ways.
+const hello_interval = 15ms
+const repeat_interval = 50ms
+const max_silence = 30s
+
+// If no stop gets through in this time, the server's own timeout ends the transfer.
+const max_stop_time = 3s
+
+pub type Failure = unreachable | no_answer | interrupted | refused(Refusal)
+
+pub Failure is Shown {
+  fn text(self) -> LogLine {
+    match self {
+      :unreachable => "the server can't be reached"
+      :no_answer => "the server hasn't answered for {max_silence}"
+      :interrupted => "interrupted"
+      :refused(refusal) => "{refusal}"
+    }
+  }
+}
+
+pub type Session {
+  socket: net.Socket,
+  request: Request,
+  ticket: Ticket? = none,
+  next_repeat: MonotonicTime,
+  last_heard: MonotonicTime,
+  was_busy: Bool = false,
+}
+
+// Runs `work` on a session that keeps making this request, and then stops the transfer if the
+// server hasn't ended it.
+pub fn run<T: Owned>(
+  server: settings.Peer,
+  take request: Request,
+  work: fn(edit Session) -> T fails Failure,
+) -> T fails Failure {
+  :ok(socket) = Udp.connect(server.host, server.port) else fail :unreachable
+  now = Clock.monotonic()
+  var session = Session { socket, request, next_repeat: now, last_heard: now }
+  answer = work(edit session) catch e {
+    if e is :interrupted { as_cleanup(() => session.stop()) }
+    fail e
+  }
+
+  session.stop()
+  answer
+}
+
+// Without a ticket, it says hello instead. A request that can't be sent is just one more that's
+// lost.
+pub fn Session.send(self, request: Request) {
+  datagram = if @ticket is some(ticket) {
+    request.encode(ticket)
+  } else {
+    Request.hello.encode(wire.no_ticket)
+  }
+
+  _ = Udp.write(@socket, datagram)
+}
+
+// Returns the server's next reply, or none if there's none for a moment. After `:expired` it begins
+// a new transfer by itself, as it must if the server restarts.
+pub fn Session.receive(edit self, timeout: Duration = forever) -> Reply? fails Failure {
+  if tasks.is_canceled() { fail :interrupted }
+  now = Clock.monotonic()
+  if now - @last_heard >= max_silence {
+    fail if @was_busy { :refused(:busy) } else { :no_answer }
+  }
+
+  if now >= @next_repeat {
+    @send(@request)
+    @next_repeat = now + if @ticket is none { hello_interval } else { repeat_interval }
+  }
+
+  (ticket, reply) = try @read(min(timeout, @next_repeat - now))
+  if @ticket is none and reply is :welcome {
+    @ticket = ticket
+    @next_repeat = now
+  }
+
+  if @ticket != ticket { return none }
+  @note(reply)
+  reply
+}
+
+// Only a reply from a transfer that has begun puts off the timeout.
+fn Session.note(edit self, reply: Reply) fails Failure {
+  @was_busy = reply is :refused(:busy)
+  match reply {
+    :welcome | :refused(:busy) => {}
+    :refused(refusal) => fail :refused(refusal)
+    :expired | :stored(_) | :already_stored | :stopped => @ticket = none
+    :packet(_, _) | :progress(_) => @last_heard = Clock.monotonic()
+  }
+}
+
+fn Session.read(self, timeout: Duration) -> (Ticket, Reply)? {
+  // With no time at all, even a datagram that has arrived wouldn't be read.
+  limit = max(timeout, 1ms)
+  var datagram = List<u8>()
+  arrival =
+    tasks.limit_waits(limit, () => Udp.receive(@socket, edit datagram, wire.max_datagram_size))
+  if arrival is :ok(_, _) { wire.decode_reply(datagram) } else { none }
+}
+
+fn Session.stop(edit self) {
+  @request = :stop
+  @next_repeat = Clock.monotonic()
+  deadline = @next_repeat + max_stop_time
+  while @ticket is not none and Clock.monotonic() < deadline {
+    // A refusal also means that it has ended, and after any other failure there's no use going on.
+    _ = @receive() catch _ { return }
+  }
+}
