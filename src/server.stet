@@ -24,16 +24,16 @@ pub fn Server.run(self) {
   }
 }
 
+// Handles datagrams until one begins a transfer. Returning `:not_yet` after each of the others
+// would make the pool pause, and hold the server to about a thousand a second.
 fn Server.next_job(self) -> tasks.Next<Job> {
-  var datagram = List<u8>()
-  match Udp.receive(@socket, edit datagram, wire.max_datagram_size) {
-    :ok(_, sender) => if @handle_datagram(sender, datagram) is some(job) {
-      :ok(job)
-    } else {
-      :not_yet
+  loop {
+    var datagram = List<u8>()
+    match Udp.receive(@socket, edit datagram, wire.max_datagram_size) {
+      :ok(_, sender) => if @handle_datagram(sender, datagram) is some(job) { return :ok(job) }
+      :refused | :timed_out => return :not_yet
+      :closed | :canceled | :malformed => return :done
     }
-    :refused | :timed_out => :not_yet
-    :closed | :canceled | :malformed => :done
   }
 }
 

@@ -1,0 +1,81 @@
+// Runs the built server and client on real sockets, for what a simulation can't show: speed, the
+// largest file and a real disk. It starts in an empty folder, with the program's path in PROGRAM
+// and a free port in PORT.
+import exec
+import io
+import net
+import random
+import settings
+import tasks
+import /src/wire { Request }
+import ./relay
+
+fn command(arguments: Str) -> exec.Command {
+  program = Env.get("PROGRAM") else panic("PROGRAM isn't set")
+  exec.any_program(program, arguments.words().map(word => Text(word)))
+}
+
+fn run_client(arguments: Str, port: net.Port) -> exec.RunResult {
+  exec.run(command("{arguments} --server 127.0.0.1:{port}"), timeout: 100s)
+}
+
+fn check_round_trip(name: Str, size: Size, rate: Int, port: net.Port) {
+  var rng = random.new(size)
+  contents = rng.bytes(size)
+  io.save("sent/{name}", contents, durable: false)
+  for step in ["put {name} --from sent/{name}", "get {name} --to received/{name}"] {
+    if run_client("{step} --rate {rate}", port).code() != 0 { panic("{step} failed") }
+  }
+
+  if io.read("files/{name}") != contents { panic("{name} was stored wrong") }
+  if io.read("received/{name}") != contents { panic("{name} was received wrong") }
+}
+
+fn check_largest_file(port: net.Port) {
+  relay_port = net.Port(port + 1)
+  tasks.cancel_when(
+    () => check_round_trip("largest", 16 << 20, 10_000, relay_port),
+    () => relay.run(relay_port, port, 0.5),
+  )
+}
+
+fn check_refusals(port: net.Port) {
+  io.save("files/too-large", List.filled((16 << 20) + 1, u8(0)), durable: false)
+  _ = exec.output(exec.any_program("ln", ["-s", "../sent/largest", "files/link"]))
+  for step in [
+    "get too-large --to copy",
+    "put other --from files/too-large",
+    "get link --to copy",
+  ] {
+    if run_client(step, port).code() != 1 { panic("{step} wasn't refused") }
+  }
+}
+
+// The server once paused for a millisecond after each datagram. This usually takes 0.2 s.
+fn check_datagram_speed(port: net.Port) {
+  :ok(socket) = Udp.connect("127.0.0.1", port) else panic("no socket")
+  tasks.limit_waits(5s, () => {
+    for _ in 0..10_000 {
+      var reply = List<u8>()
+      _ = Udp.write(socket, Request.hello.encode(wire.no_ticket))
+      if Udp.receive(socket, edit reply, 100) is not :ok(_, _) { panic("hellos are too slow") }
+    }
+  })
+}
+
+fn main() {
+  port = settings.port("PORT") else panic("PORT isn't set")
+  io.make_folders("sent")
+  io.make_folders("received")
+  serve = command("serve --listen 127.0.0.1:{port} --root files")
+  :started(server) = exec.start(serve, exec.Start { output: :pipe, error: :inherit })
+    else panic("the server didn't start")
+  if Exec.stream(server, :output)?.next() is none { panic("the server didn't start") }
+
+  check_datagram_speed(port)
+  check_largest_file(port)
+  check_refusals(port)
+  tasks.each_index(40, i => check_round_trip("file-{i}", 10_001 * i, 1000, port))
+
+  if exec.stop(server, :term, 10s) is not :exited(0) { panic("the server didn't stop cleanly") }
+}
