@@ -6,68 +6,170 @@
 // its blocks. One that sees none is redundant. Otherwise it rules out one of those that it sees,
 // which is merged into the others, so that it no longer sees them. The file is determined when no
 // ambiguity is left. In linear algebra's terms, they're a basis of the packets' null space.
+part proofs/rank
+
 import ./fountain { BlockCount }
 
 const group_size = 64
+
+// What a packet that mixes these blocks would carry, if each block were one word.
+pub spec fn payload_of(words: [u64], blocks: [Size]) -> u64 {
+  last = blocks.last() else return 0
+  payload_of(words, blocks[..blocks.size - 1]) ^ (words.get(last) else 0)
+}
+
+// `difference` is the exclusive-or of two files, and none of the packets tells them apart.
+pub spec fn is_unseen(difference: [u64], packets: [List<Size>]) -> Bool {
+  every blocks in packets { payload_of(difference, blocks) == 0 }
+}
+
+// No two different files give the same packets. Their order plays no part in this.
+pub spec fn determine_file(packets: [List<Size>], block_count: Int) -> Bool {
+  every difference: List<u64> {
+    if difference.size == block_count and is_unseen(difference, packets) {
+      every word in difference { word == 0 }
+    }
+  }
+}
 
 // Ambiguities are kept in groups of 64, which are tested and merged together. Bit `i` of
 // `groups[g][block]` says whether ambiguity `64 * g + i` includes that block.
 pub type Rank {
   pub readonly block_count: BlockCount,
   pub readonly missing: BlockCount,  // How many more useful packets it takes.
+  pub readonly received: ProofOnly<List<List<Size>>>,
   groups: List<List<u64>>,
+  is_left: ProofOnly<List<Bool>>,  // For each ambiguity.
 }
+  // Nothing is missing exactly when the packets so far determine every block.
+  claim (@missing == 0) == determine_file(@received, @block_count)
+  claim @is_left.size == @block_count and @missing == @is_left.count(left => left)
+  claim is_basis(@groups, @is_left, @received)
 
 pub fn Rank.new(block_count: BlockCount) -> Rank {
+  claim result.block_count == block_count and result.missing == block_count
+  claim result.received.size == 0
+
   groups = List.filled_by(block_count.ceil_div(group_size), group => {
     List.filled_by(block_count, block => own_bit(block, group))
   })
 
-  Rank { block_count, missing: block_count, groups }
+  spec is_left = range_list(0, block_count).map(_ => true)
+  proof first_basis(groups, is_left)
+  proof basis_decides(groups, is_left, [])
+  Rank {
+    block_count,
+    missing: block_count,
+    received: proof_only([]),
+    groups,
+    is_left: proof_only(is_left),
+  }
 }
 
-fn own_bit(block: Int, group: Int) -> u64 {
-  require block >= 0
-
+fn own_bit(block: Size, group: Int) -> u64 {
   if block / group_size == group { u64(1) << (block % group_size) } else { 0 }
 }
 
 // Takes in a packet that mixes these blocks. Returns false if it's redundant.
 pub fn Rank.add(edit self, blocks: [Size]) -> Bool {
   require every block in blocks { block < @block_count }
+  claim @received == old @received + [blocks] and @block_count == old @block_count
+  claim @missing == old @missing - Int(result)
 
-  seen = @groups.map(words => mix(words, blocks))
-  group = seen.find_where(bits => bits != 0) else return false
-  ruled_out = blocks_with_bit(@groups[group], seen[group].trailing_zeros())
-
-  // Merging it into itself erases it.
-  for at, bits in seen {
-    if bits != 0 { merge(edit @groups[at], bits, ruled_out) }
+  // A packet is progress only if it tells apart two files that the earlier ones couldn't.
+  claim if result {
+    any difference: List<u64> {
+      is_unseen(difference, old @received) and payload_of(difference, blocks) != 0
+    }
   }
 
+  // So a duplicate never is.
+  claim if (old @received).has(blocks) { not result }
+
+  spec before = @groups
+  spec earlier = @received
+  @received = proof_only(@received + [blocks])
+  seen = @groups.map(words => mix(words, blocks))
+  group = seen.find_where(bits => bits != 0) else {
+    proof redundant_keeps_basis(@groups, @is_left, earlier, blocks)
+    proof basis_decides(@groups, @is_left, @received)
+    return false
+  }
+
+  bit = seen[group].trailing_zeros()
+  prove has_bit(seen[group], bit)
+  prove is_unseen(before[group], earlier) and payload_of(before[group], blocks) != 0
+  rule_out(edit @groups, seen, group, bit)
+  proof ruling_out_keeps_basis(before, @groups, @is_left, earlier, blocks, group, bit)
+  @is_left = proof_only(@is_left.with_item_at(group * group_size + bit, false))
   @missing -= 1
+  proof basis_decides(@groups, @is_left, @received)
   true
 }
 
 fn mix(words: [u64], blocks: [Size]) -> u64 {
+  claim result == payload_of(words, blocks)
+
   var mixed: u64 = 0
-  for block in blocks { mixed ^= words[block] }
+  for at, block in blocks {
+    invariant mixed == payload_of(words, blocks[..at])
+
+    mixed ^= words[block]
+  }
 
   mixed
 }
 
-fn blocks_with_bit(words: [u64], bit: Int) -> List<Size> {
-  require 0 <= bit < group_size
+type Bit = Int where 0 <= it < group_size
+
+fn has_bit(word: u64, bit: Bit) -> Bool { ((word >> bit) & 1) == 1 }
+
+// Merges one ambiguity into all that were seen. That includes itself, which erases it.
+fn rule_out(edit groups: [List<u64>], seen: [u64], group: Size, bit: Bit) {
+  require seen.size == groups.size, group < groups.size
+  proved require every words in groups { words.size == groups[group].size }
+  claim every at in 0..groups.size {
+    is_merge(groups[at], (old groups)[at], (old groups)[group], bit, seen[at])
+  }
+
+  ruled_out = blocks_with_bit(groups[group], bit)
+  for at, bits in seen {
+    invariant every done in 0..at {
+      is_merge(groups[done], (old groups)[done], (old groups)[group], bit, seen[done])
+    }
+
+    invariant every later in at..groups.size { groups[later] == (old groups)[later] }
+
+    if bits != 0 { invert(edit groups[at], ruled_out, bits) }
+  }
+}
+
+fn blocks_with_bit(words: [u64], bit: Bit) -> List<Size> {
+  claim every block in 0..words.size { result.count_of(block) == Int(has_bit(words[block], bit)) }
 
   var blocks = List<Size>()
   for block, word in words {
-    if ((word >> bit) & 1) == 1 { blocks.push(block) }
+    invariant every other in 0..words.size {
+      blocks.count_of(other) == Int(other < block and has_bit(words[other], bit))
+    }
+
+    if has_bit(word, bit) { blocks.push(block) }
   }
 
   blocks
 }
 
-// Merges the ambiguity that has these blocks into those of a group that `bits` names.
-fn merge(edit words: [u64], bits: u64, blocks: [Size]) {
-  for block in blocks { words[block] ^= bits }
+fn invert(edit words: [u64], blocks: [Size], bits: u64) {
+  claim every block in 0..words.size {
+    words[block] == (old words)[block] ^ if blocks.count_of(block) % 2 == 1 { bits } else { 0 }
+  }
+
+  for at, block in blocks {
+    invariant every other in 0..words.size {
+      words[other]
+        == (old words)[other] ^ if blocks[..at].count_of(other) % 2 == 1 { bits } else { 0 }
+    }
+
+    words[block] ^= bits
+  }
 }

@@ -1,7 +1,5 @@
 // Keeps track of which transfers are running and how the recent ones ended, by ticket number.
 // Every task shares this state, so a panic here would end the whole server.
-must not panic
-
 import addr
 import tasks
 import ./wire { Reply, Request }
@@ -48,6 +46,8 @@ pub fn Table.route(
   origin: Origin,
   take request: Request,
 ) -> Action {
+  claim never panics
+
   if edit @running.get(number) is some(transfer) {
     // What doesn't fit is lost, as on the network, and clients allow for that.
     if transfer.inbox.size < @limits.max_inbox { transfer.inbox.push_back(request) }
@@ -74,16 +74,22 @@ pub fn Table.route(
 }
 
 pub fn Table.has_mail(self, number: u64) -> Bool {
+  claim never panics
+
   @running.get(number) is some(transfer) and not transfer.inbox.is_empty()
 }
 
 pub fn Table.next_mail(edit self, number: u64) -> Request? {
+  claim never panics
+
   edit transfer = @running.get(number) else return none
   transfer.inbox.pop_front()
 }
 
 // Does nothing if the transfer has already ended.
 pub fn Table.end(edit self, number: u64, take ending: Reply) {
+  claim never panics
+
   if @running.swap_remove(number) is not none { @remember(number, ending) }
 }
 
