@@ -22,15 +22,33 @@ pub type Decoder {
   useful: List<Equation> = [],
   extra: u64 = 0,
 }
+  // It keeps one packet for each step of progress, and so has one for each block at the end.
+  claim @rank.block_count == @manifest.block_count()
+  claim @useful.size + @rank.missing == @rank.block_count
+
+// Which blocks each packet so far has mixed.
+pub spec fn Decoder.received(self) -> List<List<Size>> { @rank.received }
 
 pub fn Decoder.new(manifest: Manifest) -> Decoder {
+  claim result.manifest == manifest and result.received().size == 0
+
   Decoder { manifest, rank: Rank.new(manifest.block_count()) }
 }
 
 // How many more useful packets it takes to determine every block.
-pub fn Decoder.missing(self) -> BlockCount { @rank.missing }
+pub fn Decoder.missing(self) -> BlockCount {
+  claim (result == 0) == rank.determine_file(@received(), @manifest.block_count())
+
+  @rank.missing
+}
 
 pub fn Decoder.add(edit self, take packet: Packet) {
+  spec mixed = fountain.blocks_of(old packet.seed, old @manifest.block_count())
+  claim @received() == old @received() + [mixed] and @manifest == old @manifest
+
+  // A duplicate is never progress.
+  claim if (old @received()).has(mixed) { @missing() == old @missing() }
+
   blocks = fountain.blocks_of(packet.seed, @rank.block_count)
   if @rank.add(blocks) {
     @useful.push(Equation { blocks, payload: take packet.payload })
@@ -42,6 +60,7 @@ pub fn Decoder.add(edit self, take packet: Packet) {
 // Returns none if the file that the packets describe doesn't match the manifest.
 pub fn Decoder.rebuild(self) -> (Verified, Report)? {
   require @missing() == 0
+  claim if result is some((file, _)) { file.manifest == @manifest }
 
   solution = solver.solve(@useful)
   report = Report { blocks: @rank.block_count, extra: @extra, eliminated: solution.eliminated }

@@ -14,6 +14,15 @@ import ./storage { Name }
 import ./verified { Verified }
 import ./wire { Rate }
 
+// The only two functions that write a file both take a Verified.
+claim never uses files except [
+  files.read,
+  io.Folder.open_or_create,
+  io.Folder.sync,
+  storage.save,
+  save_download,
+]
+
 // Sends and receives files over lossy links, as an endless supply of mixed blocks.
 type Command =
   | serve(ServeOptions)          // run the server

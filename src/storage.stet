@@ -66,6 +66,12 @@ pub fn check_room(folder: io.Folder, length: Size) fails Refusal {
 
 // Returns once the file is safely on the disk. It never replaces another.
 pub fn save(folder: io.Folder, name: Name, file: Verified) fails Refusal {
+  claim before io.Folder.save_new(_, path, contents, _, _) {
+    path == name and contents == file.contents
+  }
+
+  claim never uses files except [files.read, io.Folder.save_new, io.Folder.sync]
+
   loop {
     failure = {
       folder.save_new(name, file.contents)

@@ -28,6 +28,21 @@ pub type Table {
   older_endings: Map<u64, Reply> = Map(),
   void_through: u64 = 0,
 }
+  claim @running.size <= @limits.max_running
+
+  // A ticket that's used stays used, even once its ending is forgotten.
+  claim every method {
+    every number: u64 {
+      if (old self).is_used(number) { @is_used(number) }
+    }
+  }
+
+spec fn Table.is_used(self, number: u64) -> Bool {
+  @running.has(number)
+    or @endings.has(number)
+    or @older_endings.has(number)
+    or number <= @void_through
+}
 
 pub fn Table.new(limits: Limits = Limits {}) -> Table { Table { limits } }
 
@@ -47,6 +62,10 @@ pub fn Table.route(
   take request: Request,
 ) -> Action {
   claim never panics
+
+  // A ticket begins at most one transfer, and none after it was told that it had stopped.
+  claim if result is :start_task { is_fresh and not (old self).is_used(number) }
+  claim if result is :start_task | :answer(:stopped) { @is_used(number) }
 
   if edit @running.get(number) is some(transfer) {
     // What doesn't fit is lost, as on the network, and clients allow for that.

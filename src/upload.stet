@@ -1,6 +1,7 @@
 // The server's side of an upload.
 import cores
 import io
+import sha256
 import tasks
 import ./decoder { Decoder, Report }
 import ./fountain { FileSize, Manifest }
@@ -13,6 +14,14 @@ const packets_per_answer = 16
 
 // Collects packets until they determine the file, and returns the transfer's last reply.
 pub fn run(edit link: Link, folder: io.Folder, upload: Upload) -> Reply {
+  // What's saved has the length and checksum that the client declared.
+  claim before storage.save(_, _, file) {
+    file.contents.size == upload.length and sha256.sha256(file.contents) == upload.checksum
+  }
+
+  // An upload is confirmed only after it has been saved.
+  claim if succeeds and result is :stored(_) { storage.save returned _ }
+
   name = storage.parse_name(upload.name)
   length = FileSize.of(upload.length) else fail Refusal.too_large
   manifest = Manifest { length, checksum: upload.checksum }
