@@ -91,19 +91,16 @@ pub fn Rank.add(edit self, blocks: [Size]) -> Bool {
   @received = proof_only(@received + [blocks])
   seen = @groups.map(words => mix(words, blocks))
   group = seen.find_where(bits => bits != 0) else {
-    proof redundant_keeps_basis(@groups, @is_left, earlier, blocks)
     proof basis_decides(@groups, @is_left, @received)
     return false
   }
 
   bit = seen[group].trailing_zeros()
   prove has_bit(seen[group], bit)
-  prove is_unseen(before[group], earlier) and payload_of(before[group], blocks) != 0
   rule_out(edit @groups, seen, group, bit)
   proof ruling_out_keeps_basis(before, @groups, @is_left, earlier, blocks, group, bit)
   @is_left = proof_only(@is_left.with_item_at(group * group_size + bit, false))
   @missing -= 1
-  proof basis_decides(@groups, @is_left, @received)
   true
 }
 
@@ -111,11 +108,7 @@ fn mix(words: [u64], blocks: [Size]) -> u64 {
   claim result == payload_of(words, blocks)
 
   var mixed: u64 = 0
-  for at, block in blocks {
-    invariant mixed == payload_of(words, blocks[..at])
-
-    mixed ^= words[block]
-  }
+  for block in blocks { mixed ^= words[block] }
 
   mixed
 }
@@ -134,10 +127,6 @@ fn rule_out(edit groups: [List<u64>], seen: [u64], group: Size, bit: Bit) {
 
   ruled_out = blocks_with_bit(groups[group], bit)
   for at, bits in seen {
-    invariant every done in 0..at {
-      is_merge(groups[done], (old groups)[done], (old groups)[group], bit, seen[done])
-    }
-
     invariant every later in at..groups.size { groups[later] == (old groups)[later] }
 
     if bits != 0 { invert(edit groups[at], ruled_out, bits) }

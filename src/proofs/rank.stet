@@ -64,9 +64,10 @@ proof fn basis_decides(groups: [List<u64>], is_left: [Bool], packets: [List<Size
 
   if is_left.find(true) is some(block) {
     witness = groups[block / group_size]
-    prove is_unseen(witness, packets)
-    prove witness[block] == own_bit(block, block / group_size)
-    prove witness[block] != 0
+
+    // The group of an ambiguity that's left is a difference that isn't zero, and that no packet
+    // sees.
+    prove is_unseen(witness, packets) and witness[block] != 0
   }
 }
 
@@ -147,29 +148,6 @@ proof fn first_basis(groups: [List<u64>], is_left: [Bool]) {
   require has_shape(groups, is_left.size), every left in is_left { left }
   require keep_own_blocks(groups, is_left)
   claim is_basis(groups, is_left, [])
-
-  prove every group, words in groups {
-    every bit in 0..group_size {
-      every block, word in words { has_bit(word, bit) == (block == group * group_size + bit) }
-    }
-  } by {
-    own_bit_has_bit(block, group, bit)
-  }
-}
-
-proof fn redundant_keeps_basis(
-  groups: [List<u64>],
-  is_left: [Bool],
-  packets: [List<Size>],
-  blocks: List<Size>,
-) {
-  require is_basis(groups, is_left, packets)
-  require every words in groups { payload_of(words, blocks) == 0 }
-  claim is_basis(groups, is_left, packets + [blocks])
-
-  prove every difference: List<u64> {
-    if is_unseen(difference, packets + [blocks]) { is_unseen(difference, packets) }
-  }
 }
 
 proof fn merge_is_unseen(
@@ -215,19 +193,14 @@ proof fn one_fewer_is_left(
   bits = difference[own_block]
   merged =
     range_list(0, is_left.size).map(block => difference[block] ^ if_bit(source[block], bit, bits))
-  prove is_merge(merged, difference, source, bit, bits)
-  prove is_unseen(difference, packets)
-  prove payload_of(difference, blocks) == 0 by {
-    prove (packets + [blocks])[packets.size] == blocks
-  }
 
   merge_is_unseen(merged, difference, source, bit, bits, packets)
   prove is_zero_where(merged, is_left)
-  prove every word in merged { word == 0 }
   payload_of_zeros(merged, blocks)
   payload_is_linear(merged, difference, source, bit, bits, blocks)
+
+  // So the merge changed nothing, and the difference itself is zero.
   prove bits == 0
-  prove every block in 0..difference.size { difference[block] == merged[block] }
 }
 
 proof fn merge_lacks_bit(
@@ -242,10 +215,6 @@ proof fn merge_lacks_bit(
   require (lacks_bit(before, other) and not has_bit(bits, other))
     or (before == source and other == bit and has_bit(bits, bit))
   claim lacks_bit(after, other)
-
-  prove every block in 0..after.size { not has_bit(after[block], other) } by {
-    xor_has_bit(before[block], if_bit(source[block], bit, bits), other)
-  }
 }
 
 proof fn ruling_out_keeps_basis(
@@ -269,7 +238,6 @@ proof fn ruling_out_keeps_basis(
   source = before[group]
   own_block = group * group_size + bit
   if lacks_bit(source, bit) { payload_lacks_bit(source, bit, blocks) }
-  prove is_left.get(own_block) == true
   still_left = is_left.with_item_at(own_block, false)
 
   prove every block, word in source {
@@ -278,7 +246,6 @@ proof fn ruling_out_keeps_basis(
     own_bit_has_bit(block, group, bit)
   }
 
-  prove has_shape(after, still_left.size)
   prove keep_own_blocks(after, still_left)
 
   prove every at in 0..after.size { is_unseen(after[at], packets + [blocks]) } by {
@@ -293,7 +260,6 @@ proof fn ruling_out_keeps_basis(
       if still_left.get(at * group_size + other) != true { lacks_bit(after[at], other) }
     }
   } by {
-    if at != group or other != bit { payload_lacks_bit(before[at], other, blocks) }
     merge_lacks_bit(after[at], before[at], source, bit, payload_of(before[at], blocks), other)
   }
 
