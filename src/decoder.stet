@@ -10,8 +10,9 @@ pub data Report { blocks: BlockCount, extra: u64, eliminated: BlockCount }
 
 Report is Shown {
   fn text(self) -> Text {
-    peeled = "{@blocks - @eliminated} peeled, {@eliminated} by elimination"
-    "{@blocks.with_noun("block", "blocks")} ({peeled}), extra packets: {@extra}"
+    peeled = (@blocks - @eliminated).with_commas()
+    solved = "{peeled} peeled, {@eliminated.with_commas()} by elimination"
+    "{@blocks.with_noun("block", "blocks")} ({solved}), extra packets: {@extra}"
   }
 }
 

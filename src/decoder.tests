@@ -66,5 +66,5 @@ test "a file isn't released if only its start matches the manifest" {
   expect decoder_for(manifest, seed => source.packet(seed)).rebuild() is none
 }
 
-expect "{Report { blocks: 10, extra: 2, eliminated: 3 }}"
-  == "10 blocks (7 peeled, 3 by elimination), extra packets: 2"
+expect "{Report { blocks: 2000, extra: 2, eliminated: 3 }}"
+  == "2,000 blocks (1,997 peeled, 3 by elimination), extra packets: 2"

@@ -32,7 +32,7 @@ type Command =
 Command is cli.Cli
 
 data ServeOptions {
-  listen: net.Address,      // the UDP address to listen on
+  listen: net.Address,      // the UDP address to listen on (port 0 picks a free one)
   root: cli.File,           // the folder of files, which is made if it's missing
   max_rate: Rate = 10_000,  // the most packets a second that one download gets
 }
@@ -56,8 +56,10 @@ fn serve(options: ServeOptions) -> u8 {
   folder = io.Folder.open_or_create(options.root.path())
   _serving = serving.begin()
   socket = net.listen_udp(options.listen.host, options.listen.port)
+  bound = Datagrams.local_address(socket)?.endpoint() else panic("a UDP socket has an address")
+  Console.line("listening on {options.listen.line_with_port(bound.port)}")
+
   server = Server { socket, folder, max_rate: options.max_rate }
-  Console.line("listening on {options.listen}")
   was_told_to_stop = tasks.cancel_when(
     () => {
       server.run()

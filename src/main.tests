@@ -123,6 +123,19 @@ test "a download goes on at its rate while it's wanted, and ends after 30 silent
   })
 }
 
+test "a download is no faster than the server's own limit" {
+  with_server(() => {
+    kill()
+    start(server_arguments + ["--max-rate", "2"])
+    ann = Caller.new("ann")
+    since = checkpoint()
+    expect ann.ask(get_request("song", rate: 1000)) is some(:packet(_, _))
+    for _ in 0..10 { expect ann.listen() is some(:packet(_, _)) }
+
+    expect 5000 <= checkpoint().at - since.at <= 5200
+  })
+}
+
 test "only the plain files of the folder itself can be downloaded" {
   with_server(() => {
     for name in ["../secret", "/secret", "album/a", "album\\a", ".hidden", "..", "", "a\nb"] {

@@ -32,7 +32,7 @@ fn check_round_trip(name: Str, size: Size, rate: Int, port: net.Port) {
 }
 
 fn check_largest_file(port: net.Port) {
-  relay_port = net.Port(port + 1)
+  relay_port = settings.port("PORT") else panic("PORT isn't set")
   tasks.cancel_when(
     () => check_round_trip("largest", 16 << 20, 10_000, relay_port),
     () => relay.run(relay_port, port, 0.5),
@@ -63,19 +63,38 @@ fn check_datagram_speed(port: net.Port) {
   })
 }
 
+// The upload's task is stopped, and the server carries on.
+fn check_out_of_memory(port: net.Port) {
+  result = run_client("put other --from sent/largest", port)
+  if not result.error.contains("the server failed") { panic("running out wasn't reported") }
+  check_round_trip("small", 5000, 1000, port)
+}
+
+// Starts a server on any free port, and passes that port to `check`.
+fn with_server<E>(memory: Setting, check: fn(net.Port) fails E) {
+  options = exec.Start {
+    output: :pipe,
+    error: :inherit,
+    settings: [exec.EnvVar { name: "STET_MEMORY", value: memory }],
+  }
+
+  :started(server) = exec.start(command("serve --listen 127.0.0.1:0 --root files"), options)
+    else panic("the server didn't start")
+  greeting = Exec.stream(server, :output)?.next() else panic("the server didn't listen")
+  (_, digits) = greeting.trim().cut_last(':')
+  check(net.Port(digits?.to_int() else panic("the server didn't name its port")))
+  if exec.stop(server, :term, 10s) is not :exited(0) { panic("the server didn't stop cleanly") }
+}
+
 fn main() {
-  port = settings.port("PORT") else panic("PORT isn't set")
   io.make_folders("sent")
   io.make_folders("received")
-  serve = command("serve --listen 127.0.0.1:{port} --root files")
-  :started(server) = exec.start(serve, exec.Start { output: :pipe, error: :inherit })
-    else panic("the server didn't start")
-  if Exec.stream(server, :output)?.next() is none { panic("the server didn't start") }
+  with_server("500MB", port => {
+    check_datagram_speed(port)
+    check_largest_file(port)
+    check_refusals(port)
+    tasks.each_index(40, i => check_round_trip("file-{i}", 10_001 * i, 1000, port))
+  })
 
-  check_datagram_speed(port)
-  check_largest_file(port)
-  check_refusals(port)
-  tasks.each_index(40, i => check_round_trip("file-{i}", 10_001 * i, 1000, port))
-
-  if exec.stop(server, :term, 10s) is not :exited(0) { panic("the server didn't stop cleanly") }
+  with_server("30MB", check_out_of_memory)
 }
