@@ -13,3 +13,16 @@
 4. A file that the server has confirmed is on its disk, and no later upload changes it.
 5. My download gets fresh packets until I say stop, and once it has stopped it never starts again.
 6. Nobody can use the server to flood an address that didn't ask for anything, or to reach a file outside its folder.
+
+## Other rules
+- A name has 1 to 200 bytes, doesn't begin with a dot, and has no slash, backslash or ASCII control character. Subfolders and symbolic links aren't served.
+- The server runs 64 transfers at once, and 16 for one IPv4 address or IPv6 /64. The client waits its turn for up to 30 seconds.
+- A transfer can fall 1,024 datagrams behind. Any more are dropped as if the link had lost them, and don't count as having arrived.
+- An upload is refused if it would leave less than 64 MiB free on the disk when it begins.
+- An upload that's stopped, abandoned or cut off by a restart is forgotten, and a mismatch ends it.
+- If the server runs out of memory, some transfers fail, and the others go on.
+- A download is of the file as it was when the download began.
+- Only the server's own user can read the files that it saves. A crash during a save may leave a hidden file in the folder, which is never served.
+- The server logs each stored upload, with its count of extra packets.
+- The client gives up after 30 seconds without an answer. If the server restarts within that time, the client carries on, and a download keeps its packets unless the file has changed.
+- The client replaces the file at `--to`, but only with a whole, checked one. On Ctrl-C it tells the server to stop.

@@ -50,7 +50,7 @@ Send *get*, and repeat it several times a second to show that you're still there
 ## Uploading
 Send *put*, keep repeating it, and send packets with any seeds. Those that arrive before the first *put* are ignored. Each *put* and every 16th packet is answered with *progress*, which counts down only for a packet that isn't an exclusive-or of earlier ones. At zero the server rebuilds the file and checks it, and you can stop sending packets. It says *stored* once the file is on its disk, or else *refused*.
 
-If the server has the same file under that name, it answers *put* with *already stored*. To give up on an upload, send *stop*.
+If the server has the same file under that name, it answers *put* with *already stored*. To give up on an upload, send *stop*, which has no effect once the count has reached zero.
 
 ## The code
 A file is cut into `k` blocks of 1,024 bytes, and the last is filled up with zeros. A packet's payload is the exclusive-or of the blocks that its seed chooses, counted from 0. A file of no bytes has no blocks, so its payloads are all zeros.
