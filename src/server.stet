@@ -37,9 +37,32 @@ fn Server.next_job(self) -> tasks.Next<Job> {
   }
 }
 
-// Only a request is answered, so two servers can't be set to answer each other forever. And unless
-// its ticket is genuine, the answer is no longer than the request.
+// Only a request is answered, so two servers can't be set to answer each other forever.
 fn Server.handle_datagram(self, sender: net.Peer, datagram: [u8]) -> Job? {
+  // A request reaches the table only if its ticket is genuine for the sender's address and port.
+  claim before Transfers.route(number, _, _, _) {
+    last Tickets.is_genuine(checked, holder) returned true
+      and checked.number == number
+      and sender.endpoint() == holder
+  }
+
+  // A ticket is issued to the sender, and whatever is sent goes to the sender alone.
+  claim before Tickets.issue(to, _) { sender.endpoint() == to }
+  claim before Udp.reply(_, to, _) { to == sender }
+
+  // Unless its ticket is genuine, it gets no more bytes than were sent in its name.
+  claim Udp.reply.calls.size <= 1
+  claim before Udp.reply(_, _, bytes) {
+    bytes.size <= datagram.size or last Tickets.is_genuine returned true
+  }
+
+  // A transfer is for the sender too, and begins only if the table says so.
+  claim if result is some(job) {
+    job.client == sender
+      and last Transfers.route(number, _, _, _) returned :start_task
+      and number == job.ticket.number
+  }
+
   (ticket, request) = try wire.decode_request(datagram)
   endpoint = sender.endpoint() else panic("a UDP sender has an address")
   now = Clock.monotonic()

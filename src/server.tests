@@ -1,0 +1,64 @@
+// These tests call the real server from several simulated machines, each with its own address.
+import tasks
+import server/scenarios { TestHost, host, main_host }
+import ./main
+import ./scenes { file_of, server_arguments }
+import ./wire { Download }
+
+with scenarios
+
+fn with_server(scene: fn()) {
+  scenarios.run(
+    main.main,
+    settings: server_arguments.map(word => word[..]),
+    files: [("files/song", file_of(5000))],
+    scene,
+  )
+}
+
+fn get_song() -> Request { :get(Download { name: "song", rate: 1 }) }
+
+// A UDP port on another machine, which the test drives one datagram at a time.
+type Remote { machine: TestHost, socket: net.Socket }
+
+fn Remote.new(name: Str, port: net.Port) -> Remote {
+  machine = host(name)
+  Remote { machine, socket: machine.run_function(() => listen(port)) }
+}
+
+fn listen(port: net.Port) -> net.Socket {
+  net.listen_udp("0.0.0.0", port) catch e { panic("can't listen: {e}") }
+}
+
+fn Remote.ask(self, ticket: Ticket, request: Request) -> (Ticket, Reply)? {
+  _ = @machine.run_function(() => Udp.send(@socket, "server", 8090, request.encode(ticket)))
+  @listen()
+}
+
+fn Remote.listen(self) -> (Ticket, Reply)? {
+  var datagram = List<u8>()
+  _ = @machine.run_function(() => {
+    tasks.limit_waits(2s, () => Udp.receive(@socket, edit datagram, wire.max_datagram_size))
+  })
+
+  wire.decode_reply(datagram)
+}
+
+fn Remote.ticket(self) -> Ticket {
+  (ticket, :welcome) = @ask(wire.no_ticket, :hello) else panic("no welcome")
+  ticket
+}
+
+// The victim sends these itself, which is what the server sees when Eve forges its address.
+test "a ticket from another address or port can't aim a download at anyone, or stop one" {
+  with_server(() => {
+    eve = Remote.new("eve", 5000)
+    victim = if each(true, false) { Remote.new("victim", 5000) } else { Remote.new("eve", 5001) }
+    ticket = eve.ticket()
+    expect victim.ask(ticket, get_song()) == (ticket, :expired) and victim.listen() is none
+    expect eve.ask(ticket, get_song()) is some((_, :packet(_, _)))
+
+    expect victim.ask(ticket, :stop) == (ticket, :expired) and victim.listen() is none
+    expect eve.listen() is some((_, :packet(_, _))) and eve.listen() is some((_, :packet(_, _)))
+  })
+}
