@@ -46,6 +46,15 @@ fn Server.handle_datagram(self, sender: net.Peer, datagram: [u8]) -> Job? {
       and sender.endpoint() == holder
   }
 
+  // It's counted under the sender's own origin, and is fresh only if its ticket is.
+  claim before Transfers.route(number, is_fresh, origin, _) {
+    sender.endpoint() is some(from)
+      and origin == transfers.origin_of(from.address)
+      and last Tickets.is_fresh(checked, _) returned answer
+      and checked.number == number
+      and answer == is_fresh
+  }
+
   // A ticket is issued to the sender, and whatever is sent goes to the sender alone.
   claim before Tickets.issue(to, _) { sender.endpoint() == to }
   claim before Udp.reply(_, to, _) { to == sender }

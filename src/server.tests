@@ -62,3 +62,20 @@ test "a ticket from another address or port can't aim a download at anyone, or s
     expect eve.listen() is some((_, :packet(_, _))) and eve.listen() is some((_, :packet(_, _)))
   })
 }
+
+// Asks for the song from 17 ports of one machine at once. Returns the ports and how many got it.
+fn crowd(name: Str) -> (List<Remote>, Int) {
+  remotes = List.filled_by(17, i => Remote.new(name, net.Port(5000 + i)))
+  replies = tasks.map(remotes, remote => remote.ask(remote.ticket(), get_song()))
+  expect replies.all(reply => reply is some((_, :packet(_, _) | :refused(:busy))))
+  served = replies.count(reply => reply is some((_, :packet(_, _))))
+  (remotes, served)
+}
+
+test "each address gets its own 16 places, until the server has 64 transfers" {
+  with_server(() => {
+    crowds = ["ann", "bob", "cat", "dan"].map(name => crowd(name))
+    expect crowds.all(((_, served)) => served == 16)
+    expect crowd("eve").1 == 0
+  })
+}

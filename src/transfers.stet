@@ -29,6 +29,7 @@ pub type Table {
   void_through: u64 = 0,
 }
   claim @running.size <= @limits.max_running
+  claim every origin: Origin { @places_of(origin) <= @limits.max_per_origin }
 
   // A ticket that's used stays used, even once its ending is forgotten.
   claim every method {
@@ -42,6 +43,10 @@ spec fn Table.is_used(self, number: u64) -> Bool {
     or @endings.has(number)
     or @older_endings.has(number)
     or number <= @void_through
+}
+
+spec fn Table.places_of(self, origin: Origin) -> Int {
+  @running.values().count(transfer => transfer.origin == origin)
 }
 
 pub fn Table.new(limits: Limits = Limits {}) -> Table { Table { limits } }
@@ -66,6 +71,20 @@ pub fn Table.route(
   // A ticket begins at most one transfer, and none after it was told that it had stopped.
   claim if result is :start_task { is_fresh and not (old self).is_used(number) }
   claim if result is :start_task | :answer(:stopped) { @is_used(number) }
+
+  // Whatever other origins hold, a new transfer begins if its own has room and the table isn't
+  // full.
+  claim if is_fresh and not (old self).is_used(number) and old request is :get(_) | :put(_) {
+    (result is :start_task)
+      == (old @running.size < @limits.max_running
+        and (old self).places_of(origin) < @limits.max_per_origin)
+  }
+
+  // A transfer is charged to its own origin, and to no other.
+  claim every other: Origin {
+    @places_of(other)
+      == (old self).places_of(other) + Int(result is :start_task and other == origin)
+  }
 
   if edit @running.get(number) is some(transfer) {
     // What doesn't fit is lost, as on the network, and clients allow for that.
@@ -136,4 +155,13 @@ pub fn origin_of(address: addr.Addr) -> Origin {
     :v4(bits) => :v4(bits)
     :v6(network, _) => :v6(network, 0)
   }
+}
+
+// Two addresses share an origin only if they're the same, or are IPv6 addresses in the same /64.
+pub proof fn origins_are_apart(a: addr.Addr, b: addr.Addr) {
+  claim (origin_of(a) == origin_of(b))
+    == (a.unmapped() == b.unmapped()
+      or (a.unmapped() is :v6(a_network, _)
+        and b.unmapped() is :v6(b_network, _)
+        and a_network == b_network))
 }
