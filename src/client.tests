@@ -153,3 +153,44 @@ test "a client that's interrupted says stop" {
     expect process.wait_for_exit(5s) == 130
   })
 }
+
+// These are late replies to an earlier transfer from the same port, or forgeries.
+fn send_stray_replies() {
+  tulip = Source.new(copy "tulip".bytes)
+  replies: List<Reply> = [
+    :packet(tulip.manifest, tulip.packet(0)),
+    :stored(Report { blocks: 30, extra: 0, eliminated: 0 }),
+    :already_stored,
+    :refused(:not_found),
+    :expired,
+    :stopped,
+  ]
+
+  for ticket in [Ticket { ..fake_ticket, number: 9 }, Ticket { ..fake_ticket, seal: 9 }] {
+    for reply in replies { _ = exchange("fake", reply.encode(ticket), 1ms) }
+  }
+}
+
+test "the client ignores replies that carry another ticket, before and after its welcome" {
+  with_server(() => {
+    udp_listen_at("fake", 9001)
+    work = each("get song --to copy", "put song --from mine --rate 1")
+    process = start_command("{work} --server 127.0.0.1:9001")
+    expect wire.decode_request(exchange("fake", [], 1s)) == (wire.no_ticket, :hello)
+    send_stray_replies()
+
+    _ = next_request()
+    send_stray_replies()
+    _ = exchange("fake", Reply.welcome.encode(Ticket { number: 9, seal: 9 }), 1ms)
+    for _ in 0..40 {
+      expect wire.decode_request(exchange("fake", [], 1s)) is some((ticket, request))
+        and ticket == fake_ticket
+        and request is not :stop
+    }
+
+    expect process.exit_code() is none and read_file_bytes("copy") is none
+
+    _ = exchange("fake", Reply.refused(:failed).encode(fake_ticket), 1ms)
+    expect process.wait_for_exit(1s) == 1 and process.stderr().contains("the server failed")
+  })
+}

@@ -68,6 +68,16 @@ pub fn Session.send(self, request: Request) {
 // Returns the server's next reply, or none if there's none for a moment. After `:expired` it begins
 // a new transfer by itself, as it must if the server restarts.
 pub fn Session.receive(edit self, timeout: Duration = forever) -> Reply? fails Failure {
+  // It heeds only a reply that carries its own ticket, or a welcome while it has none.
+  claim before Session.note(_, reply) {
+    last Session.read returned some((ticket, sent))
+      and sent == reply
+      and (old @ticket == ticket or (old @ticket is none and reply is :welcome))
+  }
+
+  claim if succeeds and result is some(reply) { Session.note(reply: reply) called }
+  claim if Session.note never called { @ticket == old @ticket and @last_heard == old @last_heard }
+
   if tasks.is_canceled() { fail :interrupted }
   now = Clock.monotonic()
   if now - @last_heard >= max_silence {
