@@ -9,6 +9,10 @@ import ./wire { Download, Rate, Reply }
 // Sends packets until the client says stop, and returns the transfer's last reply. The file is read
 // once, so every packet is of the same version.
 pub fn run(edit link: Link, folder: io.Folder, download: Download, max_rate: Rate) -> Reply {
+  // It reads only the file that was asked for, and only once.
+  claim before io.Folder.read(_, path, _) { path == download.name }
+  claim io.Folder.read.calls.size <= 1
+
   contents = storage.read(folder, storage.parse_name(download.name))
   var spout = Spout.new(Source.new(contents), min(download.rate, max_rate))
   loop {

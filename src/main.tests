@@ -262,6 +262,45 @@ test "an upload never replaces a file, or leaves the folder" {
   })
 }
 
+test "each name is saved and served exactly as it was given, whatever other names hold" {
+  with_server(() => {
+    names: List<Text> = [
+      "poem",
+      "Poem",
+      " poem",
+      "poem ",
+      "poem.",
+      "po%65m",
+      "poëm",
+      "p".repeat(200),
+    ]
+    for name in names {
+      expect upload(Caller.new("ann"), name, text_source(name)) is some(:stored(_))
+    }
+
+    for name in names {
+      source = text_source(name)
+      expect read_file("files/{name}") == name
+      expect upload(Caller.new("ann"), name, source) == :already_stored
+      expect Caller.new(name).ask(get_request(name)) is some(:packet(manifest, _))
+        and manifest == source.manifest
+    }
+
+    expect upload(Caller.new("ann"), "Song", Source.new(song())) is some(:stored(_))
+  })
+}
+
+test "a file isn't already stored under another length, or if it can't be made durable" {
+  with_server(() => {
+    source = Source.new(song())
+    longer = Manifest { ..source.manifest, length: 5001 }
+    expect upload(Caller.new("ann"), "song", source, longer) == :refused(:name_taken)
+
+    set_disk_fault(:error)
+    expect upload(Caller.new("ann"), "song", source) == :refused(:failed)
+  })
+}
+
 test "an upload that's too large is refused before any packet is sent" {
   with_server(() => {
     put = Request.put(Upload { name: "film", length: (16 << 20) + 1, checksum: [0; 32] })

@@ -17,8 +17,25 @@ unique type Job { client: net.Peer, ticket: Ticket, request: Request } cleanup a
 
 fn abort(ticket: Ticket) { Transfers.end(ticket.number, :refused(:failed)) }
 
+spec fn is_one_name(path: [u8]) -> Bool {
+  path.size > 0
+    and path != "."
+    and path != ".."
+    and every byte in path { byte is not '/' | '\\' | 0 }
+}
+
 // Returns once it's canceled or the socket fails.
 pub fn Server.run(self) {
+  // Whatever clients send, it only reads and adds files that are directly inside a folder.
+  claim never uses files except [
+    io.Folder.read,
+    io.Folder.save_new,
+    io.Folder.sync,
+    Disk.free_space,
+  ]
+  claim before io.Folder.read(_, path, _) { is_one_name(path) }
+  claim before io.Folder.save_new(_, path, _, _, _) { is_one_name(path) }
+
   with Tickets = Issuer.new(), Transfers = Table.new() {
     tasks.workers<Job>(limits: tasks.request_limits, () => @next_job(), job => @run_job(job))
   }

@@ -36,9 +36,22 @@ pub fn read(folder: io.Folder, name: Name) -> List<u8> fails Refusal {
   }
 }
 
+// A file with this length and checksum has been read under this name.
+pub spec fn was_found(name: Str, length: Int, checksum: [u8; 32]) -> Bool {
+  any io.Folder.read(_, path, _) returned contents {
+    path == name and contents.size == length and sha256.sha256(contents) == checksum
+  }
+}
+
 // Returns true if this very file is safely on the disk under the name, and false if the name is
 // free.
 pub fn holds(folder: io.Folder, name: Name, manifest: Manifest) -> Bool fails Refusal {
+  claim if succeeds and result {
+    was_found(name, manifest.length, manifest.checksum)
+      and (any io.Folder.sync(_, path) returned _ { path == name })
+      and (any io.Folder.sync(_, path) returned _ { path.is_empty() })
+  }
+
   contents = folder.read(name, manifest.length) catch e {
     match e.reason {
       :missing => return false
@@ -66,8 +79,12 @@ pub fn check_room(folder: io.Folder, length: Size) fails Refusal {
 
 // Returns once the file is safely on the disk. It never replaces another.
 pub fn save(folder: io.Folder, name: Name, file: Verified) fails Refusal {
-  claim before io.Folder.save_new(_, path, contents, _, _) {
-    path == name and contents == file.contents
+  claim before io.Folder.save_new(_, path, contents, _, is_durable) {
+    path == name and contents == file.contents and is_durable
+  }
+
+  claim if succeeds {
+    io.Folder.save_new returned _ or holds(name: name, manifest: file.manifest) returned true
   }
 
   claim never uses files except [files.read, io.Folder.save_new, io.Folder.sync]

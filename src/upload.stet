@@ -14,13 +14,25 @@ const packets_per_answer = 16
 
 // Collects packets until they determine the file, and returns the transfer's last reply.
 pub fn run(edit link: Link, folder: io.Folder, upload: Upload) -> Reply {
-  // What's saved has the length and checksum that the client declared.
-  claim before storage.save(_, _, file) {
-    file.contents.size == upload.length and sha256.sha256(file.contents) == upload.checksum
+  // What's saved has the name, length and checksum that the client declared.
+  claim before storage.save(_, name, file) {
+    name == upload.name
+      and file.contents.size == upload.length
+      and sha256.sha256(file.contents) == upload.checksum
   }
 
   // An upload is confirmed only after it has been saved.
   claim if succeeds and result is :stored(_) { storage.save returned _ }
+
+  // It's already stored only if the file of that name has that length and checksum.
+  claim if succeeds and result is :already_stored {
+    any storage.holds(_, name, held) returned is_held {
+      is_held
+        and name == upload.name
+        and held.length == upload.length
+        and held.checksum == upload.checksum
+    }
+  }
 
   name = storage.parse_name(upload.name)
   length = FileSize.of(upload.length) else fail Refusal.too_large
