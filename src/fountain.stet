@@ -18,6 +18,22 @@ pub data Packet { seed: u64, payload: Block }
 
 pub fn Manifest.block_count(self) -> BlockCount { @length.ceil_div(block_size) }
 
+pub spec fn Manifest.describes(self, contents: [u8]) -> Bool {
+  contents.size == @length and sha256.sha256(contents) == @checksum
+}
+
+// One byte of the exclusive-or of these blocks of a file, which has zeros past its end.
+pub spec fn mixed_byte(contents: [u8], blocks: [Size], at: Int) -> u8 {
+  last = blocks.last() else return 0
+  mixed_byte(contents, blocks[..blocks.size - 1], at)
+    ^ (contents.get(last * block_size + at) else 0)
+}
+
+pub spec fn is_mix(payload: [u8], contents: [u8], blocks: [Size]) -> Bool {
+  payload.size == block_size
+    and every at, byte in payload { byte == mixed_byte(contents, blocks, at) }
+}
+
 // ## Choosing blocks
 
 // SplitMix64, which takes only a few lines in any language that a client might be written in.
@@ -50,6 +66,7 @@ fn Dice.roll_pick_count(edit self) -> Int {
 // Returns the blocks that a seed mixes. One that's picked twice is only used once.
 pub fn blocks_of(seed: u64, block_count: BlockCount) -> List<Size> {
   claim every block in result { block < block_count }
+  claim result.all_distinct(block => block)
 
   var dice = Dice { state: seed }, blocks = List<Size>()
   for _ in 0..min(dice.roll_pick_count(), block_count) {
@@ -63,9 +80,15 @@ pub fn blocks_of(seed: u64, block_count: BlockCount) -> List<Size> {
 
 // A file that's ready to be sent. Its last block is filled up with zeros.
 pub type Source { pub readonly manifest: Manifest, padded: List<u8> }
+  claim @padded.size == @manifest.block_count() * block_size
+  claim every at in @manifest.length..@padded.size { @padded[at] == 0 }
+  claim @manifest.describes(@padded[..@manifest.length])
+
+pub spec fn Source.contents(self) -> [u8] { @padded[..@manifest.length] }
 
 pub fn Source.new(take contents: List<u8>) -> Source {
   require contents.size <= max_file_size
+  claim result.contents() == old contents and result.manifest.describes(old contents)
 
   manifest = Manifest { length: contents.size, checksum: sha256.sha256(contents) }
   contents.grow_to(manifest.block_count() * block_size, 0)
@@ -74,9 +97,13 @@ pub fn Source.new(take contents: List<u8>) -> Source {
 
 pub fn Source.packet(self, seed: u64) -> Packet {
   claim result.seed == seed
+  claim is_mix(result.payload, @contents(), blocks_of(seed, @manifest.block_count()))
 
   var payload = List.filled(block_size, u8(0))
-  for block in blocks_of(seed, @manifest.block_count()) {
+  blocks = blocks_of(seed, @manifest.block_count())
+  for done, block in blocks {
+    invariant is_mix(payload, @contents(), blocks[..done])
+
     xor_into(edit payload, @padded[block * block_size..(block + 1) * block_size])
   }
 
@@ -85,6 +112,7 @@ pub fn Source.packet(self, seed: u64) -> Packet {
 
 pub simd fn xor_into(edit target: [u8], other: [u8]) {
   require target.size == other.size
+  claim every at in 0..target.size { target[at] == (old target)[at] ^ other[at] }
 
   for at in 0..target.size { target[at] ^= other[at] }
 }
