@@ -26,6 +26,8 @@ pub type Decoder {
   // It keeps one packet for each step of progress, and so has one for each block at the end.
   claim @rank.block_count == @manifest.block_count()
   claim @useful.size + @rank.missing == @rank.block_count
+  claim solver.mixes_of(@useful) == @rank.useful
+    and solver.are_well_formed(@useful, @rank.block_count)
 
 // Which blocks each packet so far has mixed.
 pub spec fn Decoder.received(self) -> List<List<Size>> { @rank.received }

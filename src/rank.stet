@@ -38,17 +38,20 @@ pub type Rank {
   pub readonly block_count: BlockCount,
   pub readonly missing: BlockCount,  // How many more useful packets it takes.
   pub readonly received: ProofOnly<List<List<Size>>>,
+  pub readonly useful: ProofOnly<List<List<Size>>>,  // Those that were progress.
   groups: List<List<u64>>,
   is_left: ProofOnly<List<Bool>>,  // For each ambiguity.
 }
   // Nothing is missing exactly when the packets so far determine every block.
   claim (@missing == 0) == determine_file(@received, @block_count)
+  // The useful ones then do so by themselves.
+  claim if @missing == 0 { determine_file(@useful, @block_count) }
   claim @is_left.size == @block_count and @missing == @is_left.count(left => left)
-  claim is_basis(@groups, @is_left, @received)
+  claim is_basis(@groups, @is_left, @received) and is_basis(@groups, @is_left, @useful)
 
 pub fn Rank.new(block_count: BlockCount) -> Rank {
   claim result.block_count == block_count and result.missing == block_count
-  claim result.received.size == 0
+  claim result.received.size == 0 and result.useful.size == 0
 
   groups = List.filled_by(block_count.ceil_div(group_size), group => {
     List.filled_by(block_count, block => own_bit(block, group))
@@ -61,6 +64,7 @@ pub fn Rank.new(block_count: BlockCount) -> Rank {
     block_count,
     missing: block_count,
     received: proof_only([]),
+    useful: proof_only([]),
     groups,
     is_left: proof_only(is_left),
   }
@@ -75,6 +79,7 @@ pub fn Rank.add(edit self, blocks: [Size]) -> Bool {
   require every block in blocks { block < @block_count }
   claim @received == old @received + [blocks] and @block_count == old @block_count
   claim @missing == old @missing - Int(result)
+  claim @useful == if result { old @useful + [blocks] } else { old @useful }
 
   // A packet is progress only if it tells apart two files that the earlier ones couldn't.
   claim if result {
@@ -99,6 +104,8 @@ pub fn Rank.add(edit self, blocks: [Size]) -> Bool {
   prove has_bit(seen[group], bit)
   rule_out(edit @groups, seen, group, bit)
   proof ruling_out_keeps_basis(before, @groups, @is_left, earlier, blocks, group, bit)
+  proof ruling_out_keeps_basis(before, @groups, @is_left, @useful, blocks, group, bit)
+  @useful = proof_only(@useful + [blocks])
   @is_left = proof_only(@is_left.with_item_at(group * group_size + bit, false))
   @missing -= 1
   true

@@ -4,6 +4,9 @@
 // leaves more with only one. When none is left, peeling is stuck. A block is then *set aside* and
 // treated as known, so that peeling can go on, and only the blocks that were set aside need
 // Gaussian elimination. That's known as inactivation decoding.
+part proofs/plan
+
+import ./rank
 import ./fountain { Block, block_size, xor_into }
 
 // The payload is the exclusive-or of the blocks, which are all different.
@@ -12,8 +15,28 @@ pub data Equation { blocks: List<Size>, payload: Block }
 // `eliminated` is how many of the blocks needed elimination.
 pub data Solution { padded: List<u8>, eliminated: Size }
 
-// There has to be one equation for each block, and none may be redundant.
+pub spec fn mixes_of(equations: [Equation]) -> [List<Size>] {
+  equations.map(equation => equation.blocks)
+}
+
+// Each equation mixes blocks of the file, and none of them twice.
+pub spec fn are_well_formed(equations: [Equation], block_count: Int) -> Bool {
+  every equation in equations {
+    equation.blocks.all_distinct(block => block)
+      and every block in equation.blocks { block < block_count }
+  }
+}
+
+// There's one equation for each block, and they determine the file.
+pub spec fn are_solvable(equations: [Equation]) -> Bool {
+  equations.size <= fountain.max_blocks
+    and are_well_formed(equations, equations.size)
+    and rank.determine_file(mixes_of(equations), equations.size)
+}
+
 pub fn solve(equations: [Equation]) -> Solution {
+  proved require are_solvable(equations)
+
   plan = make_plan(equations)
   var values = List.filled(equations.size, List.filled(block_size, u8(0)))
   for at, value in solve_set_aside(equations, plan) { values[plan.set_aside[at]] = value }
@@ -35,11 +58,36 @@ type Planner {
   is_known: List<Bool>,
   ready: List<Size>,  // Equations whose count has come down to one.
 }
+  claim @mixed_in.size == @is_known.size and @unknown_counts.size == @is_known.size
+  claim every equation in @ready {
+    equation < @unknown_counts.size and @unknown_counts[equation] <= 1
+  }
 
 fn Planner.new(equations: [Equation]) -> Planner {
+  proved require are_well_formed(equations, equations.size)
+  claim never panics
+  claim lists_equations(result.mixed_in, equations, equations.size)
+  claim counts_unknowns(result.unknown_counts, equations, result.is_known)
+  claim every is_known in result.is_known { not is_known }
+
   var mixed_in = List.filled(equations.size, List<Size>()), ready = List<Size>()
   for at, equation in equations {
-    for block in equation.blocks { mixed_in[block].push(at) }
+    invariant lists_equations(mixed_in, equations, at)
+    invariant every earlier in ready { earlier < at and equations[earlier].blocks.size == 1 }
+
+    for done, block in equation.blocks {
+      invariant mixed_in.size == equations.size
+      invariant every other, list in mixed_in {
+        every listed: Size {
+          list.count_of(listed) == Int(
+            (listed < at and equations[listed].blocks.has(other))
+              or (listed == at and equation.blocks[..done].has(other))
+          )
+        }
+      }
+
+      mixed_in[block].push(at)
+    }
 
     if equation.blocks.size == 1 { ready.push(at) }
   }
@@ -53,13 +101,29 @@ fn Planner.new(equations: [Equation]) -> Planner {
 }
 
 fn make_plan(equations: [Equation]) -> Plan {
+  proved require are_solvable(equations)
+  claim never panics
+  claim terminates
+  claim is_plan(result, equations)
+
   var planner = Planner.new(equations), plan = Plan { steps: [], set_aside: [] }
-  for _ in 0..equations.size {
+  for done in 0..equations.size {
+    invariant lists_equations(planner.mixed_in, equations, equations.size)
+    invariant counts_unknowns(planner.unknown_counts, equations, planner.is_known)
+    invariant is_plan_for(planner.is_known, plan.steps, plan.set_aside, equations)
+    invariant planner.is_known.count(is_known => is_known) == done
+    invariant plan.steps.size + plan.set_aside.size == done
+
+    spec is_known = planner.is_known
     if planner.next_step(equations) is some(step) {
+      proof step_extends_plan(is_known, plan.steps, plan.set_aside, equations, step)
+      proof one_fewer_is_unknown(equations, is_known, step.block)
       plan.steps.push(step)
       planner.mark_known(step.block)
     } else {
       block = planner.block_to_set_aside(equations)
+      proof set_aside_extends_plan(is_known, plan.steps, plan.set_aside, equations, block)
+      proof one_fewer_is_unknown(equations, is_known, block)
       plan.set_aside.push(block)
       planner.mark_known(block)
     }
@@ -70,11 +134,21 @@ fn make_plan(equations: [Equation]) -> Plan {
 
 // Returns none if peeling is stuck.
 fn Planner.next_step(edit self, equations: [Equation]) -> Step? {
+  proved require are_well_formed(equations, equations.size)
+  proved require counts_unknowns(@unknown_counts, equations, @is_known)
+  claim never panics
+  claim terminates
+  claim @mixed_in == old @mixed_in
+    and @unknown_counts == old @unknown_counts
+    and @is_known == old @is_known
+  claim if result is some(step) { can_peel(step, equations, @is_known) }
+
   loop {
     equation = try @ready.pop()
 
     // Another equation may have solved its last block meanwhile.
     if equations[equation].blocks.first_where(block => not @is_known[block]) is some(block) {
+      proof only_unknown(equations[equation].blocks, @is_known, block)
       return Step { equation, block }
     }
   }
@@ -82,14 +156,35 @@ fn Planner.next_step(edit self, equations: [Equation]) -> Step? {
 
 // Chooses the most widely mixed block of the equation that's closest to being peeled.
 fn Planner.block_to_set_aside(self, equations: [Equation]) -> Size {
+  proved require are_solvable(equations), @is_known.has(false)
+  proved require counts_unknowns(@unknown_counts, equations, @is_known)
+  claim never panics
+  claim @is_known.get(result) == false
+
+  proof some_equation_is_unsolved(equations, @is_known)
   closest = @unknown_counts.find_min_by(count => (count == 0, count)) else panic("no equations")
   unknown = equations[closest].blocks.filter(block => not @is_known[block])
   unknown.max_by(block => @mixed_in[block].size) else panic("a block is in no equation")
 }
 
 fn Planner.mark_known(edit self, block: Size) {
+  proved require block < @is_known.size
+  proved require every equation: Size {
+    @mixed_in[block].count_of(equation) <= (@unknown_counts.get(equation) else 0)
+  }
+
+  claim never panics
+  claim @mixed_in == old @mixed_in and @is_known == (old @is_known).with_item_at(block, true)
+  claim every equation, count in @unknown_counts {
+    count == (old @unknown_counts)[equation] - @mixed_in[block].count_of(equation)
+  }
+
   @is_known[block] = true
-  for equation in @mixed_in[block] {
+  for done, equation in @mixed_in[block] {
+    invariant every other, count in @unknown_counts {
+      count == (old @unknown_counts)[other] - @mixed_in[block][..done].count_of(other)
+    }
+
     @unknown_counts[equation] -= 1
     if @unknown_counts[equation] == 1 { @ready.push(equation) }
   }
