@@ -4,7 +4,7 @@
 // leaves more with only one. When none is left, peeling is stuck. A block is then *set aside* and
 // treated as known, so that peeling can go on, and only the blocks that were set aside need
 // Gaussian elimination. That's known as inactivation decoding.
-part proofs/plan
+part proofs/plan, proofs/peel
 
 import ./rank
 import ./fountain { Block, block_size, xor_into }
@@ -39,7 +39,12 @@ pub fn solve(equations: [Equation]) -> Solution {
 
   plan = make_plan(equations)
   var values = List.filled(equations.size, List.filled(block_size, u8(0)))
-  for at, value in solve_set_aside(equations, plan) { values[plan.set_aside[at]] = value }
+  for at, value in solve_set_aside(equations, plan) {
+    invariant are_rows(values, block_size)
+    invariant every step in plan.steps { is_blank(values[step.block]) }
+
+    values[plan.set_aside[at]] = value
+  }
 
   peel(edit values, equations, plan.steps)
   Solution { padded: values.flatten(), eliminated: plan.set_aside.size }
@@ -194,16 +199,49 @@ fn Planner.mark_known(edit self, block: Size) {
 
 // Fills in the value of each step's block, which has to be all zeros until then.
 fn peel(edit values: [List<u8>], equations: [Equation], steps: [Step]) {
-  for step in steps {
+  proved require values.size == equations.size, are_well_formed(equations, equations.size)
+  proved require are_rows(values, width_of(values)), are_in_order(steps, equations)
+  proved require every step in steps { is_blank(values[step.block]) }
+  claim never panics
+  claim are_rows(values, width_of(old values))
+  claim every block, row in values { is_peeled(block, steps) or row == (old values)[block] }
+  claim keep_steps(values, equations, steps)
+
+  for done, step in steps {
+    invariant are_rows(values, width_of(old values))
+    invariant every block, row in values {
+      is_peeled(block, steps[..done]) or row == (old values)[block]
+    }
+
+    invariant keep_steps(values, equations, steps[..done])
+
+    spec before = values
+    prove not is_peeled(step.block, steps[..done])
     values[step.block] = remainder(equations[step.equation], values)
+    proof step_is_kept(before, values[step.block], equations, steps, done)
   }
 }
 
 // Returns what's left of a payload once its blocks' values are taken out.
 fn remainder(equation: Equation, values: [List<u8>]) -> List<u8> {
+  proved require values.size > 0, are_rows(values, width_of(values))
+  proved require every block in equation.blocks { block < values.size }
+  claim never panics
+  claim result.size == width_of(values)
+    and is_remainder(result, equation.payload, equation.blocks, values)
+
   var row = copy equation.payload[..]
   row.grow_to(values[0].size, 0)
-  for block in equation.blocks { xor_into(edit row, values[block]) }
+  proof payload_is_remainder(row, equation.payload, values)
+  for done, block in equation.blocks {
+    invariant row.size == width_of(values)
+    invariant is_remainder(row, equation.payload, equation.blocks[..done], values)
+
+    spec before = row
+    xor_into(edit row, values[block])
+    proof block_is_taken_out(row, before, equation.payload, equation.blocks[..done], block, values)
+    prove equation.blocks[..done + 1] == equation.blocks[..done] + [block]
+  }
 
   row
 }
@@ -212,6 +250,9 @@ fn remainder(equation: Equation, values: [List<u8>]) -> List<u8> {
 // bit for each of them, which says whether it's still mixed in. The equations that peeling didn't
 // use then mix only those, and there are just enough.
 fn solve_set_aside(equations: [Equation], plan: Plan) -> List<List<u8>> {
+  proved require are_solvable(equations), is_plan(plan, equations)
+  claim are_rows(result, block_size)
+
   row_size = block_size + plan.set_aside.size.ceil_div(8)
   var values = List.filled(equations.size, List.filled(row_size, u8(0)))
   for unknown, block in plan.set_aside { values[block][byte_of(unknown)] = bit_of(unknown) }
