@@ -4,7 +4,7 @@
 // leaves more with only one. When none is left, peeling is stuck. A block is then *set aside* and
 // treated as known, so that peeling can go on, and only the blocks that were set aside need
 // Gaussian elimination. That's known as inactivation decoding.
-part proofs/plan, proofs/peel
+part proofs/plan, proofs/peel, proofs/eliminate
 
 import ./rank
 import ./fountain { Block, block_size, xor_into }
@@ -251,40 +251,100 @@ fn remainder(equation: Equation, values: [List<u8>]) -> List<u8> {
 // use then mix only those, and there are just enough.
 fn solve_set_aside(equations: [Equation], plan: Plan) -> List<List<u8>> {
   proved require are_solvable(equations), is_plan(plan, equations)
-  claim are_rows(result, block_size)
+  claim never panics
+  claim result.size == plan.set_aside.size and are_rows(result, block_size)
+  claim solve_blocks(result, plan.set_aside, equations)
 
   row_size = block_size + plan.set_aside.size.ceil_div(8)
   var values = List.filled(equations.size, List.filled(row_size, u8(0)))
-  for unknown, block in plan.set_aside { values[block][byte_of(unknown)] = bit_of(unknown) }
+  for unknown, block in plan.set_aside {
+    invariant are_rows(values, row_size) and are_unknowns(values, plan.set_aside[..unknown])
+    invariant every other, row in values { plan.set_aside[..unknown].has(other) or is_blank(row) }
 
-  peel(edit values, equations, plan.steps)
-
-  used = Set.of(plan.steps.map(step => step.equation))
-  var rows = List<List<u8>>()
-  for at, equation in equations {
-    if not used.has(at) { rows.push(remainder(equation, values)) }
+    values[block][byte_of(unknown)] = bit_of(unknown)
+    prove is_unknown(values[block], unknown)
   }
 
+  peel(edit values, equations, plan.steps)
+  prove are_unknowns(values, plan.set_aside)
+
+  var rows = unused_remainders(equations, plan.steps, values)
+  proof remainders_are_independent(rows, values, equations, plan)
+  spec remainders = rows
   eliminate(edit rows)
+  proof reduced_rows_solve(rows, remainders, values, equations, plan)
   rows.map(row => copy row[..block_size])
+}
+
+fn unused_remainders(equations: [Equation], steps: [Step], values: [List<u8>]) -> List<List<u8>> {
+  proved require values.size == equations.size, are_solvable(equations)
+  proved require are_rows(values, width_of(values)), are_in_order(steps, equations)
+  proved require keep_steps(values, equations, steps)
+  claim never panics
+  claim result.size == equations.size - steps.size and are_rows(result, width_of(values))
+  claim stand_for(result, equations, values)
+
+  proof steps_are_distinct(steps, equations)
+  used = Set.of(steps.map(step => step.equation))
+  var rows = List<List<u8>>()
+  for at, equation in equations {
+    invariant rows.size == at - used_before(at, steps) and are_rows(rows, width_of(values))
+    invariant stand_for(rows, equations[..at], values)
+
+    spec before = rows
+    proof used_at_most_once(at, steps)
+    if not used.has(at) {
+      rows.push(remainder(equation, values))
+      proof remainder_stands_for(before, rows[before.size], equations, at, values)
+    } else {
+      proof step_needs_no_row(rows, equations, at, values, steps)
+    }
+  }
+
+  rows
 }
 
 fn byte_of(unknown: Size) -> Int { block_size + unknown / 8 }
 
 fn bit_of(unknown: Size) -> u8 { u8(1) << (unknown % 8) }
 
-fn has_unknown(row: [u8], unknown: Size) -> Bool { (row[byte_of(unknown)] & bit_of(unknown)) != 0 }
+fn has_unknown(row: [u8], unknown: Size) -> Bool {
+  claim result == mixes_unknown(row, unknown)
+
+  (row[byte_of(unknown)] & bit_of(unknown)) != 0
+}
 
 // Gauss-Jordan elimination. It leaves each row with only the unknown of the same number.
 fn eliminate(edit rows: [List<u8>]) {
+  proved require are_rows(rows, width_of(rows)),
+    width_of(rows) >= block_size + rows.size.ceil_div(8)
+  proved require rows.size <= fountain.max_blocks, are_independent(rows)
+  claim never panics
+  claim are_rows(rows, width_of(old rows))
+    and is_reduced(rows, rows.size)
+    and are_equivalent(rows, old rows)
+
   for unknown in 0..rows.size {
+    invariant are_rows(rows, width_of(old rows))
+      and is_reduced(rows, unknown)
+      and are_equivalent(rows, old rows)
+
+    proof pivot_exists(rows, old rows, unknown)
     offset = rows[unknown..].find_where(row => has_unknown(row, unknown))
       else panic("an equation is redundant")
+    spec unswapped = rows
     rows.swap(unknown, unknown + offset)
+    proof swap_is_harmless(rows, unswapped, old rows, unknown, unknown + offset)
 
+    spec before = rows
     pivot = copy rows[unknown]
     for at in 0..rows.size {
+      invariant are_rows(rows, width_of(old rows)) and are_cleared(rows, before, unknown, at)
+
       if at != unknown and has_unknown(rows[at], unknown) { xor_into(edit rows[at], pivot) }
     }
+
+    proof clearing_reduces(rows, before, unknown)
+    proof clearing_is_harmless(rows, before, old rows, unknown)
   }
 }

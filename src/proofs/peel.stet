@@ -222,3 +222,42 @@ proof fn step_is_kept(
     }
   }
 }
+
+proof fn others_come_earlier(equations: [Equation], plan: Plan, at: Size, other: Size) {
+  require are_well_formed(equations, equations.size), is_plan(plan, equations), at < plan.steps.size
+  require equations[plan.steps[at].equation].blocks.has(other), other != plan.steps[at].block
+  claim plan.set_aside.has(other) or any earlier in 0..at { plan.steps[earlier].block == other }
+}
+
+proof fn last_block_is_decided(a: [u64], b: [u64], blocks: [Size], block: Size) {
+  require blocks.all_distinct(other => other), blocks.has(block), block < a.size, b.size == a.size
+  require every other in blocks { other == block or a.get(other) == b.get(other) }
+  require rank.payload_of(a, blocks) == rank.payload_of(b, blocks)
+  claim a[block] == b[block]
+
+  payloads_differ_by_one(a, b, blocks, block)
+}
+
+// The blocks that were set aside decide all the others, a step at a time.
+proof fn peeling_is_unique(a: [u64], b: [u64], equations: [Equation], plan: Plan, lane: Int) {
+  require are_well_formed(equations, equations.size), is_plan(plan, equations)
+  require a.size == equations.size, b.size == equations.size
+  require every block in plan.set_aside { a[block] == b[block] }
+  require every step in plan.steps {
+    keeps(a, equations[step.equation], lane) and keeps(b, equations[step.equation], lane)
+  }
+
+  claim a == b
+
+  prove every at in 0..plan.steps.size { a[plan.steps[at].block] == b[plan.steps[at].block] } by {
+    step = plan.steps[at]
+    blocks = equations[step.equation].blocks
+    prove every other in blocks {
+      if other != step.block { a.get(other) == b.get(other) }
+    } by {
+      others_come_earlier(equations, plan, at, other)
+    }
+
+    last_block_is_decided(a, b, blocks, step.block)
+  }
+}
