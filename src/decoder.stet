@@ -1,4 +1,6 @@
 // Collects the packets of one file until they determine it, and then rebuilds and checks it.
+part proofs/decoder
+
 import ./fountain { BlockCount, Manifest, Packet }
 import ./rank { Rank }
 import ./solver { Equation }
@@ -22,10 +24,13 @@ pub type Decoder {
   rank: Rank,
   useful: List<Equation> = [],
   extra: u64 = 0,
+  pub readonly given: ProofOnly<List<Equation>> = proof_only([]),  // Every packet so far.
 }
   // It keeps one packet for each step of progress, and so has one for each block at the end.
   claim @rank.block_count == @manifest.block_count()
   claim @useful.size + @rank.missing == @rank.block_count
+  claim @useful.size + @extra == @given.size and solver.mixes_of(@given) == @rank.received
+  claim every equation in @useful { @given.has(equation) }
   claim solver.mixes_of(@useful) == @rank.useful
     and solver.are_well_formed(@useful, @rank.block_count)
 
@@ -33,7 +38,7 @@ pub type Decoder {
 pub spec fn Decoder.received(self) -> List<List<Size>> { @rank.received }
 
 pub fn Decoder.new(manifest: Manifest) -> Decoder {
-  claim result.manifest == manifest and result.received().size == 0
+  claim result.manifest == manifest and result.received().size == 0 and result.given.size == 0
 
   Decoder { manifest, rank: Rank.new(manifest.block_count()) }
 }
@@ -48,11 +53,13 @@ pub fn Decoder.missing(self) -> BlockCount {
 pub fn Decoder.add(edit self, take packet: Packet) {
   spec mixed = fountain.blocks_of(old packet.seed, old @manifest.block_count())
   claim @received() == old @received() + [mixed] and @manifest == old @manifest
+  claim @given == old @given + [Equation { blocks: mixed, payload: old packet.payload }]
 
   // A duplicate is never progress.
   claim if (old @received()).has(mixed) { @missing() == old @missing() }
 
   blocks = fountain.blocks_of(packet.seed, @rank.block_count)
+  @given = proof_only(@given + [Equation { blocks, payload: packet.payload }])
   if @rank.add(blocks) {
     @useful.push(Equation { blocks, payload: take packet.payload })
   } else {
@@ -63,9 +70,31 @@ pub fn Decoder.add(edit self, take packet: Packet) {
 // Returns none if the file that the packets describe doesn't match the manifest.
 pub fn Decoder.rebuild(self) -> (Verified, Report)? {
   require @missing() == 0
-  claim if result is some((file, _)) { file.manifest == @manifest }
+  claim never panics
+  claim terminates
+  claim if result is some((file, report)) {
+    file.manifest == @manifest
+      and report.blocks == @manifest.block_count()
+      and report.extra == @given.size - report.blocks
+  }
+
+  // If the packets all came from the manifest's file, it's rebuilt, and passes the check.
+  claim every contents: List<u8> {
+    if @manifest.describes(contents) and solver.come_from(@given, contents) {
+      result is some((file, _)) and file.contents == contents
+    }
+  }
 
   solution = solver.solve(@useful)
+  prove every contents: List<u8> {
+    if @manifest.describes(contents) and solver.come_from(@given, contents) {
+      solution.padded[..@manifest.length] == contents
+        and solution.padded[@manifest.length..].all(byte => byte == 0)
+    }
+  } by {
+    prove solver.come_from(@useful, contents)
+  }
+
   report = Report { blocks: @rank.block_count, extra: @extra, eliminated: solution.eliminated }
   (try verified.verify(@manifest, take solution.padded), report)
 }

@@ -77,6 +77,7 @@ fn own_bit(block: Size, group: Int) -> u64 {
 // Takes in a packet that mixes these blocks. Returns false if it's redundant.
 pub fn Rank.add(edit self, blocks: [Size]) -> Bool {
   require every block in blocks { block < @block_count }
+  claim never panics
   claim @received == old @received + [blocks] and @block_count == old @block_count
   claim @missing == old @missing - Int(result)
   claim @useful == if result { old @useful + [blocks] } else { old @useful }
@@ -112,6 +113,8 @@ pub fn Rank.add(edit self, blocks: [Size]) -> Bool {
 }
 
 fn mix(words: [u64], blocks: [Size]) -> u64 {
+  proved require every block in blocks { block < words.size }
+  claim never panics
   claim result == payload_of(words, blocks)
 
   var mixed: u64 = 0
@@ -141,6 +144,7 @@ fn rule_out(edit groups: [List<u64>], seen: [u64], group: Size, bit: Bit) {
 }
 
 fn blocks_with_bit(words: [u64], bit: Bit) -> List<Size> {
+  claim every block in result { block < words.size }
   claim every block in 0..words.size { result.count_of(block) == Int(has_bit(words[block], bit)) }
 
   var blocks = List<Size>()
@@ -156,6 +160,8 @@ fn blocks_with_bit(words: [u64], bit: Bit) -> List<Size> {
 }
 
 fn invert(edit words: [u64], blocks: [Size], bits: u64) {
+  proved require every block in blocks { block < words.size }
+  claim never panics
   claim every block in 0..words.size {
     words[block] == (old words)[block] ^ if blocks.count_of(block) % 2 == 1 { bits } else { 0 }
   }

@@ -4,7 +4,7 @@
 // leaves more with only one. When none is left, peeling is stuck. A block is then *set aside* and
 // treated as known, so that peeling can go on, and only the blocks that were set aside need
 // Gaussian elimination. That's known as inactivation decoding.
-part proofs/plan, proofs/peel, proofs/eliminate
+part proofs/plan, proofs/peel, proofs/eliminate, proofs/solve
 
 import ./rank
 import ./fountain { Block, block_size, xor_into }
@@ -34,19 +34,37 @@ pub spec fn are_solvable(equations: [Equation]) -> Bool {
     and rank.determine_file(mixes_of(equations), equations.size)
 }
 
+// Each payload really is the exclusive-or of its blocks of this file.
+pub spec fn come_from(equations: [Equation], contents: [u8]) -> Bool {
+  every equation in equations { fountain.is_mix(equation.payload, contents, equation.blocks) }
+}
+
 pub fn solve(equations: [Equation]) -> Solution {
   proved require are_solvable(equations)
+  claim never panics
+  claim terminates
+  claim result.padded.size == equations.size * block_size and result.eliminated <= equations.size
+
+  // Whichever file the equations came from, that's the result, with zeros after it.
+  claim every contents: List<u8> {
+    if come_from(equations, contents) {
+      every at, byte in result.padded { byte == (contents.get(at) else 0) }
+    }
+  }
 
   plan = make_plan(equations)
   var values = List.filled(equations.size, List.filled(block_size, u8(0)))
-  for at, value in solve_set_aside(equations, plan) {
+  solved = solve_set_aside(equations, plan)
+  for at, value in solved {
     invariant are_rows(values, block_size)
     invariant every step in plan.steps { is_blank(values[step.block]) }
+    invariant every earlier in 0..at { values[plan.set_aside[earlier]] == solved[earlier] }
 
     values[plan.set_aside[at]] = value
   }
 
   peel(edit values, equations, plan.steps)
+  proof values_are_the_file(values, solved, equations, plan)
   Solution { padded: values.flatten(), eliminated: plan.set_aside.size }
 }
 

@@ -12,7 +12,9 @@ pub fn verify(manifest: Manifest, take padded: List<u8>) -> Verified? {
     == (old padded.size >= manifest.length
       and (old padded)[manifest.length..].all(byte => byte == 0)
       and sha256.sha256((old padded)[..manifest.length]) == manifest.checksum)
-  claim if result is some(file) { file.manifest == manifest }
+  claim if result is some(file) {
+    file.manifest == manifest and file.contents == (old padded)[..manifest.length]
+  }
 
   padding = try padded.slice(manifest.length, padded.size)
   if not padding.all(byte => byte == 0) { return none }
