@@ -13,6 +13,13 @@ pub fn run(edit link: Link, folder: io.Folder, download: Download, max_rate: Rat
   claim before io.Folder.read(_, path, _) { path == download.name }
   claim io.Folder.read.calls.size <= 1
 
+  // It sends nothing once it has received a stop, and only a stop makes it return.
+  claim before Link.send(_, _) {
+    Link.receive called and not Link.receive returned some(:stop)
+  }
+
+  claim if succeeds { result is :stopped and Link.receive returned some(:stop) }
+
   contents = storage.read(folder, storage.parse_name(download.name))
   var spout = Spout.new(Source.new(contents), min(download.rate, max_rate))
   loop {

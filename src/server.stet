@@ -114,6 +114,9 @@ fn Server.handle_datagram(self, sender: net.Peer, datagram: [u8]) -> Job? {
 }
 
 fn Server.run_job(self, take job: Job) {
+  // All that a transfer sends goes to the client that began it.
+  claim before Udp.reply(_, to, _) { to == job.client }
+
   var link = Link.new(@socket, job.client, job.ticket)
   ending = @transfer(edit link, job.request) catch e {
     match e {

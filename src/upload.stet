@@ -34,6 +34,15 @@ pub fn run(edit link: Link, folder: io.Folder, upload: Upload) -> Reply {
     }
   }
 
+  // Each packet that it receives goes to the decoder, and it only waits while some are missing.
+  claim before Decoder.add(_, packet) {
+    last Link.receive returned some(:packet(sent)) and sent == packet
+  }
+
+  claim before Link.receive(_, _) { last Decoder.missing returned count and count > 0 }
+  claim after Link.receive(_, _) returned some(:packet(sent)) { Decoder.add(packet: sent) called }
+  claim before Decoder.rebuild(decoder) { decoder.missing() == 0 }
+
   name = storage.parse_name(upload.name)
   length = FileSize.of(upload.length) else fail Refusal.too_large
   manifest = Manifest { length, checksum: upload.checksum }
