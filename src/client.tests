@@ -6,7 +6,7 @@ import server/scenarios {
 }
 import /test/relay
 import ./main
-import ./scenes { Caller, exchange, file_of, server_arguments }
+import ./scenes { Caller, exchange, file_of, packet_of, server_arguments }
 import ./wire { Reply, Request, Ticket }
 
 with scenarios
@@ -72,6 +72,16 @@ test "the client gives up on a silent server after 30 seconds" {
   })
 }
 
+test "a transfer that takes longer than 30 seconds isn't given up" {
+  with_server(() => {
+    write_file("files/film", file_of(50_000))
+    work = each("put copy --from files/film", "get film --to files/copy")
+    since = checkpoint()
+    expect run_command("{work} --rate 1 {direct}").exit_code == 0
+    expect read_file_bytes("files/copy") == file_of(50_000) and checkpoint().at - since.at > 45_000
+  })
+}
+
 test "more clients than the server takes at once all get their turn" {
   with_server(() => {
     clients = List.filled_by(20, i => {
@@ -125,6 +135,69 @@ fn next_request() -> Request {
 }
 
 const fake_ticket = Ticket { number: 1, seal: 2 }
+
+// Sends the reply to the client, and returns what it sends next.
+fn answer(reply: Reply) -> Request {
+  (_, request) =
+    wire.decode_request(exchange("fake", reply.encode(fake_ticket), 1s)) else panic("no request")
+  request
+}
+
+test "a download keeps its packets when it has to begin again" {
+  with_server(() => {
+    udp_listen_at("fake", 9001)
+    process = start_command("get song --to copy --server 127.0.0.1:9001")
+    source = Source.new(file_of(2000))
+    for block in 0..2 {
+      expect next_request() is :get(_)
+      _ = answer(:packet(source.manifest, packet_of(source, [block])))
+      _ = exchange("fake", Reply.expired.encode(fake_ticket), 1ms)
+      if block == 0 {
+        expect becomes_true(
+          1s,
+          () => wire.decode_request(exchange("fake", [], 1s)) is some((_, :hello)),
+        )
+      }
+    }
+
+    expect process.wait_for_exit(5s) == 0 and read_file_bytes("copy") == file_of(2000)
+  })
+}
+
+test "an upload sends no more packets once none is missing, and waits to hear that it's stored" {
+  with_server(() => {
+    udp_listen_at("fake", 9001)
+    since = checkpoint()
+    process = start_command("put song --from mine --rate 20 --server 127.0.0.1:9001")
+    expect becomes_true(1s, () => next_request() is :packet(_))
+
+    // The packets that it has had time to send by now may still be waiting to be read.
+    _ = answer(:progress(0))
+    sent = 1 + (checkpoint().at - since.at) * 20 / 1000
+    later = List.filled_by(100, _ => answer(:progress(0)))
+    expect later.count(request => request is :packet(_)) < sent
+    expect process.exit_code() is none
+
+    stored = Reply.stored(Report { blocks: 30, extra: 7, eliminated: 2 })
+    _ = exchange("fake", stored.encode(fake_ticket), 1ms)
+    expect process.wait_for_exit(1s) == 0
+    expect process.stdout()
+      == "stored song: 30 blocks (28 peeled, 2 by elimination), extra packets: 7\n"
+  })
+}
+
+test "the client waits its turn for 30 seconds, and then says why it gave up" {
+  with_server(() => {
+    udp_listen_at("fake", 9001)
+    since = checkpoint()
+    process = start_command("get song --to copy --server 127.0.0.1:9001")
+    expect next_request() is :get(_)
+    while checkpoint().at - since.at < 29_000 { expect answer(:refused(:busy)) is :get(_) }
+
+    expect process.exit_code() is none
+    expect process.wait_for_exit(2s) == 1 and process.stderr().contains("too many transfers")
+  })
+}
 
 test "the client says stop once it has enough, and saves nothing that doesn't match" {
   with_server(() => {
@@ -182,15 +255,15 @@ test "the client ignores replies that carry another ticket, before and after its
     _ = next_request()
     send_stray_replies()
     _ = exchange("fake", Reply.welcome.encode(Ticket { number: 9, seal: 9 }), 1ms)
-    for _ in 0..40 {
-      expect wire.decode_request(exchange("fake", [], 1s)) is some((ticket, request))
-        and ticket == fake_ticket
-        and request is not :stop
-    }
-
+    wait(1s)
     expect process.exit_code() is none and read_file_bytes("copy") is none
 
     _ = exchange("fake", Reply.refused(:failed).encode(fake_ticket), 1ms)
     expect process.wait_for_exit(1s) == 1 and process.stderr().contains("the server failed")
+
+    // It kept to its own ticket throughout.
+    while wire.decode_request(exchange("fake", [], 1s)) is some((ticket, request)) {
+      expect ticket == fake_ticket and request is not :stop
+    }
   })
 }

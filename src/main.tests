@@ -6,7 +6,7 @@ import server/scenarios {
 }
 import ./decoder { Decoder, Report }
 import ./fountain { Manifest, Source }
-import ./scenes { Caller, exchange, file_of, server_arguments }
+import ./scenes { Caller, exchange, file_of, packet_of, server_arguments }
 import ./wire { Download, Reply, Request, Ticket, Upload }
 
 with scenarios
@@ -183,14 +183,6 @@ fn upload(caller: Caller, name: Str, source: Source, declared: Manifest? = none)
 
 fn text_source(text: Str) -> Source { Source.new(copy text.bytes) }
 
-// Finds a packet of a file of three blocks that mixes just these.
-fn packet_of(source: Source, blocks: [Size]) -> Request {
-  var seed: u64 = 0
-  while fountain.blocks_of(seed, 3).sorted() != blocks { seed += 1 }
-
-  :packet(source.packet(seed))
-}
-
 test "repeats aren't progress, and the packet that determines the file finishes it" {
   with_server(() => {
     source = Source.new(file_of(3000))
@@ -202,18 +194,18 @@ test "repeats aren't progress, and the packet that determines the file finishes 
     // No packet has a single block, so peeling can't start.
     steps: List<(List<Size>, Int)> = [([0, 1], 2), ([0, 1], 2), ([1, 2], 1), ([0, 2], 1)]
     for (blocks, missing) in steps {
-      expect ann.ask(packet_of(source, blocks)) is none
+      expect ann.ask(:packet(packet_of(source, blocks))) is none
       expect ann.ask(put) == :progress(missing)
       expect read_file("files/poem") is none
     }
 
     stored = Reply.stored(Report { blocks: 3, extra: 2, eliminated: 1 })
-    expect ann.ask(packet_of(source, [0, 1, 2])) == :progress(0) and ann.listen() == stored
+    expect ann.ask(:packet(packet_of(source, [0, 1, 2]))) == :progress(0) and ann.listen() == stored
     expect read_file_bytes("files/poem") == file_of(3000)
     expect since.was_logged("extra packets: 2")
 
     // That reply may have been lost.
-    expect ann.ask(packet_of(source, [0])) == stored and ann.ask(put) == stored
+    expect ann.ask(:packet(packet_of(source, [0]))) == stored and ann.ask(put) == stored
   })
 }
 
@@ -223,7 +215,7 @@ test "every 16th packet is answered, and a flood of duplicates is no progress" {
     ann = Caller.new("ann")
     expect ann.ask(put_request("poem", source.manifest)) == :progress(3)
     for count in 1..=32 {
-      reply = ann.ask(packet_of(source, [1]))
+      reply = ann.ask(:packet(packet_of(source, [1])))
       expect if count % 16 == 0 { reply == :progress(2) } else { reply is none }
     }
   })

@@ -1,6 +1,7 @@
 // Helpers for the tests that run the real main on a simulated network, disk and clock.
 import random
 import server/scenarios { udp_connect_to, write_bytes }
+import ./fountain { Packet, Source }
 import ./wire { Reply, Request, Ticket }
 
 pub const server_arguments: List<Text> = ["serve", "--listen", "0.0.0.0:8090", "--root", "files"]
@@ -8,6 +9,14 @@ pub const server_arguments: List<Text> = ["serve", "--listen", "0.0.0.0:8090", "
 pub fn file_of(length: Size) -> List<u8> {
   var rng = random.new(length)
   rng.bytes(length)
+}
+
+// Finds a packet that mixes just these blocks.
+pub fn packet_of(source: Source, blocks: [Size]) -> Packet {
+  var seed: u64 = 0
+  while fountain.blocks_of(seed, source.manifest.block_count()).sorted() != blocks { seed += 1 }
+
+  source.packet(seed)
 }
 
 // Sends a datagram, unless it's empty, and returns the next to arrive. That's empty if none does.
