@@ -95,6 +95,16 @@ test "a download's packets are all fresh, and every third is enough to rebuild t
   })
 }
 
+test "a download that begins again after a restart gets other packets" {
+  with_server(() => {
+    :packet(_, first) = Caller.new("ann").ask(get_request("song")) else panic("no packet")
+    kill()
+    start(server_arguments)
+    :packet(_, second) = Caller.new("bob").ask(get_request("song")) else panic("no packet")
+    expect (i128(first.seed) - second.seed).abs() > fountain.max_blocks
+  })
+}
+
 test "a download ends at a stop, and a late copy of its request doesn't start it again" {
   with_server(() => {
     ann = Caller.new("ann")
@@ -138,7 +148,9 @@ test "a download is no faster than the server's own limit" {
 
 test "only the plain files of the folder itself can be downloaded" {
   with_server(() => {
-    for name in ["../secret", "/secret", "album/a", "album\\a", ".hidden", "..", "", "a\nb"] {
+    for name in [
+      "../secret", "/secret", "album/a", "album\\a", ".hidden", "..", "", "a\nb", "a\x7f", "a\0",
+    ] {
       expect Caller.new("ann").ask(get_request(name)) == :refused(:bad_name)
     }
 
@@ -218,6 +230,35 @@ test "every 16th packet is answered, and a flood of duplicates is no progress" {
       reply = ann.ask(:packet(packet_of(source, [1])))
       expect if count % 16 == 0 { reply == :progress(2) } else { reply is none }
     }
+  })
+}
+
+test "an upload with enough packets can't be stopped, and reports progress during a slow save" {
+  with_server(() => {
+    source = text_source("roses")
+    ann = Caller.new("ann")
+    expect ann.ask(put_request("poem", source.manifest)) == :progress(1)
+
+    set_disk_fault(:slow(2s))
+    since = checkpoint()
+    var reply = ann.ask(:packet(source.packet(0)))
+    while reply == :progress(0) { reply = ann.ask(:stop, 500ms) }
+
+    expect reply is some(:stored(_)) and checkpoint().at - since.at >= 2000
+    expect read_file("files/poem") == "roses"
+  })
+}
+
+test "a running upload can't be turned into another transfer" {
+  with_server(() => {
+    source = text_source("roses")
+    ann = Caller.new("ann")
+    expect ann.ask(put_request("poem", source.manifest)) == :progress(1)
+    expect ann.ask(put_request("other", text_source("tulips").manifest)) == :progress(1)
+    expect ann.ask(get_request("song")) is none
+
+    expect upload(ann, "poem", source) is some(:stored(_))
+    expect read_file("files/poem") == "roses" and read_file("files/other") is none
   })
 }
 

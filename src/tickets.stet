@@ -13,6 +13,7 @@ pub shared port Tickets = Issuer { issue, is_genuine, is_fresh }
 
 // A ticket's number is the time that it was issued, in microseconds since `started`.
 pub type Issuer { key: List<u8>, started: MonotonicTime, last_number: u64 = 0 }
+  claim @key.size == 32
 
 // Each run of the server has its own key, so a restart voids every ticket.
 pub fn Issuer.new() -> Issuer { Issuer { key: Random.bytes(32), started: Clock.monotonic() } }

@@ -54,6 +54,14 @@ test "a full inbox drops what arrives" {
   expect table.next_mail(1) == get() and table.next_mail(1) is none
 }
 
+test "a transfer can fall 1,024 datagrams behind" {
+  var table = Table.new(), waiting = 0
+  for _ in 0..1100 { _ = table.route(1, true, ann, get()) }
+  while table.next_mail(1) is not none { waiting += 1 }
+
+  expect waiting == 1024
+}
+
 type Number = u64 where 1 <= it <= 8
 type Event = get(Number) | stop(Number) | end(Number)
 

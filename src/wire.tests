@@ -9,6 +9,73 @@ test "a message has the bytes that the protocol says" {
     == "46544e3147" + "0000000000000001" + "0000000000000002" + "03e8612e747874" + "a105e38b"
 }
 
+fn framed_hex(kind: u8, body: Str, crc: Str) -> Text {
+  "46544e31{codec.hex([kind])}00000000000000010000000000000002{body}{crc}"
+}
+
+// Both ends could change together, and only another client would notice. The CRCs are from zlib.
+test "so does every other kind of message" {
+  ticket = Ticket { number: 1, seal: 2 }
+  (checksum, checksum_hex) = ([u8(0xcc); 32], "cc".repeat(32))
+  (packet, packet_hex) = (packet_of(0x304, 0xee), "0000000000000304" + "ee".repeat(1024))
+  requests: List<(Request, u8, Text, Text)> = [
+    (:hello, 'H', "", "dfea9aa4"),
+    (
+      :put(Upload { name: "a", length: 258, checksum }),
+      'P',
+      "00000102{checksum_hex}61",
+      "7976a454",
+    ),
+    (:packet(packet), 'D', packet_hex, "381dbd0b"),
+    (:stop, 'S', "", "7d3117c3"),
+  ]
+
+  for (request, kind, body, crc) in requests {
+    expect codec.hex(request.encode(ticket)) == framed_hex(kind, body, crc)
+  }
+
+  replies: List<(Reply, u8, Text, Text)> = [
+    (:welcome, 'w', "", "209a02f6"),
+    (:expired, 'x', "", "e6183123"),
+    (
+      :packet(Manifest { length: 258, checksum }, packet),
+      'd',
+      "00000102{checksum_hex}{packet_hex}",
+      "db586c57",
+    ),
+    (:progress(258), 'p', "00000102", "afffd664"),
+    (
+      :stored(Report { blocks: 5, extra: 6, eliminated: 4 }),
+      'k',
+      "00000005000000000000000600000004",
+      "eb59cc20",
+    ),
+    (:already_stored, 'a', "", "90ff2c83"),
+    (:stopped, 's', "", "53922539"),
+    (:refused(:busy), 'r', "06", "8b65e674"),
+  ]
+
+  for (reply, kind, body, crc) in replies {
+    expect codec.hex(reply.encode(ticket)) == framed_hex(kind, body, crc)
+  }
+}
+
+test "each refusal has the number that the protocol says" {
+  in_order: List<Refusal> = [
+    :bad_name,
+    :not_found,
+    :too_large,
+    :name_taken,
+    :mismatch,
+    :busy,
+    :disk_full,
+    :failed,
+  ]
+  for at, refusal in in_order {
+    expect Reply.refused(refusal).encode(no_ticket)[21] == at + 1
+  }
+}
+
 test "a packet reads back in both directions" (manifest: Manifest, seed: u64, fill: u8) {
   request = Request.packet(packet_of(seed, fill))
   expect decode_request(request.encode(no_ticket)) == (no_ticket, request)

@@ -42,13 +42,21 @@ fn check_largest_file(port: net.Port) {
 fn check_refusals(port: net.Port) {
   io.save("files/too-large", List.filled((16 << 20) + 1, u8(0)), durable: false)
   _ = exec.output(exec.any_program("ln", ["-s", "../sent/largest", "files/link"]))
+  _ = exec.output(exec.any_program("ln", ["-s", "../outside", "files/dangling"]))
   for step in [
     "get too-large --to copy",
     "put other --from files/too-large",
     "get link --to copy",
+    "put link --from sent/largest",
+    "put dangling --from sent/largest",
   ] {
     if run_client(step, port).code() != 1 { panic("{step} wasn't refused") }
   }
+}
+
+fn check_only_owner_can_read(path: Str) {
+  listing = exec.output(exec.any_program("ls", ["-l", path]))
+  if not listing.starts_with("-rw-------") { panic("others can read {path}") }
 }
 
 // The server once paused for a millisecond after each datagram. This usually takes 0.2 s.
@@ -92,6 +100,7 @@ fn main() {
   with_server("500MB", port => {
     check_datagram_speed(port)
     check_largest_file(port)
+    check_only_owner_can_read("files/largest")
     check_refusals(port)
     tasks.each_index(40, i => check_round_trip("file-{i}", 10_001 * i, 1000, port))
   })
