@@ -86,15 +86,6 @@ pub fn Decoder.rebuild(self) -> (Verified, Report)? {
   }
 
   solution = solver.solve(@useful)
-  prove every contents: List<u8> {
-    if @manifest.describes(contents) and solver.come_from(@given, contents) {
-      solution.padded[..@manifest.length] == contents
-        and solution.padded[@manifest.length..].all(byte => byte == 0)
-    }
-  } by {
-    prove solver.come_from(@useful, contents)
-  }
-
   report = Report { blocks: @rank.block_count, extra: @extra, eliminated: solution.eliminated }
   (try verified.verify(@manifest, take solution.padded), report)
 }

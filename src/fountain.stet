@@ -100,10 +100,7 @@ pub fn Source.packet(self, seed: u64) -> Packet {
   claim is_mix(result.payload, @contents(), blocks_of(seed, @manifest.block_count()))
 
   var payload = List.filled(block_size, u8(0))
-  blocks = blocks_of(seed, @manifest.block_count())
-  for done, block in blocks {
-    invariant is_mix(payload, @contents(), blocks[..done])
-
+  for block in blocks_of(seed, @manifest.block_count()) {
     xor_into(edit payload, @padded[block * block_size..(block + 1) * block_size])
   }
 

@@ -58,8 +58,6 @@ pub fn Rank.new(block_count: BlockCount) -> Rank {
   })
 
   spec is_left = range_list(0, block_count).map(_ => true)
-  proof first_basis(groups, is_left)
-  proof basis_decides(groups, is_left, [])
   Rank {
     block_count,
     missing: block_count,

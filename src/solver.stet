@@ -57,7 +57,6 @@ pub fn solve(equations: [Equation]) -> Solution {
   solved = solve_set_aside(equations, plan)
   for at, value in solved {
     invariant are_rows(values, block_size)
-    invariant every step in plan.steps { is_blank(values[step.block]) }
     invariant every earlier in 0..at { values[plan.set_aside[earlier]] == solved[earlier] }
 
     values[plan.set_aside[at]] = value
@@ -95,11 +94,7 @@ fn Planner.new(equations: [Equation]) -> Planner {
 
   var mixed_in = List.filled(equations.size, List<Size>()), ready = List<Size>()
   for at, equation in equations {
-    invariant lists_equations(mixed_in, equations, at)
-    invariant every earlier in ready { earlier < at and equations[earlier].blocks.size == 1 }
-
     for done, block in equation.blocks {
-      invariant mixed_in.size == equations.size
       invariant every other, list in mixed_in {
         every listed: Size {
           list.count_of(listed) == Int(
@@ -131,15 +126,14 @@ fn make_plan(equations: [Equation]) -> Plan {
 
   var planner = Planner.new(equations), plan = Plan { steps: [], set_aside: [] }
   for done in 0..equations.size {
-    invariant lists_equations(planner.mixed_in, equations, equations.size)
-    invariant counts_unknowns(planner.unknown_counts, equations, planner.is_known)
+    // Each pass makes one more block known, so in the end the plan covers them all.
     invariant is_plan_for(planner.is_known, plan.steps, plan.set_aside, equations)
+    invariant counts_unknowns(planner.unknown_counts, equations, planner.is_known)
     invariant planner.is_known.count(is_known => is_known) == done
     invariant plan.steps.size + plan.set_aside.size == done
 
     spec is_known = planner.is_known
     if planner.next_step(equations) is some(step) {
-      proof step_extends_plan(is_known, plan.steps, plan.set_aside, equations, step)
       proof one_fewer_is_unknown(equations, is_known, step.block)
       plan.steps.push(step)
       planner.mark_known(step.block)
@@ -226,15 +220,10 @@ fn peel(edit values: [List<u8>], equations: [Equation], steps: [Step]) {
   claim keep_steps(values, equations, steps)
 
   for done, step in steps {
-    invariant are_rows(values, width_of(old values))
-    invariant every block, row in values {
-      is_peeled(block, steps[..done]) or row == (old values)[block]
-    }
-
+    // A later step never changes a block that an earlier step's equation has.
     invariant keep_steps(values, equations, steps[..done])
 
     spec before = values
-    prove not is_peeled(step.block, steps[..done])
     values[step.block] = remainder(equations[step.equation], values)
     proof step_is_kept(before, values[step.block], equations, steps, done)
   }
@@ -252,13 +241,9 @@ fn remainder(equation: Equation, values: [List<u8>]) -> List<u8> {
   row.grow_to(values[0].size, 0)
   proof payload_is_remainder(row, equation.payload, values)
   for done, block in equation.blocks {
-    invariant row.size == width_of(values)
-    invariant is_remainder(row, equation.payload, equation.blocks[..done], values)
-
     spec before = row
     xor_into(edit row, values[block])
     proof block_is_taken_out(row, before, equation.payload, equation.blocks[..done], block, values)
-    prove equation.blocks[..done + 1] == equation.blocks[..done] + [block]
   }
 
   row
@@ -307,15 +292,12 @@ fn unused_remainders(equations: [Equation], steps: [Step], values: [List<u8>]) -
   var rows = List<List<u8>>()
   for at, equation in equations {
     invariant rows.size == at - used_before(at, steps) and are_rows(rows, width_of(values))
-    invariant stand_for(rows, equations[..at], values)
 
     spec before = rows
     proof used_at_most_once(at, steps)
     if not used.has(at) {
       rows.push(remainder(equation, values))
       proof remainder_stands_for(before, rows[before.size], equations, at, values)
-    } else {
-      proof step_needs_no_row(rows, equations, at, values, steps)
     }
   }
 

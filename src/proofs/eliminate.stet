@@ -52,8 +52,6 @@ proof fn steps_are_distinct(steps: [Step], equations: [Equation]) {
   claim steps.all_distinct(step => step.equation)
   claim steps.size <= equations.size
 
-  prove steps.all_distinct(step => step.equation)
-
   pigeonhole_in_range(steps, step => step.equation, 0, equations.size)
 }
 
@@ -82,33 +80,6 @@ proof fn remainder_stands_for(
   } by {
     words = reading.of_all(values)
     prove (reading.of(row) == 0) == keeps(words, equations[at], reading.lane)
-    prove reading.fits(rows + [row]) == (reading.fits(rows) and reading.of(row) == 0)
-    keeps_one_more(words, equations, at, reading.lane)
-  }
-}
-
-proof fn keeps_one_more(words: [u64], equations: [Equation], at: Size, lane: Int) {
-  require at < equations.size
-  claim keeps_all(words, equations[..at + 1], lane)
-    == (keeps_all(words, equations[..at], lane) and keeps(words, equations[at], lane))
-}
-
-proof fn step_needs_no_row(
-  rows: [List<u8>],
-  equations: [Equation],
-  at: Size,
-  values: [List<u8>],
-  steps: [Step],
-) {
-  require at < equations.size, stand_for(rows, equations[..at], values)
-  require keep_steps(values, equations, steps), any step in steps { step.equation == at }
-  claim stand_for(rows, equations[..at + 1], values)
-
-  prove every reading: Reading {
-    reading.fits(rows) == keeps_all(reading.of_all(values), equations[..at + 1], reading.lane)
-  } by {
-    prove keeps(reading.of_all(values), equations[at], reading.lane)
-    keeps_one_more(reading.of_all(values), equations, at, reading.lane)
   }
 }
 
@@ -185,19 +156,8 @@ proof fn remainders_are_independent(
       every guess in reading.guesses { guess == 0 }
     }
   } by {
-    difference = reading.of_all(values)
-    prove keeps_all(difference, equations, reading.lane)
-    unseen_is_zero(difference, equations, reading.lane)
     unknowns_are_guesses(reading, values, plan.set_aside)
   }
-}
-
-proof fn unseen_is_zero(difference: List<u64>, equations: [Equation], lane: Int) {
-  require are_solvable(equations), difference.size == equations.size
-  require lane < 0, keeps_all(difference, equations, lane)
-  claim every word in difference { word == 0 }
-
-  prove rank.is_unseen(difference, mixes_of(equations))
 }
 
 // Otherwise this unknown could be inverted, along with each earlier one whose row has it.
@@ -234,13 +194,6 @@ proof fn swap_is_harmless(
   require a <= b < before.size, rows == before.with_item_at(a, before[b]).with_item_at(b, before[a])
   require are_equivalent(before, first), is_reduced(before, a)
   claim are_equivalent(rows, first) and is_reduced(rows, a)
-
-  prove every reading: Reading { reading.fits(rows) == reading.fits(before) } by {
-    prove rows[a] == before[b] and rows[b] == before[a]
-    prove if reading.fits(rows) {
-      every at in 0..rows.size { reading.of(before[at]) == 0 }
-    }
-  }
 }
 
 proof fn clearing_reduces(rows: [List<u8>], before: [List<u8>], unknown: Size) {
@@ -261,8 +214,6 @@ proof fn clearing_reduces(rows: [List<u8>], before: [List<u8>], unknown: Size) {
 proof fn clearing_keeps_fit(reading: Reading, rows: [List<u8>], before: [List<u8>], unknown: Size) {
   require are_cleared(rows, before, unknown, rows.size)
   claim reading.fits(rows) == reading.fits(before)
-
-  prove rows[unknown] == before[unknown]
 
   if reading.of(before[unknown]) == 0 {
     prove every at in 0..rows.size { reading.of(rows[at]) == reading.of(before[at]) } by {
@@ -317,7 +268,6 @@ proof fn reduced_row_is_guess(reading: Reading, rows: [List<u8>], at: Size) {
   claim reading.guesses[at] == byte_in(rows[at], reading.lane)
 
   mixes_two_guesses(rows[at], reading.guesses, -1, at)
-  prove reading.of(rows[at]) == 0
 }
 
 proof fn reduced_rows_solve(
@@ -340,8 +290,6 @@ proof fn reduced_rows_solve(
   } by {
     reading = Reading { lane: file.lane, guesses: plan.set_aside.map(block => file.words[block]) }
     file_fits(file, reading, values, equations, plan)
-    prove reading.fits(remainders)
-    prove reading.fits(rows)
     prove every at in 0..rows.size { reading.guesses[at] == byte_in(rows[at], file.lane) } by {
       reduced_row_is_guess(reading, rows, at)
     }

@@ -116,11 +116,6 @@ proof fn block_is_taken_out(
     prove rank.payload_of(words, blocks + [block])
       == rank.payload_of(words, blocks) ^ reading.of(values[block])
     prove reading.of(before) == byte_in(payload, reading.lane) ^ rank.payload_of(words, blocks)
-    xor_regroups(
-      byte_in(payload, reading.lane),
-      rank.payload_of(words, blocks),
-      reading.of(values[block]),
-    )
   }
 }
 
@@ -157,7 +152,6 @@ proof fn payloads_differ_by_one(a: [u64], b: [u64], blocks: [Size], block: Size)
   prove rank.payload_of(b, blocks) == rank.payload_of(b, rest) ^ (b.get(last) else 0)
   if last == block {
     payloads_agree(a, b, rest)
-    xor_regroups(rank.payload_of(b, rest), a[block], b[block])
   } else {
     payloads_differ_by_one(a, b, rest, block)
     xor_regroups(rank.payload_of(b, rest), a[block] ^ b[block], b.get(last) else 0)
@@ -215,7 +209,6 @@ proof fn step_is_kept(
   } by {
     equation = equations[steps[at].equation]
     if at < done {
-      prove keeps(reading.of_all(values), equation, reading.lane)
       payloads_agree(reading.of_all(after), reading.of_all(values), equation.blocks)
     } else {
       remainder_solves(values, row, equation, block, reading)

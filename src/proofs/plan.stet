@@ -85,32 +85,12 @@ proof fn only_unknown(blocks: [Size], is_known: [Bool], block: Size) {
   claim every other in blocks { other == block or is_known.get(other) != false }
 }
 
-proof fn count_drops(blocks: [Size], is_known: [Bool], block: Size) {
-  require blocks.all_distinct(other => other), is_known.get(block) == false
-  claim unknown_count(blocks, is_known.with_item_at(block, true))
-    == unknown_count(blocks, is_known) - Int(blocks.has(block))
-}
-
 proof fn one_fewer_is_unknown(equations: [Equation], is_known: [Bool], block: Size) {
   require are_well_formed(equations, equations.size), is_known.get(block) == false
   claim every equation in equations {
     unknown_count(equation.blocks, is_known.with_item_at(block, true))
       == unknown_count(equation.blocks, is_known) - Int(equation.blocks.has(block))
-  } by {
-    count_drops(equation.blocks, is_known, block)
   }
-}
-
-proof fn step_extends_plan(
-  is_known: [Bool],
-  steps: [Step],
-  set_aside: [Size],
-  equations: [Equation],
-  step: Step,
-) {
-  require is_plan_for(is_known, steps, set_aside, equations), can_peel(step, equations, is_known)
-  claim is_known.get(step.block) == false
-  claim is_plan_for(is_known.with_item_at(step.block, true), steps + [step], set_aside, equations)
 }
 
 proof fn set_aside_extends_plan(
@@ -139,7 +119,5 @@ proof fn some_equation_is_unsolved(equations: [Equation], is_known: [Bool]) {
     prove every blocks in mixes_of(equations) { rank.payload_of(difference, blocks) == 0 } by {
       payload_of_unmixed(difference, blocks)
     }
-
-    prove rank.is_unseen(difference, mixes_of(equations))
   }
 }

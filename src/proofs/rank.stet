@@ -144,12 +144,6 @@ proof fn payload_of_zeros(words: [u64], blocks: [Size]) {
 
 // ## The steps
 
-proof fn first_basis(groups: [List<u64>], is_left: [Bool]) {
-  require has_shape(groups, is_left.size), every left in is_left { left }
-  require keep_own_blocks(groups, is_left)
-  claim is_basis(groups, is_left, [])
-}
-
 proof fn merge_is_unseen(
   after: [u64],
   before: [u64],

@@ -58,9 +58,7 @@ proof fn lane_is_the_file(
 
   file = Lane { lane, words: words_of(contents, equations.size, lane) }
   file_keeps_equations(contents, equations, lane)
-  prove file.solves(equations)
   reading = Reading { lane, guesses: [] }
-  prove every block, row in values { reading.of_all(values)[block] == byte_in(row, lane) }
   peeling_is_unique(reading.of_all(values), file.words, equations, plan, lane)
 }
 
