@@ -115,6 +115,19 @@ test "a download ends at a stop, and a late copy of its request doesn't start it
   })
 }
 
+test "a download that has fallen behind sends nothing once a stop has arrived" {
+  with_server(() => {
+    ann = Caller.new("ann")
+    expect ann.ask(get_request("song")) is some(:packet(_, _))
+
+    // These all pile up while the server is too busy to run, and more packets fall due.
+    main_host().pause(3s)
+    for _ in 0..each(1, 20) { expect ann.ask(get_request("song"), 1ms) is none }
+
+    expect ann.ask(:stop, 5s) == :stopped and ann.listen() is none
+  })
+}
+
 test "a download goes on at its rate while it's wanted, and ends after 30 silent seconds" {
   with_server(() => {
     ann = Caller.new("ann")
