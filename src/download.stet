@@ -18,6 +18,9 @@ pub fn run(edit link: Link, folder: io.Folder, download: Download, max_rate: Rat
     Link.receive called and not Link.receive returned some(:stop)
   }
 
+  // It sends only when no request is waiting, so a stop is never stuck behind others.
+  claim before Link.send(_, _) { last Link.receive returned none }
+
   claim if succeeds { result is :stopped and Link.receive returned some(:stop) }
 
   contents = storage.read(folder, storage.parse_name(download.name))

@@ -27,6 +27,12 @@ pub data Abandoned {}
 // Returns the client's next request, or none if there's none within the timeout. Other transfers
 // always get a turn first.
 pub fn Link.receive(edit self, timeout: Duration = forever) -> Request? fails Abandoned {
+  claim if succeeds {
+    last Transfers.next_mail(number) returned request
+      and number == @ticket.number
+      and request == result
+  }
+
   _ = tasks.yield_now()
   number = @ticket.number
   patience = max_silence - (Clock.monotonic() - @last_heard)

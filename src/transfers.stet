@@ -119,6 +119,7 @@ pub fn Table.has_mail(self, number: u64) -> Bool {
 
 pub fn Table.next_mail(edit self, number: u64) -> Request? {
   claim never panics
+  claim (result is none) == (not (old self).has_mail(number))
 
   edit transfer = @running.get(number) else return none
   transfer.inbox.pop_front()
