@@ -26,8 +26,12 @@ pub fn run(edit link: Link, folder: io.Folder, download: Download, max_rate: Rat
   contents = storage.read(folder, storage.parse_name(download.name))
   var spout = Spout.new(Source.new(contents), min(download.rate, max_rate))
   loop {
-    if link.receive(spout.time_to_next(Clock.monotonic())) is some(:stop) { return :stopped }
-
-    for packet in spout.pour(Clock.monotonic()) { link.send(:packet(spout.manifest(), packet)) }
+    match link.receive(spout.time_to_next(Clock.monotonic())) {
+      some(:stop) => return :stopped
+      some(_) => {}
+      none => {
+        for packet in spout.pour(Clock.monotonic()) { link.send(:packet(spout.manifest(), packet)) }
+      }
+    }
   }
 }

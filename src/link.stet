@@ -25,7 +25,7 @@ pub fn Link.send(self, reply: Reply) { _ = Udp.reply(@socket, @client, reply.enc
 pub data Abandoned {}
 
 // Returns the client's next request, or none if there's none within the timeout. Other transfers
-// always get a turn first.
+// get a turn first, if this one has been running for a while.
 pub fn Link.receive(edit self, timeout: Duration = forever) -> Request? fails Abandoned {
   claim if succeeds {
     last Transfers.next_mail(number) returned request
