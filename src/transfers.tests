@@ -47,6 +47,16 @@ test "one origin can't take every place, and a refused ticket can be used later"
   expect table.route(3, true, ann, get()) == :start_task
 }
 
+test "a flood of stops from one origin doesn't void a ticket that another hasn't used yet" {
+  var table = Table.new()
+  for number in 2..25_000 {
+    expect table.route(u64(number), true, ann, :stop) == :answer(:stopped)
+  }
+
+  expect table.route(1, true, bob, get()) == :start_task
+  expect table.route(2, true, ann, get()) == :answer(:expired)
+}
+
 test "a full inbox drops what arrives" {
   var table = Table.new(Limits { max_inbox: 1 })
   for _ in 0..5 { _ = table.route(1, true, ann, get()) }
