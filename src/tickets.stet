@@ -7,7 +7,7 @@ import ./wire { Ticket }
 
 // How long after it was issued a ticket can begin a transfer. By then its address may be someone
 // else's.
-const shelf_life = 60s
+pub const shelf_life = 60s
 
 pub shared port Tickets = Issuer { issue, is_genuine, is_fresh }
 

@@ -2,6 +2,7 @@
 // Every task shares this state, so a panic here would end the whole server.
 import addr
 import tasks
+import ./tickets
 import ./wire { Reply, Request }
 
 // The network that a client is counted under: its IPv4 address, or its IPv6 /64.
@@ -45,11 +46,22 @@ spec fn Table.is_used(self, number: u64) -> Bool {
     or number <= @void_through
 }
 
+// Tickets are numbered by the microsecond, so `number` is stale by the time that `later` exists.
+spec fn is_stale_by(number: u64, later: u64) -> Bool {
+  i128(later) - number > tickets.shelf_life.micros()
+}
+
 spec fn Table.places_of(self, origin: Origin) -> Int {
   @running.values().count(transfer => transfer.origin == origin)
 }
 
-pub fn Table.new(limits: Limits = Limits {}) -> Table { Table { limits } }
+pub fn Table.new(limits: Limits = Limits {}) -> Table {
+  claim every number: u64 {
+    if number > 0 { not result.is_used(number) }
+  }
+
+  Table { limits }
+}
 
 // What the server has to do about a request.
 pub type Action = start_task | answer(Reply) | nothing
@@ -71,6 +83,17 @@ pub fn Table.route(
   // A ticket begins at most one transfer, and none after it was told that it had stopped.
   claim if result is :start_task { is_fresh and not (old self).is_used(number) }
   claim if result is :start_task | :answer(:stopped) { @is_used(number) }
+
+  // A request uses up no ticket that's still good but its own, and that only by one of those two.
+  claim every other: u64 {
+    if other != number and not is_stale_by(other, number) {
+      @is_used(other) == (old self).is_used(other)
+    }
+  }
+
+  claim if result is not :start_task | :answer(:stopped) {
+    @is_used(number) == (old self).is_used(number)
+  }
 
   // Whatever other origins hold, a new transfer begins if its own has room and the table isn't
   // full.
@@ -128,6 +151,11 @@ pub fn Table.next_mail(edit self, number: u64) -> Request? {
 // Does nothing if the transfer has already ended.
 pub fn Table.end(edit self, number: u64, take ending: Reply) {
   claim never panics
+
+  // It uses up no ticket that's still good.
+  claim every other: u64 {
+    if not is_stale_by(other, number) { @is_used(other) == (old self).is_used(other) }
+  }
 
   if @running.swap_remove(number) is not none { @remember(number, ending) }
 }
