@@ -2,7 +2,7 @@
 // Every task shares this state, so a panic here would end the whole server.
 import addr
 import tasks
-import ./tickets
+import ./used { Used, is_stale_by }
 import ./wire { Reply, Request }
 
 // The network that a client is counted under: its IPv4 address, or its IPv6 /64.
@@ -21,16 +21,19 @@ pub shared port Transfers = Table { route, has_mail, next_mail, end }
 type Running { origin: Origin, inbox: Deque<Request> = Deque() }
 
 // A transfer's *ending* is its last reply. That can be lost, so it's repeated to whatever else
-// arrives with the same ticket. When endings are forgotten, their tickets become void.
+// arrives with the same ticket. Once its ending is forgotten, a ticket is answered with `:expired`.
 pub type Table {
   limits: Limits,
   running: Map<u64, Running> = Map(),
   endings: Map<u64, Reply> = Map(),
   older_endings: Map<u64, Reply> = Map(),
-  void_through: u64 = 0,
+  used: Used,  // The tickets of all the endings, including those that are forgotten.
 }
   claim @running.size <= @limits.max_running
   claim every origin: Origin { @places_of(origin) <= @limits.max_per_origin }
+  claim every number: u64 {
+    if @endings.has(number) or @older_endings.has(number) { @used.has(number) }
+  }
 
   // A ticket that's used stays used, even once its ending is forgotten.
   claim every method {
@@ -39,28 +42,16 @@ pub type Table {
     }
   }
 
-spec fn Table.is_used(self, number: u64) -> Bool {
-  @running.has(number)
-    or @endings.has(number)
-    or @older_endings.has(number)
-    or number <= @void_through
-}
-
-// Tickets are numbered by the microsecond, so `number` is stale by the time that `later` exists.
-spec fn is_stale_by(number: u64, later: u64) -> Bool {
-  i128(later) - number > tickets.shelf_life.micros()
-}
+spec fn Table.is_used(self, number: u64) -> Bool { @running.has(number) or @used.has(number) }
 
 spec fn Table.places_of(self, origin: Origin) -> Int {
   @running.values().count(transfer => transfer.origin == origin)
 }
 
 pub fn Table.new(limits: Limits = Limits {}) -> Table {
-  claim every number: u64 {
-    if number > 0 { not result.is_used(number) }
-  }
+  claim every number: u64 { not result.is_used(number) }
 
-  Table { limits }
+  Table { limits, used: Used.new() }
 }
 
 // What the server has to do about a request.
@@ -117,7 +108,7 @@ pub fn Table.route(
   }
 
   if @ending(number) is some(reply) { return :answer(reply) }
-  if not is_fresh or number <= @void_through { return :answer(:expired) }
+  if not is_fresh or @used.has(number) { return :answer(:expired) }
 
   match request {
     :get(_) | :put(_) => {
@@ -170,12 +161,8 @@ fn Table.has_room_for(self, origin: Origin) -> Bool {
 }
 
 fn Table.remember(edit self, number: u64, take ending: Reply) {
-  if @endings.size >= @limits.min_endings {
-    for forgotten, _ in @older_endings { @void_through = max(@void_through, forgotten) }
-
-    @older_endings = replace(edit @endings, Map())
-  }
-
+  if @endings.size >= @limits.min_endings { @older_endings = replace(edit @endings, Map()) }
+  @used.add(number)
   @endings[number] = ending
 }
 
