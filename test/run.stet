@@ -54,6 +54,18 @@ fn check_refusals(port: net.Port) {
   }
 }
 
+fn check_piped_download(port: net.Port) {
+  io.save("files/poem", "roses\n", durable: false)
+  for to in ["/dev/stdout", "/dev/fd/1"] {
+    result = run_client("get poem --to {to}", port)
+    if result.code() != 0 or result.unchecked_output != "roses\n" {
+      panic("{to} didn't get just the file")
+    }
+
+    if not result.error.contains("received poem: 1 block") { panic("{to} got no report") }
+  }
+}
+
 fn check_only_owner_can_read(path: Str) {
   listing = exec.output(exec.any_program("ls", ["-l", path]))
   if not listing.starts_with("-rw-------") { panic("others can read {path}") }
@@ -102,6 +114,7 @@ fn main() {
     check_largest_file(port)
     check_only_owner_can_read("files/largest")
     check_refusals(port)
+    check_piped_download(port)
     tasks.each_index(40, i => check_round_trip("file-{i}", 10_001 * i, 1000, port))
   })
 
