@@ -5,4 +5,4 @@ limits src/main.stet
   may listen on $--listen
   may edit $--root, $--to
   may connect to $--server
-  may read $--from
+  may read $--from, /dev/stdout

@@ -82,7 +82,11 @@ fn put(name: Name, options: PutOptions) {
 fn get(name: Name, options: GetOptions) {
   (file, report) = client.download(options.server, name, options.rate)
   save_download(options.to.path(), file)
-  Console.print("received {name}: {report}")
+  if io.is_same_file(options.to.path(), "/dev/stdout") {
+    io.print_error("received {name}: {report}")  // Or it would become part of the file.
+  } else {
+    Console.print("received {name}: {report}")
+  }
 }
 
 fn save_download(path: Path, file: Verified) { io.save(path, file.contents) }
