@@ -405,6 +405,23 @@ test "uploads leave the last 64 MiB of the disk alone" {
   })
 }
 
+test "uploads that began while there was room leave the last 64 MiB alone too" {
+  with_server(() => {
+    main_host().edit_disk(disk => { disk.free_bytes = (64 << 20) + 7 })
+    source = text_source("roses")
+    callers = List.filled_by(3, i => Caller.new("client-{i}"))
+    for i, caller in callers {
+      expect caller.ask(put_request("poem-{i}", source.manifest)) == :progress(1)
+    }
+
+    set_disk_fault(each(:ok, :slow(300ms)))
+    replies = tasks.map_index(3, i => upload(callers[i], "poem-{i}", source))
+    expect main_host().edit_disk(disk => disk.free_bytes) >= 64 << 20
+    expect replies.count(reply => reply is some(:stored(_))) == 1
+    expect replies.count(reply => reply == :refused(:disk_full)) == 2
+  })
+}
+
 test "whatever fails, a file is whole or absent, and a confirmed one outlasts a power loss" {
   with_server(() => {
     source = text_source("roses")
