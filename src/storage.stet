@@ -87,7 +87,12 @@ pub fn save(folder: io.Folder, name: Name, file: Verified) fails Refusal {
     io.Folder.save_new returned _ or holds(name: name, manifest: file.manifest) returned true
   }
 
-  claim never uses files except [files.read, io.Folder.save_new, io.Folder.sync]
+  // Other uploads may have taken the room since this one began.
+  claim before io.Folder.save_new(_, _, contents, _, _) {
+    last check_room(_, length) returned _ and length == contents.size
+  }
+
+  claim never uses files except [files.read, io.Folder.save_new, io.Folder.sync, Disk.free_space]
 
   loop {
     failure = {
