@@ -18,7 +18,7 @@
 - A name has 1 to 200 bytes, doesn't begin with a dot, and has no slash, backslash or ASCII control character. Subfolders and symbolic links aren't served.
 - The server runs 64 transfers at once, and 16 for one IPv4 address or IPv6 /64. The client waits its turn for up to 30 seconds.
 - A transfer can fall 1,024 datagrams behind. Any more are dropped as if the link had lost them, and don't count as having arrived.
-- An upload is refused if it would leave less than 64 MiB free on the disk when it begins.
+- An upload is refused if it would leave less than 64 MiB free on the disk. That's checked when it begins, and again just before it's saved.
 - An upload that's stopped, abandoned or cut off by a restart is forgotten, and a mismatch ends it.
 - If the server runs out of memory, some transfers fail, and the others go on.
 - A download is of the file as it was when the download began.

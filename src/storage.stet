@@ -95,6 +95,7 @@ pub fn save(folder: io.Folder, name: Name, file: Verified) fails Refusal {
   claim never uses files except [files.read, io.Folder.save_new, io.Folder.sync, Disk.free_space]
 
   loop {
+    check_room(folder, file.contents.size)
     failure = {
       folder.save_new(name, file.contents)
       return
