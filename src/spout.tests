@@ -13,3 +13,11 @@ fn count_poured(rate: Rate, late: Duration) -> Int {
 test "199 packets a second aren't slowed by a timer that's a millisecond late" {
   expect count_poured(199, 1ms) == 1 + 2 * 199
 }
+
+type SlowRate = Int where 1 <= it <= 2000
+type Lateness = Int where 0 <= it <= 4000  // In microseconds.
+
+test "any rate is kept, and not passed, by a timer that's late" (rate: SlowRate, late: Lateness) {
+  // It starts with the packets of 5 ms.
+  expect count_poured(rate, late * 1us) == rate.ceil_div(200) + 2 * rate
+}
