@@ -8,8 +8,11 @@ pub type Spout { source: Source, next_seed: u64, pace: BucketLimit, allowance: B
 // It starts at a random seed, so that a receiver can add these packets to an earlier spout's.
 pub fn Spout.new(take source: Source, rate: Rate) -> Spout {
   // A burst is about 5 ms of packets, which is few enough for a receiver's socket to hold.
-  pace = BucketLimit { n: rate, per: 1s, burst: 1 + rate / 200 }
-  allowance = Bucket.full(pace, Clock.monotonic())
+  // The bucket has room for one more, so that what falls due while a timer is late isn't lost.
+  pace = BucketLimit { n: rate, per: 1s, burst: rate.ceil_div(200) + 1 }
+  now = Clock.monotonic()
+  var allowance = Bucket.full(pace, now)
+  _ = allowance.try_take(pace, now)
   Spout { source, next_seed: u64(Random.below(1 << 62)), pace, allowance }
 }
 
