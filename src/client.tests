@@ -115,6 +115,16 @@ test "an upload outlasts a restart of the server" {
   })
 }
 
+test "a download that was reported outlasts a power loss on the client" {
+  with_server(() => {
+    laptop = host("laptop")
+    expect laptop.run_command("get song --to copy --server {main_host().address()}:8090").exit_code
+      == 0
+    laptop.power_loss()
+    expect laptop.read_file_bytes("copy") == song()
+  })
+}
+
 test "a download outlasts a restart of the server, even if the file has changed" {
   with_server(() => {
     process = start_and_kill_server("get song --to copy")

@@ -55,7 +55,13 @@ pub fn Decoder.add(edit self, take packet: Packet) {
   claim @received() == old @received() + [mixed] and @manifest == old @manifest
   claim @given == old @given + [Equation { blocks: mixed, payload: old packet.payload }]
 
-  // A duplicate is never progress.
+  // The count drops, by one, only for a packet that tells apart two files that no other did.
+  claim @missing() == old @missing()
+    or (@missing() == old @missing() - 1 and any difference: List<u64> {
+      rank.is_unseen(difference, old @received()) and rank.payload_of(difference, mixed) != 0
+    })
+
+  // So a duplicate is never progress.
   claim if (old @received()).has(mixed) { @missing() == old @missing() }
 
   blocks = fountain.blocks_of(packet.seed, @rank.block_count)

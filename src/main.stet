@@ -89,7 +89,15 @@ fn get(name: Name, options: GetOptions) {
   }
 }
 
-fn save_download(path: Path, file: Verified) { io.save(path, file.contents) }
+fn save_download(path: Path, file: Verified) {
+  claim before io.save(to, contents, is_durable) {
+    to == path and contents == file.contents and is_durable
+  }
+
+  claim if succeeds { io.save returned _ }
+
+  io.save(path, file.contents)
+}
 
 // Catches Ctrl-C, so that the client has time to tell the server to stop.
 fn run_client<E>(work: fn() fails E) -> u8 {

@@ -117,6 +117,13 @@ fn Server.run_job(self, take job: Job) {
   // All that a transfer sends goes to the client that began it.
   claim before Udp.reply(_, to, _) { to == job.client }
 
+  // It sends a confirmation only if that's how an upload ended.
+  claim before Link.send(_, reply) {
+    if reply is :stored(_) | :already_stored {
+      any upload.run(_, _, _) returned ended { ended == reply }
+    }
+  }
+
   var link = Link.new(@socket, job.client, job.ticket)
   ending = @transfer(edit link, job.request) catch e {
     match e {
