@@ -5,6 +5,11 @@
 - **Who may upload and download?** The spec names no users, so anyone who can reach the port may read every file in the folder and add new ones.
 - **May an upload replace a file?** Here it may not, since anyone could then destroy anyone's file.
 - **Does a duplicate count as an extra packet?** Here it does. The extra packets are all that arrived before the upload finished, less the number of blocks.
+- **Should the client be able to tell a forged welcome?** Here it can't. Someone who can forge the server's address and guess the client's port can, without seeing any traffic, make `get` save a file of their own, or `put` report a success. A random number in the hello, which the welcome repeats, would stop that, but changes the protocol.
+- **Should an upload that makes no progress be ended?** Here it lasts as long as its client keeps asking. So four addresses can hold all 64 places for good, and on a link that drops every full-sized datagram, `put` never ends or says why. Any limit would also cut off some very slow links.
+- **Should a download have to show that its packets arrive?** Here one *get* buys 30 seconds of packets, which is 330 MB at the default limit, and repeating it keeps them coming. So someone who once held an address, and can forge it, can keep flooding its next owner.
+- **Should one sender's work be limited?** Here only its 16 places are. By choosing the widest packets it can make each upload cost 30 seconds and 200 MB, though other transfers still get their turn.
+- **Should the client look at `--to` before it downloads?** Here a missing folder is found only at the end, and the download is thrown away.
 
 ## Rules that must always hold
 1. My upload finishes as soon as the packets that arrived determine every block, whatever their order, and never before.
@@ -22,7 +27,7 @@
 - An upload that's stopped, abandoned or cut off by a restart is forgotten, and a mismatch ends it.
 - If the server runs out of memory, some transfers fail, and the others go on.
 - A download is of the file as it was when the download began.
-- Only the server's own user can read the files that it saves. A crash during a save may leave a hidden file in the folder, which is never served.
+- Only the server's own user can read the files that it saves, and the same goes for a new file that the client saves. A crash during a save may leave a hidden file in the folder, which is never served.
 - The server logs each stored upload, with its count of extra packets.
 - The client gives up after 30 seconds without an answer. If the server restarts within that time, the client carries on, and a download keeps its packets unless the file has changed.
 - The client replaces the file at `--to`, but only with a whole, checked one. On Ctrl-C it tells the server to stop.
