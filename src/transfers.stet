@@ -75,7 +75,7 @@ pub fn Table.route(
   claim if result is :start_task { is_fresh and not (old self).is_used(number) }
   claim if result is :start_task | :answer(:stopped) { @is_used(number) }
 
-  // A request uses up no ticket that's still good but its own, and that only by one of those two.
+  // A request uses up no other ticket that's still good, and its own only by a start or a stop.
   claim every other: u64 {
     if other != number and not is_stale_by(other, number) {
       @is_used(other) == (old self).is_used(other)
