@@ -277,3 +277,50 @@ test "the client ignores replies that carry another ticket, before and after its
     }
   })
 }
+
+// ## Strangers, who can forge the server's address but can't read the traffic
+
+const forged_ticket = Ticket { number: 9, seal: 9 }
+
+fn only_packet_of(text: Str) -> Reply {
+  source = Source.new(copy text.bytes)
+  :packet(source.manifest, source.packet(0))
+}
+
+// Sends the reply to the client, or just listens, and expects to hear nothing but hellos.
+fn forge(reply: Reply?, ticket: Ticket = forged_ticket) {
+  sent = exchange("fake", reply?.encode(ticket) else [], 20ms)
+  expect sent.is_empty() or wire.decode_request(sent) is some((_, :hello))
+}
+
+test "a forged welcome can't make a download save another file" {
+  with_server(() => {
+    udp_listen_at("fake", 9001)
+    process = start_command("get a --to copy --server 127.0.0.1:9001")
+    expect wire.decode_request(exchange("fake", [], 1s)) == (wire.no_ticket, :hello)
+    forge(:welcome)
+    forge(only_packet_of("forged"))
+    for _ in 0..20 { forge(none) }
+
+    expect next_request() is :get(_)
+    _ = exchange("fake", only_packet_of("real").encode(fake_ticket), 1ms)
+    expect process.wait_for_exit(5s) == 0 and read_file_bytes("copy") == "real".bytes
+  })
+}
+
+test "a forged welcome can't make an upload report a success, or put off giving up" {
+  with_server(() => {
+    udp_listen_at("fake", 9001)
+    since = checkpoint()
+    process = start_command("put a --from mine --server 127.0.0.1:9001")
+    expect wire.decode_request(exchange("fake", [], 1s)) == (wire.no_ticket, :hello)
+    while process.wait_for_exit(1s) is none and checkpoint().at - since.at < 40_000 {
+      forge(:welcome)
+      forge(:already_stored)
+    }
+
+    expect process.exit_code() == 1 and process.stdout().is_empty()
+    expect process.stderr().contains("hasn't answered")
+    expect 30_000 <= checkpoint().at - since.at < 31_000
+  })
+}
