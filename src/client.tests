@@ -324,3 +324,23 @@ test "a forged welcome can't make an upload report a success, or put off giving 
     expect 30_000 <= checkpoint().at - since.at < 31_000
   })
 }
+
+// Forgeries have few tickets between them, so that one can build on another.
+data Forgery { reply: Reply, has_ticket: Bool }
+
+test "whatever a stranger sends, the client ends as the server says" (forgeries: List<Forgery>) {
+  with_server(() => {
+    udp_listen_at("fake", 9001)
+    work = each("get song --to copy", "put song --from mine --rate 1")
+    process = start_command("{work} --server 127.0.0.1:9001")
+    expect wire.decode_request(exchange("fake", [], 1s)) == (wire.no_ticket, :hello)
+    for Forgery { reply, has_ticket } in forgeries {
+      forge(reply, if has_ticket { forged_ticket } else { wire.no_ticket })
+    }
+
+    _ = next_request()
+    _ = exchange("fake", Reply.refused(:failed).encode(fake_ticket), 1ms)
+    expect process.wait_for_exit(1s) == 1 and process.stderr().contains("the server failed")
+    expect process.stdout().is_empty() and read_file_bytes("copy") is none
+  })
+}
