@@ -14,12 +14,12 @@ A datagram that's damaged, or isn't exactly one of the messages below, is ignore
 ## Messages
 | Kind | Name | Body |
 |-|-|-|
-| `H` | hello | |
+| `H` | hello | nonce (8), or nothing |
 | `G` | get | packets a second (2, not zero), name (the rest, in UTF-8) |
 | `P` | put | length (4), SHA-256 (32), name (the rest, in UTF-8) |
 | `D` | packet | seed (8), payload (1,024) |
 | `S` | stop | |
-| `w` | welcome | |
+| `w` | welcome | the same as the hello's |
 | `x` | expired | |
 | `d` | packet | length (4), SHA-256 (32), seed (8), payload (1,024) |
 | `p` | progress | useful packets still missing (4) |

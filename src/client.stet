@@ -21,7 +21,7 @@ fn send_until_stored(edit line: Session, edit spout: Spout) -> Report? {
     timeout = if is_wanted { spout.time_to_next(Clock.monotonic()) } else { forever }
     match line.receive(timeout) {
       // Waiting for an answer to the put could take many round trips.
-      some(:welcome) => is_wanted = true
+      some(:welcome(_)) => is_wanted = true
       some(:progress(missing)) => is_wanted = missing > 0
       some(:expired | :stopped | :refused(_)) => is_wanted = false
       some(:stored(report)) => return report

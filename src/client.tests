@@ -139,8 +139,8 @@ test "a download outlasts a restart of the server, even if the file has changed"
 fn next_request() -> Request {
   loop {
     (_, request) = wire.decode_request(exchange("fake", [], 1s)) else panic("no request")
-    if request is not :hello { return request }
-    _ = exchange("fake", Reply.welcome.encode(fake_ticket), 1ms)
+    if request is not :hello(_) { return request }
+    _ = exchange("fake", Reply.welcome(none).encode(fake_ticket), 1ms)
   }
 }
 
@@ -165,7 +165,7 @@ test "a download keeps its packets when it has to begin again" {
       if block == 0 {
         expect becomes_true(
           1s,
-          () => wire.decode_request(exchange("fake", [], 1s)) is some((_, :hello)),
+          () => wire.decode_request(exchange("fake", [], 1s)) is some((_, :hello(_))),
         )
       }
     }
@@ -259,12 +259,12 @@ test "the client ignores replies that carry another ticket, before and after its
     udp_listen_at("fake", 9001)
     work = each("get song --to copy", "put song --from mine --rate 1")
     process = start_command("{work} --server 127.0.0.1:9001")
-    expect wire.decode_request(exchange("fake", [], 1s)) == (wire.no_ticket, :hello)
+    expect wire.decode_request(exchange("fake", [], 1s)) == (wire.no_ticket, :hello(none))
     send_stray_replies()
 
     _ = next_request()
     send_stray_replies()
-    _ = exchange("fake", Reply.welcome.encode(Ticket { number: 9, seal: 9 }), 1ms)
+    _ = exchange("fake", Reply.welcome(none).encode(Ticket { number: 9, seal: 9 }), 1ms)
     wait(1s)
     expect process.exit_code() is none and read_file_bytes("copy") is none
 
@@ -290,15 +290,15 @@ fn only_packet_of(text: Str) -> Reply {
 // Sends the reply to the client, or just listens, and expects to hear nothing but hellos.
 fn forge(reply: Reply?, ticket: Ticket = forged_ticket) {
   sent = exchange("fake", reply?.encode(ticket) else [], 20ms)
-  expect sent.is_empty() or wire.decode_request(sent) is some((_, :hello))
+  expect sent.is_empty() or wire.decode_request(sent) is some((_, :hello(_)))
 }
 
 test "a forged welcome can't make a download save another file" {
   with_server(() => {
     udp_listen_at("fake", 9001)
     process = start_command("get a --to copy --server 127.0.0.1:9001")
-    expect wire.decode_request(exchange("fake", [], 1s)) == (wire.no_ticket, :hello)
-    forge(:welcome)
+    expect wire.decode_request(exchange("fake", [], 1s)) == (wire.no_ticket, :hello(none))
+    forge(:welcome(none))
     forge(only_packet_of("forged"))
     for _ in 0..20 { forge(none) }
 
@@ -313,9 +313,9 @@ test "a forged welcome can't make an upload report a success, or put off giving 
     udp_listen_at("fake", 9001)
     since = checkpoint()
     process = start_command("put a --from mine --server 127.0.0.1:9001")
-    expect wire.decode_request(exchange("fake", [], 1s)) == (wire.no_ticket, :hello)
+    expect wire.decode_request(exchange("fake", [], 1s)) == (wire.no_ticket, :hello(none))
     while process.wait_for_exit(1s) is none and checkpoint().at - since.at < 40_000 {
-      forge(:welcome)
+      forge(:welcome(none))
       forge(:already_stored)
     }
 
@@ -333,7 +333,7 @@ test "whatever a stranger sends, the client ends as the server says" (forgeries:
     udp_listen_at("fake", 9001)
     work = each("get song --to copy", "put song --from mine --rate 1")
     process = start_command("{work} --server 127.0.0.1:9001")
-    expect wire.decode_request(exchange("fake", [], 1s)) == (wire.no_ticket, :hello)
+    expect wire.decode_request(exchange("fake", [], 1s)) == (wire.no_ticket, :hello(none))
     for Forgery { reply, has_ticket } in forgeries {
       forge(reply, if has_ticket { forged_ticket } else { wire.no_ticket })
     }

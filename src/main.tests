@@ -1,8 +1,9 @@
 // These tests run the real main on a simulated network, disk and clock.
+import crc
 import tasks
 import server/scenarios {
   checkpoint, kill, main_host, power_loss, read_file, read_file_bytes, send_sigterm, set_disk_fault,
-  start, wait, write_file,
+  start, udp_connect_to, wait, write_file,
 }
 import ./decoder { Decoder, Report }
 import ./fountain { Manifest, Source }
@@ -38,12 +39,35 @@ test "clients that say hello at once each get their own ticket" {
   })
 }
 
+fn hello_with(body: [u8]) -> List<u8> {
+  content = concat(["FTN1H", List.filled(16, u8(0)), body])
+  concat([content, crc.crc32(0, content).be_bytes()])
+}
+
+test "a hello with 8 bytes or none gets one welcome that repeats them, and no other size does" {
+  with_server(() => {
+    udp_connect_to("ann", 8090)
+    size = each(0..=17)
+    body = List.filled_by(size, i => u8(i + 1))
+    welcome = exchange("ann", hello_with(body))
+    if size is 0 | 8 {
+      expect welcome.size == 25 + size and welcome[21..21 + size] == body
+      expect exchange("ann", []).is_empty()
+
+      (ticket, :welcome(_)) = wire.decode_reply(welcome) else panic("no welcome")
+      expect Caller { name: "ann", ticket }.ask(get_request("song")) is some(:packet(_, _))
+    } else {
+      expect welcome.is_empty()
+    }
+  })
+}
+
 test "a datagram that isn't a request gets no reply" {
   with_server(() => {
     ann = Caller.new("ann")
     expect exchange("ann", "GET / HTTP/1.1\r\n\r\n").is_empty()
     expect exchange("ann", [0]).is_empty()
-    expect exchange("ann", Reply.welcome.encode(ann.ticket)).is_empty()
+    expect exchange("ann", Reply.welcome(none).encode(ann.ticket)).is_empty()
   })
 }
 
@@ -58,7 +82,8 @@ test "a forged or borrowed ticket gets one reply, which is no longer than the re
     }
 
     shortest = Request.stop.encode(own).size
-    expect Reply.expired.encode(own).size <= shortest and Reply.welcome.encode(own).size <= shortest
+    expect Reply.expired.encode(own).size <= shortest
+      and Reply.welcome(none).encode(own).size <= shortest
     expect ann.ask(get_request("song")) is some(:packet(_, _))
   })
 }

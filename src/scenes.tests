@@ -29,8 +29,8 @@ pub data Caller { name: Text, ticket: Ticket }
 
 pub fn Caller.new(name: Str) -> Caller {
   udp_connect_to(name, 8090)
-  reply = wire.decode_reply(exchange(name, Request.hello.encode(wire.no_ticket)))
-  (ticket, :welcome) = reply else panic("no welcome")
+  reply = wire.decode_reply(exchange(name, Request.hello(none).encode(wire.no_ticket)))
+  (ticket, :welcome(none)) = reply else panic("no welcome")
   Caller { name, ticket }
 }
 

@@ -92,8 +92,8 @@ fn Server.handle_datagram(self, sender: net.Peer, datagram: [u8]) -> Job? {
   (ticket, request) = try wire.decode_request(datagram)
   endpoint = sender.endpoint() else panic("a UDP sender has an address")
   now = Clock.monotonic()
-  if request is :hello {
-    Link.new(@socket, sender, Tickets.issue(endpoint, now)).send(:welcome)
+  if request is :hello(nonce) {
+    Link.new(@socket, sender, Tickets.issue(endpoint, now)).send(:welcome(nonce))
     return none
   }
 
@@ -140,6 +140,6 @@ fn Server.transfer(self, edit link: Link, request: Request) -> Reply {
   match request {
     :get(wanted) => download.run(edit link, @folder, wanted, @max_rate)
     :put(offered) => upload.run(edit link, @folder, offered)
-    :hello | :packet(_) | :stop => panic("only a get or a put begins a transfer")
+    :hello(_) | :packet(_) | :stop => panic("only a get or a put begins a transfer")
   }
 }

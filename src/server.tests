@@ -45,7 +45,7 @@ fn Remote.listen(self) -> (Ticket, Reply)? {
 }
 
 fn Remote.ticket(self) -> Ticket {
-  (ticket, :welcome) = @ask(wire.no_ticket, :hello) else panic("no welcome")
+  (ticket, :welcome(none)) = @ask(wire.no_ticket, :hello(none)) else panic("no welcome")
   ticket
 }
 

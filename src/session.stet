@@ -59,7 +59,7 @@ pub fn Session.send(self, request: Request) {
   datagram = if @ticket is some(ticket) {
     request.encode(ticket)
   } else {
-    Request.hello.encode(wire.no_ticket)
+    Request.hello(none).encode(wire.no_ticket)
   }
 
   _ = Udp.write(@socket, datagram)
@@ -72,7 +72,7 @@ pub fn Session.receive(edit self, timeout: Duration = forever) -> Reply? fails F
   claim before Session.note(_, reply) {
     last Session.read returned some((ticket, sent))
       and sent == reply
-      and (old @ticket == ticket or (old @ticket is none and reply is :welcome))
+      and (old @ticket == ticket or (old @ticket is none and reply is :welcome(_)))
   }
 
   claim if succeeds and result is some(reply) { Session.note(reply: reply) called }
@@ -90,7 +90,7 @@ pub fn Session.receive(edit self, timeout: Duration = forever) -> Reply? fails F
   }
 
   (ticket, reply) = try @read(min(timeout, @next_repeat - now))
-  if @ticket is none and reply is :welcome {
+  if @ticket is none and reply is :welcome(_) {
     @ticket = ticket
     @next_repeat = now
   }
@@ -104,7 +104,7 @@ pub fn Session.receive(edit self, timeout: Duration = forever) -> Reply? fails F
 fn Session.note(edit self, reply: Reply) fails Failure {
   @was_busy = reply is :refused(:busy)
   match reply {
-    :welcome | :refused(:busy) => {}
+    :welcome(_) | :refused(:busy) => {}
     :refused(refusal) => fail :refused(refusal)
     :expired | :stored(_) | :already_stored | :stopped => @ticket = none
     :packet(_, _) | :progress(_) => @last_heard = Clock.monotonic()

@@ -14,6 +14,10 @@ pub data Ticket { number: u64, seal: u64 }
 
 pub const no_ticket = Ticket { number: 0, seal: 0 }
 
+// A number that the client makes up for its hello, and that the welcome repeats. Older clients send
+// none.
+pub type Nonce = u64
+
 // In packets a second.
 pub type Rate = Int where 1 <= it <= 65_535
 
@@ -21,10 +25,10 @@ pub type Rate = Int where 1 <= it <= 65_535
 pub data Download { name: Text, rate: Rate }
 pub data Upload { name: Text, length: u32, checksum: [u8; 32] }
 
-pub type Request = hello | get(Download) | put(Upload) | packet(Packet) | stop
+pub type Request = hello(Nonce?) | get(Download) | put(Upload) | packet(Packet) | stop
 
 pub type Reply =
-  | welcome
+  | welcome(Nonce?)
   | expired
   | packet(Manifest, Packet)
   | progress(missing: BlockCount)
@@ -53,7 +57,7 @@ data Malformed {}
 
 pub fn Request.encode(self, ticket: Ticket) -> List<u8> {
   match self {
-    :hello => frame('H', ticket, [])
+    :hello(nonce) => frame('H', ticket, nonce_bytes(nonce))
     :get(Download { name, rate }) => frame('G', ticket, concat([u16(rate).be_bytes(), name]))
     :put(Upload { name, length, checksum }) =>
       frame('P', ticket, concat([length.be_bytes(), checksum, name]))
@@ -64,7 +68,7 @@ pub fn Request.encode(self, ticket: Ticket) -> List<u8> {
 
 pub fn Reply.encode(self, ticket: Ticket) -> List<u8> {
   match self {
-    :welcome => frame('w', ticket, [])
+    :welcome(nonce) => frame('w', ticket, nonce_bytes(nonce))
     :expired => frame('x', ticket, [])
     :packet(Manifest { length, checksum }, packet) =>
       frame('d', ticket, concat([u32(length).be_bytes(), checksum, packet_bytes(packet)]))
@@ -79,6 +83,10 @@ pub fn Reply.encode(self, ticket: Ticket) -> List<u8> {
   }
 }
 
+fn nonce_bytes(nonce: Nonce?) -> List<u8> {
+  if nonce is some(number) { copy number.be_bytes()[..] } else { [] }
+}
+
 fn packet_bytes(packet: Packet) -> List<u8> { concat([packet.seed.be_bytes(), packet.payload]) }
 
 pub fn decode_request(datagram: [u8]) -> (Ticket, Request)? { unframe(datagram, read_request) }
@@ -87,7 +95,7 @@ pub fn decode_reply(datagram: [u8]) -> (Ticket, Reply)? { unframe(datagram, read
 
 fn read_request(kind: u8, edit body: Cursor) -> Request {
   match kind {
-    'H' => :hello
+    'H' => :hello(read_nonce(edit body))
     'G' => {
       rate = Rate.of(body.be16()) else fail Malformed {}
       :get(Download { rate, name: read_name(edit body) })
@@ -105,7 +113,7 @@ fn read_request(kind: u8, edit body: Cursor) -> Request {
 
 fn read_reply(kind: u8, edit body: Cursor) -> Reply {
   match kind {
-    'w' => :welcome
+    'w' => :welcome(read_nonce(edit body))
     'x' => :expired
     'd' => {
       length = FileSize.of(body.be32()) else fail Malformed {}
@@ -126,6 +134,10 @@ fn read_reply(kind: u8, edit body: Cursor) -> Reply {
     }
     else => fail Malformed {}
   }
+}
+
+fn read_nonce(edit body: Cursor) -> Nonce? {
+  if body.is_at_end() { none } else { body.be64() }
 }
 
 fn read_name(edit body: Cursor) -> Text {

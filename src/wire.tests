@@ -19,7 +19,8 @@ test "so does every other kind of message" {
   (checksum, checksum_hex) = ([u8(0xcc); 32], "cc".repeat(32))
   (packet, packet_hex) = (packet_of(0x304, 0xee), "0000000000000304" + "ee".repeat(1024))
   requests: List<(Request, u8, Text, Text)> = [
-    (:hello, 'H', "", "dfea9aa4"),
+    (:hello(none), 'H', "", "dfea9aa4"),
+    (:hello(0x0102_0304_0506_0708), 'H', "0102030405060708", "e60f98ad"),
     (
       :put(Upload { name: "a", length: 258, checksum }),
       'P',
@@ -35,7 +36,8 @@ test "so does every other kind of message" {
   }
 
   replies: List<(Reply, u8, Text, Text)> = [
-    (:welcome, 'w', "", "209a02f6"),
+    (:welcome(none), 'w', "", "209a02f6"),
+    (:welcome(0x0102_0304_0506_0708), 'w', "0102030405060708", "ec6d9e00"),
     (:expired, 'x', "", "e6183123"),
     (
       :packet(Manifest { length: 258, checksum }, packet),

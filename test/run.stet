@@ -77,7 +77,7 @@ fn check_datagram_speed(port: net.Port) {
   tasks.limit_waits(5s, () => {
     for _ in 0..10_000 {
       var reply = List<u8>()
-      _ = Udp.write(socket, Request.hello.encode(wire.no_ticket))
+      _ = Udp.write(socket, Request.hello(none).encode(wire.no_ticket))
       if Udp.receive(socket, edit reply, 100) is not :ok(_, _) { panic("hellos are too slow") }
     }
   })
