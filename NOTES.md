@@ -5,7 +5,6 @@
 - **Who may upload and download?** The spec names no users, so anyone who can reach the port may read every file in the folder and add new ones.
 - **May an upload replace a file?** Here it may not, since anyone could then destroy anyone's file.
 - **Does a duplicate count as an extra packet?** Here it does. The extra packets are all that arrived before the upload finished, less the number of blocks.
-- **Should the client be able to tell a forged welcome?** Here it can't. Someone who can forge the server's address and guess the client's port can, without seeing any traffic, make `get` save a file of their own, or `put` report a success. A random number in the hello, which the welcome repeats, would stop that, but changes the protocol.
 - **Should an upload that makes no progress be ended?** Here it lasts as long as its client keeps asking. So four addresses can hold all 64 places for good, and on a link that drops every full-sized datagram, `put` never ends or says why. Any limit would also cut off some very slow links.
 - **Should a download have to show that its packets arrive?** Here one *get* buys 30 seconds of packets, which is 330 MB at the default limit, and repeating it keeps them coming. So someone who once held an address, and can forge it, can keep flooding its next owner.
 - **Should one sender's work be limited?** Here only its 16 places are. By choosing the widest packets it can make each upload cost 30 seconds and 200 MB, though other transfers still get their turn.
@@ -18,6 +17,8 @@
 4. A file that the server has confirmed is on its disk, and no later upload changes it.
 5. My download gets fresh packets until I say stop, and once it has stopped it never starts again.
 6. Nobody can use the server to flood an address that didn't ask for anything, or to reach a file outside its folder.
+7. A sender without a genuine ticket never gets more bytes than it sent.
+8. Nobody who can't read my traffic can make my client save a file, or report a success, that didn't come from the server.
 
 ## Other rules
 - A name has 1 to 200 bytes, doesn't begin with a dot, and has no slash, backslash or ASCII control character. Subfolders and symbolic links aren't served.

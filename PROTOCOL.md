@@ -42,6 +42,8 @@ A datagram that's damaged, or isn't exactly one of the messages below, is ignore
 ## Tickets
 A client begins with a hello whose ticket is all zeros, and the welcome has a new ticket. That's good for one transfer, from the same address and port, if it begins within a minute. Any other ticket is answered with *expired*, and the client should start again from hello. Tickets don't outlast a restart of the server.
 
+Anyone can forge the server's address, so put a *nonce* in the hello: 8 bytes that nobody can predict. Keep it the same in each repeat, and ignore any welcome that doesn't have it, and any other reply that doesn't have your ticket. A hello with no body is still answered, for older clients, which can't tell a forged welcome.
+
 Any datagram may be lost, so a client repeats each request until it's answered. Once a transfer has ended, the server repeats its last reply to whatever else comes with that ticket, or says *expired* if that was long ago. A transfer whose client says nothing for 30 seconds ends with *expired*.
 
 ## Downloading

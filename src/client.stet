@@ -16,6 +16,11 @@ pub fn upload(server: settings.Peer, name: Str, take source: Source, rate: Rate)
 }
 
 fn send_until_stored(edit line: Session, edit spout: Spout) -> Report? {
+  // It reports a success only if that's the reply that the session gave it.
+  claim if succeeds {
+    last Session.receive returned some(:stored(_) | :already_stored)
+  }
+
   var is_wanted = false
   loop {
     timeout = if is_wanted { spout.time_to_next(Clock.monotonic()) } else { forever }
@@ -42,6 +47,17 @@ pub fn download(server: settings.Peer, name: Str, rate: Rate) -> (Verified, Repo
 
 // Packets from before a restart of the server still count, unless the file has changed.
 fn collect_packets(edit line: Session) -> Decoder {
+  // Each packet, and the length and checksum that it's checked against, came through the session.
+  claim before Decoder.add(decoder, packet) {
+    last Session.receive returned some(:packet(manifest, sent))
+      and sent == packet
+      and manifest == decoder.manifest
+  }
+
+  claim if succeeds {
+    last Session.receive returned some(:packet(manifest, _)) and manifest == result.manifest
+  }
+
   var decoder = Decoder.new(Source.new([]).manifest)  // Until a packet says what the file is.
   loop {
     some(:packet(manifest, packet)) = line.receive() else continue

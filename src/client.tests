@@ -7,7 +7,7 @@ import server/scenarios {
 import /test/relay
 import ./main
 import ./scenes { Caller, exchange, file_of, packet_of, server_arguments }
-import ./wire { Reply, Request, Ticket }
+import ./wire { Nonce, Reply, Request, Ticket }
 
 with scenarios
 
@@ -139,9 +139,17 @@ test "a download outlasts a restart of the server, even if the file has changed"
 fn next_request() -> Request {
   loop {
     (_, request) = wire.decode_request(exchange("fake", [], 1s)) else panic("no request")
-    if request is not :hello(_) { return request }
-    _ = exchange("fake", Reply.welcome(none).encode(fake_ticket), 1ms)
+    :hello(nonce) = request else return request
+    _ = exchange("fake", Reply.welcome(nonce).encode(fake_ticket), 1ms)
   }
+}
+
+// Expects a hello, and returns its nonce.
+fn next_hello() -> Nonce {
+  (ticket, :hello(some(nonce))) =
+    wire.decode_request(exchange("fake", [], 1s)) else panic("no hello with a nonce")
+  expect ticket == wire.no_ticket
+  nonce
 }
 
 const fake_ticket = Ticket { number: 1, seal: 2 }
@@ -259,12 +267,12 @@ test "the client ignores replies that carry another ticket, before and after its
     udp_listen_at("fake", 9001)
     work = each("get song --to copy", "put song --from mine --rate 1")
     process = start_command("{work} --server 127.0.0.1:9001")
-    expect wire.decode_request(exchange("fake", [], 1s)) == (wire.no_ticket, :hello(none))
+    nonce = next_hello()
     send_stray_replies()
 
     _ = next_request()
     send_stray_replies()
-    _ = exchange("fake", Reply.welcome(none).encode(Ticket { number: 9, seal: 9 }), 1ms)
+    _ = exchange("fake", Reply.welcome(nonce).encode(Ticket { number: 9, seal: 9 }), 1ms)
     wait(1s)
     expect process.exit_code() is none and read_file_bytes("copy") is none
 
@@ -293,13 +301,20 @@ fn forge(reply: Reply?, ticket: Ticket = forged_ticket) {
   expect sent.is_empty() or wire.decode_request(sent) is some((_, :hello(_)))
 }
 
+// Sends a welcome with no nonce and one that's a bit off, and follows each with the reply.
+fn forge_welcomes(nonce: Nonce, reply: Reply) {
+  for at, welcome in [Reply.welcome(none), :welcome(nonce ^ 1)] {
+    ticket = Ticket { ..forged_ticket, seal: u64(at) }
+    forge(welcome, ticket)
+    forge(reply, ticket)
+  }
+}
+
 test "a forged welcome can't make a download save another file" {
   with_server(() => {
     udp_listen_at("fake", 9001)
     process = start_command("get a --to copy --server 127.0.0.1:9001")
-    expect wire.decode_request(exchange("fake", [], 1s)) == (wire.no_ticket, :hello(none))
-    forge(:welcome(none))
-    forge(only_packet_of("forged"))
+    forge_welcomes(next_hello(), only_packet_of("forged"))
     for _ in 0..20 { forge(none) }
 
     expect next_request() is :get(_)
@@ -313,15 +328,44 @@ test "a forged welcome can't make an upload report a success, or put off giving 
     udp_listen_at("fake", 9001)
     since = checkpoint()
     process = start_command("put a --from mine --server 127.0.0.1:9001")
-    expect wire.decode_request(exchange("fake", [], 1s)) == (wire.no_ticket, :hello(none))
+    nonce = next_hello()
     while process.wait_for_exit(1s) is none and checkpoint().at - since.at < 40_000 {
-      forge(:welcome(none))
-      forge(:already_stored)
+      forge_welcomes(nonce, :already_stored)
     }
 
     expect process.exit_code() == 1 and process.stdout().is_empty()
     expect process.stderr().contains("hasn't answered")
     expect 30_000 <= checkpoint().at - since.at < 31_000
+  })
+}
+
+test "each run has its own nonce" {
+  with_server(() => {
+    udp_listen_at("fake", 9001)
+    nonces = List.filled_by(3, _ => {
+      process = start_command("put a --from mine --server 127.0.0.1:9001")
+      nonce = next_hello()
+      process.signal(:kill)
+      while not exchange("fake", []).is_empty() {}
+      nonce
+    })
+
+    expect Set.of(nonces).size == 3
+  })
+}
+
+test "a late welcome to an earlier hello still counts" {
+  with_server(() => {
+    udp_listen_at("fake", 9001)
+    process = start_command("put a --from mine --server 127.0.0.1:9001")
+    first = next_hello()
+    for _ in 0..100 { _ = next_hello() }
+
+    for reply in [Reply.welcome(first), :already_stored] {
+      _ = exchange("fake", reply.encode(fake_ticket), 1ms)
+    }
+
+    expect process.wait_for_exit(1s) == 0
   })
 }
 
@@ -333,7 +377,7 @@ test "whatever a stranger sends, the client ends as the server says" (forgeries:
     udp_listen_at("fake", 9001)
     work = each("get song --to copy", "put song --from mine --rate 1")
     process = start_command("{work} --server 127.0.0.1:9001")
-    expect wire.decode_request(exchange("fake", [], 1s)) == (wire.no_ticket, :hello(none))
+    _ = next_hello()
     for Forgery { reply, has_ticket } in forgeries {
       forge(reply, if has_ticket { forged_ticket } else { wire.no_ticket })
     }

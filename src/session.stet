@@ -2,7 +2,7 @@
 import net
 import settings
 import tasks
-import ./wire { Refusal, Reply, Request, Ticket }
+import ./wire { Nonce, Refusal, Reply, Request, Ticket }
 
 // A hello is repeated fastest, since it's the only exchange that has to get through both ways.
 const hello_interval = 15ms
@@ -25,13 +25,27 @@ pub Failure is Shown {
   }
 }
 
+// Anyone can send from the server's address, but only those who see the hello know its nonce, and
+// only those who see the welcome know its ticket. Every hello of a session has the same nonce, so a
+// late welcome still counts.
 pub type Session {
   socket: net.Socket,
   request: Request,
+  nonce: Nonce,
   ticket: Ticket? = none,
   next_repeat: MonotonicTime,
   last_heard: MonotonicTime,
   was_busy: Bool = false,
+}
+  claim every method { @nonce == old @nonce }
+
+fn Session.new(take socket: net.Socket, take request: Request) -> Session {
+  // It has no ticket yet, and all of its nonce is random.
+  claim result.ticket is none and last Random.bytes returned drawn and drawn.be64(0) == result.nonce
+
+  nonce = Random.bytes(8).be64(0) else panic("there are 8 bytes")
+  now = Clock.monotonic()
+  Session { socket, request, nonce, next_repeat: now, last_heard: now }
 }
 
 // Runs `work` on a session that keeps making this request, and then stops the transfer if the
@@ -42,8 +56,7 @@ pub fn run<T: Owned>(
   work: fn(edit Session) -> T fails Failure,
 ) -> T fails Failure {
   :ok(socket) = Udp.connect(server.host, server.port) else fail :unreachable
-  now = Clock.monotonic()
-  var session = Session { socket, request, next_repeat: now, last_heard: now }
+  var session = Session.new(socket, request)
   answer = work(edit session) catch e {
     if e is :interrupted { as_cleanup(() => session.stop()) }
     fail e
@@ -59,7 +72,7 @@ pub fn Session.send(self, request: Request) {
   datagram = if @ticket is some(ticket) {
     request.encode(ticket)
   } else {
-    Request.hello(none).encode(wire.no_ticket)
+    Request.hello(@nonce).encode(wire.no_ticket)
   }
 
   _ = Udp.write(@socket, datagram)
@@ -68,11 +81,18 @@ pub fn Session.send(self, request: Request) {
 // Returns the server's next reply, or none if there's none for a moment. After `:expired` it begins
 // a new transfer by itself, as it must if the server restarts.
 pub fn Session.receive(edit self, timeout: Duration = forever) -> Reply? fails Failure {
-  // It heeds only a reply that carries its own ticket, or a welcome while it has none.
+  // It heeds only a reply that carries its own ticket, or a welcome while it has none. A welcome
+  // has to repeat its nonce.
   claim before Session.note(_, reply) {
     last Session.read returned some((ticket, sent))
       and sent == reply
       and (old @ticket == ticket or (old @ticket is none and reply is :welcome(_)))
+      and (if reply is :welcome(nonce) { nonce == old @nonce })
+  }
+
+  // It gets a ticket in no other way.
+  claim if @ticket is some(ticket) and @ticket != old @ticket {
+    last Session.read returned some((sent, :welcome(nonce))) and sent == ticket and nonce == @nonce
   }
 
   claim if succeeds and result is some(reply) { Session.note(reply: reply) called }
@@ -90,6 +110,7 @@ pub fn Session.receive(edit self, timeout: Duration = forever) -> Reply? fails F
   }
 
   (ticket, reply) = try @read(min(timeout, @next_repeat - now))
+  if reply is :welcome(nonce) and nonce != @nonce { return none }
   if @ticket is none and reply is :welcome(_) {
     @ticket = ticket
     @next_repeat = now
