@@ -16,12 +16,12 @@ const relayed = "--server 127.0.0.1:9000"
 
 fn song() -> List<u8> { file_of(30_000) }
 
-fn with_server(loss: F64 = 0.0, scene: fn()) {
+fn with_server(loss: F64 = 0.0, max_size: Size = 2000, scene: fn()) {
   scenarios.run(
     main.main,
     settings: server_arguments.map(word => word[..]),
     files: [("files/song", song()), ("mine", song()), ("empty", "")],
-    beside: () => relay.run(9000, 8090, loss),
+    beside: () => relay.run(9000, 8090, loss, max_size),
     scene,
   )
 }
@@ -69,6 +69,24 @@ test "the client gives up on a silent server after 30 seconds" {
     result = run_command("get song --to copy {relayed}")
     expect result.exit_code == 1 and result.stderr.contains("hasn't answered")
     expect 30_000 <= checkpoint().at - since.at < 31_000
+  })
+}
+
+test "an upload ends after 2 minutes on a link that drops large datagrams, and says why" {
+  with_server(max_size: 599, () => {
+    write_file("mine", file_of(100_000))
+    since = checkpoint()
+    process = start_command("put film --from mine --rate 20 {relayed}")
+    expect process.wait_for_exit(121s) == 1 and checkpoint().at - since.at >= 120_000
+    expect process.stderr()
+      .contains("no packet has reached the server for 2 minutes; the link may drop large datagrams")
+    expect process.stdout().is_empty() and read_file_bytes("files/film") is none
+  })
+}
+
+test "a download ends after 30 seconds on a link that drops large datagrams" {
+  with_server(max_size: 599, () => {
+    expect start_command("get song --to copy --rate 20 {relayed}").wait_for_exit(31s) == 1
   })
 }
 

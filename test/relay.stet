@@ -3,13 +3,14 @@
 import net
 import random
 
-// Runs until it's canceled. `loss` is the chance that a datagram is lost.
-pub fn run(own_port: net.Port, server_port: net.Port, loss: F64) {
+// Runs until it's canceled. `loss` is the chance that a datagram is lost, and any that's larger
+// than `max_size` always is.
+pub fn run(own_port: net.Port, server_port: net.Port, loss: F64, max_size: Size = 2000) {
   socket = net.listen_udp("127.0.0.1", own_port) catch e { panic("can't listen: {e}") }
   var rng = random.new(7), client: net.Peer? = none, held_back = Map<Bool, List<u8>>()
   loop {
     var datagram = List<u8>()
-    :ok(_, sender) = Udp.receive(socket, edit datagram, 2000) else return
+    :ok(_, sender) = Udp.receive(socket, edit datagram, max_size) else return
     is_from_server = sender.endpoint()?.port == u16(server_port)
     if not is_from_server { client = sender }
 
