@@ -393,6 +393,52 @@ test "an upload that's stopped or abandoned leaves nothing" {
   })
 }
 
+// A client does one thing at each of several ticks. No number of ticks is 30, 90 or 120 seconds, so
+// nothing in the next test is a tie.
+const tick_ms = 7000
+
+type Activity = put | get | silence | packet
+type Ticks = Int where 1 <= it <= 20
+
+test "an unfinished upload ends 2 minutes after a packet, or 30 seconds after any word" (
+  stretches: List<(Activity, Ticks)>,
+) {
+  with_server(() => {
+    source = Source.new(file_of(2000))
+    put = put_request("poem", source.manifest)
+    ann = Caller.new("ann")
+    var last_packet = checkpoint().at, last_word = last_packet, next_tick = last_packet
+    for (activity, ticks) in [(Activity.put, Ticks(1))] + stretches + [(:put, 20)] {
+      for _ in 0..ticks {
+        var reply = match activity {
+          :put => ann.ask(put)
+          :get => ann.ask(get_request("song"))
+          :packet => ann.ask(:packet(packet_of(source, [0])))
+          :silence => none
+        }
+
+        if activity is :packet { last_packet = next_tick }
+        if activity is not :silence { last_word = next_tick }
+        next_tick += tick_ms
+        if reply is none | some(:progress(_)) {
+          reply = ann.listen(Duration.from_ms(next_tick - checkpoint().at))
+        }
+
+        due = min(last_packet + 120_000, last_word + 30_000)
+        if due < next_tick {
+          expect reply == if due == last_word + 30_000 { :expired } else { :refused(:no_packets) }
+          expect due <= checkpoint().at < due + 1000
+          return
+        }
+
+        expect reply is none
+      }
+    }
+
+    panic("the last stretch is over 2 minutes")
+  })
+}
+
 test "of uploads that race for a name, only those with the winner's contents are confirmed" {
   with_server(() => {
     texts = ["roses", "tulips", "roses"]

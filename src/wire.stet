@@ -46,6 +46,7 @@ pub table Refusal | code: u8 | message: Literal {
   busy            | 6        | "the server has too many transfers"
   disk_full       | 7        | "the server's disk is full"
   failed          | 8        | "the server failed"
+  no_packets      | 9        | "no packet has reached the server for 2 minutes; the link may drop large datagrams"
 }
 
 pub Refusal is Shown {

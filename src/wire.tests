@@ -72,6 +72,7 @@ test "each refusal has the number that the protocol says" {
     :busy,
     :disk_full,
     :failed,
+    :no_packets,
   ]
   for at, refusal in in_order {
     expect Reply.refused(refusal).encode(no_ticket)[21] == at + 1
