@@ -5,7 +5,6 @@
 - **Who may upload and download?** The spec names no users, so anyone who can reach the port may read every file in the folder and add new ones.
 - **May an upload replace a file?** Here it may not, since anyone could then destroy anyone's file.
 - **Does a duplicate count as an extra packet?** Here it does. The extra packets are all that arrived before the upload finished, less the number of blocks.
-- **Should an upload that makes no progress be ended?** Here it lasts as long as its client keeps asking. So four addresses can hold all 64 places for good, and on a link that drops every full-sized datagram, `put` never ends or says why. Any limit would also cut off some very slow links.
 - **Should a download have to show that its packets arrive?** Here one *get* buys 30 seconds of packets, which is 330 MB at the default limit, and repeating it keeps them coming. So someone who once held an address, and can forge it, can keep flooding its next owner.
 - **Should one sender's work be limited?** Here only its 16 places are. By choosing the widest packets it can make each upload cost 30 seconds and 200 MB, though other transfers still get their turn.
 - **Should the client look at `--to` before it downloads?** Here a missing folder is found only at the end, and the download is thrown away.
@@ -19,12 +18,14 @@
 6. Nobody can use the server to flood an address that didn't ask for anything, or to reach a file outside its folder.
 7. A sender without a genuine ticket never gets more bytes than it sent.
 8. Nobody who can't read my traffic can make my client save a file, or report a success, that didn't come from the server.
+9. My upload is never refused for reason 9 within 2 minutes of one of its packets arriving.
 
 ## Other rules
 - A name has 1 to 200 bytes, doesn't begin with a dot, and has no slash, backslash or ASCII control character. Subfolders and symbolic links aren't served.
 - The server runs 64 transfers at once, and 16 for one IPv4 address or IPv6 /64. The client waits its turn for up to 30 seconds.
 - A transfer can fall 1,024 datagrams behind. Any more are dropped as if the link had lost them, and don't count as having arrived.
 - An upload is refused if it would leave less than 64 MiB free on the disk. That's checked when it begins, and again just before it's saved.
+- An upload that's still missing packets is refused, and its place freed, once it has had none for 2 minutes. Any packet counts, even a duplicate, and a repeated put doesn't. The server first takes a tenth of a second to read what it may have fallen behind on.
 - An upload that's stopped, abandoned or cut off by a restart is forgotten, and a mismatch ends it.
 - If the server runs out of memory, some transfers fail, and the others go on.
 - A download is of the file as it was when the download began.

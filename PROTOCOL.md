@@ -38,6 +38,7 @@ A datagram that's damaged, or isn't exactly one of the messages below, is ignore
 | 6 | The server has too many transfers. Ask again |
 | 7 | The server's disk is full |
 | 8 | The server failed. An upload may or may not have been saved |
+| 9 | No packet has reached the server for 2 minutes. The link may drop large datagrams |
 
 ## Tickets
 A client begins with a hello whose ticket is all zeros, and the welcome has a new ticket. That's good for one transfer, from the same address and port, if it begins within a minute. Any other ticket is answered with *expired*, and the client should start again from hello. Tickets don't outlast a restart of the server.
@@ -51,6 +52,8 @@ Send *get*, and repeat it several times a second to show that you're still there
 
 ## Uploading
 Send *put*, keep repeating it, and send packets with any seeds. Those that arrive before the first *put* are ignored. Each *put* and every 16th packet is answered with *progress*, which counts down only for a packet that isn't an exclusive-or of earlier ones. At zero the server rebuilds the file and checks it, and you can stop sending packets. It says *stored* once the file is on its disk, or else *refused*.
+
+While the count is above zero, an upload that gets no packet for 2 minutes is refused with reason 9. That time runs from its beginning or its last packet, useful or not, and repeating *put* doesn't extend it.
 
 If the server has the same file under that name, it answers *put* with *already stored*. To give up on an upload, send *stop*, which has no effect once the count has reached zero.
 

@@ -7,6 +7,9 @@ import ./wire { Reply, Request, Ticket }
 // A transfer ends if its client says nothing for this long.
 const max_silence = 30s
 
+// If the server has been held up, it gets this long to read what reached its socket meanwhile.
+const catch_up_time = 100ms
+
 pub type Link {
   socket: read net.Socket,
   client: net.Peer,
@@ -43,4 +46,16 @@ pub fn Link.receive(edit self, timeout: Duration = forever) -> Request? fails Ab
   if request is not none { @last_heard = Clock.monotonic() }
   if tasks.is_canceled() or Clock.monotonic() - @last_heard >= max_silence { fail Abandoned {} }
   request
+}
+
+// Returns true if a packet has arrived that hasn't been received yet. It may be behind other
+// requests, or still in the socket.
+pub fn Link.has_packet_waiting(self) -> Bool {
+  claim last Transfers.has_packet(number) returned answer
+    and number == @ticket.number
+    and answer == result
+
+  number = @ticket.number
+  _ = transfers.mail_signal(number).wait_until(catch_up_time, () => Transfers.has_packet(number))
+  Transfers.has_packet(number)
 }

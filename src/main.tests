@@ -393,6 +393,85 @@ test "an upload that's stopped or abandoned leaves nothing" {
   })
 }
 
+// Repeats the put every second for that long, and expects the same count each time.
+fn keep_asking(caller: Caller, put: Request, seconds: Int, missing: Int) {
+  since = checkpoint()
+  for second in 1..=seconds {
+    expect caller.ask(put) is some(:progress(count)) and count == missing
+    expect caller.listen(Duration.from_ms(since.at + second * 1000 - checkpoint().at)) is none
+  }
+}
+
+test "any packet gives an upload 2 more minutes, even a duplicate" {
+  with_server(() => {
+    source = Source.new(file_of(2000))
+    put = put_request("poem", source.manifest)
+    ann = Caller.new("ann")
+    keep_asking(ann, put, 100, missing: 2)
+    for _ in 0..2 {
+      expect ann.ask(:packet(packet_of(source, [0])), 1ms) is none
+      keep_asking(ann, put, 100, missing: 1)
+    }
+
+    if each(true, false) {
+      expect ann.ask(:packet(packet_of(source, [1]))) == :progress(0)
+      expect ann.listen() == :stored(Report { blocks: 2, extra: 1, eliminated: 0 })
+    } else {
+      keep_asking(ann, put, 19, missing: 1)
+      expect ann.ask(put) == :progress(1) and ann.listen(1800ms) == :refused(:no_packets)
+    }
+  })
+}
+
+test "uploads that get no packets free their places, and their tickets stay refused" {
+  with_server(() => {
+    put = put_request("poem", text_source("roses").manifest)
+    callers = List.filled_by(16, i => Caller.new("client-{i}"))
+    _ = tasks.map(callers, caller => keep_asking(caller, put, 119, missing: 1))
+    expect Caller.new("ann").ask(put) == :refused(:busy)
+
+    for caller in callers {
+      expect caller.listen() == :refused(:no_packets) and caller.ask(put) == :refused(:no_packets)
+    }
+
+    expect read_file("files/poem") is none
+    expect tasks
+      .map_index(16, i => Caller.new("next-{i}").ask(put))
+      .all(reply => reply == :progress(1))
+  })
+}
+
+test "a packet that arrived in time counts, even if the server is late to read it" {
+  with_server(() => {
+    source = Source.new(file_of(2000))
+    put = put_request("poem", source.manifest)
+    ann = Caller.new("ann")
+    keep_asking(ann, put, 118, missing: 2)
+
+    // These all pile up while the server is too busy to run, and the 2 minutes pass.
+    main_host().pause(5s)
+    puts = each(0, 1, 20)
+    for _ in 0..puts { expect ann.ask(put, 1ms) is none }
+
+    expect ann.ask(:packet(packet_of(source, [0])), 1ms) is none
+    for _ in 0..puts { expect ann.listen(6s) == :progress(2) }
+
+    expect ann.listen(6s) is none and ann.ask(put) == :progress(1)
+  })
+}
+
+test "the 2 minutes don't apply to a slow save" {
+  with_server(() => {
+    source = text_source("roses")
+    ann = Caller.new("ann")
+    expect ann.ask(put_request("poem", source.manifest)) == :progress(1)
+
+    set_disk_fault(:slow(70s))
+    since = checkpoint()
+    expect upload(ann, "poem", source) is some(:stored(_)) and checkpoint().at - since.at > 120_000
+  })
+}
+
 // A client does one thing at each of several ticks. No number of ticks is 30, 90 or 120 seconds, so
 // nothing in the next test is a tie.
 const tick_ms = 7000

@@ -15,7 +15,7 @@ pub data Limits {
   min_endings: Size = 10_000,  // At least this many are remembered, and at most twice as many.
 }
 
-pub shared port Transfers = Table { route, has_mail, next_mail, end }
+pub shared port Transfers = Table { route, has_mail, has_packet, next_mail, end }
 
 // Each transfer runs in a task of its own, which reads the client's requests from the inbox.
 type Running { origin: Origin, inbox: Deque<Request> = Deque() }
@@ -129,6 +129,12 @@ pub fn Table.has_mail(self, number: u64) -> Bool {
   claim never panics
 
   @running.get(number) is some(transfer) and not transfer.inbox.is_empty()
+}
+
+pub fn Table.has_packet(self, number: u64) -> Bool {
+  claim never panics
+
+  @running.get(number) is some(transfer) and transfer.inbox.any(request => request is :packet(_))
 }
 
 pub fn Table.next_mail(edit self, number: u64) -> Request? {

@@ -12,6 +12,15 @@ import ./wire { Refusal, Reply, Upload }
 // On a bad link few puts get their answer, so some packets are answered too.
 const packets_per_answer = 16
 
+// A link that drops large datagrams still passes puts, so its client never falls silent.
+const max_time_without_packet = 2m
+
+spec fn two_minutes_passed() -> Bool {
+  any Clock.monotonic() returned first {
+    any Clock.monotonic() returned later { later - first >= 2m }
+  }
+}
+
 // Collects packets until they determine the file, and returns the transfer's last reply.
 pub fn run(edit link: Link, folder: io.Folder, upload: Upload) -> Reply {
   // What's saved has the name, length and checksum that the client declared.
@@ -43,6 +52,17 @@ pub fn run(edit link: Link, folder: io.Folder, upload: Upload) -> Reply {
   claim after Link.receive(_, _) returned some(:packet(sent)) { Decoder.add(packet: sent) called }
   claim before Decoder.rebuild(decoder) { decoder.missing() == 0 }
 
+  // It's refused for lack of packets only if some are missing and none is waiting to be read, and
+  // only once 2 minutes have passed since it began, and since each packet that it received.
+  claim if fails Refusal.no_packets {
+    last Decoder.missing returned count
+      and count > 0
+      and last Link.has_packet_waiting returned false
+      and two_minutes_passed()
+      and after Link.receive(_, _) returned some(:packet(_)) { two_minutes_passed() }
+  }
+
+  var waiting_since = Clock.monotonic()
   name = storage.parse_name(upload.name)
   length = FileSize.of(upload.length) else fail Refusal.too_large
   manifest = Manifest { length, checksum: upload.checksum }
@@ -52,8 +72,17 @@ pub fn run(edit link: Link, folder: io.Folder, upload: Upload) -> Reply {
   var decoder = Decoder.new(manifest), received = 0
   link.send(:progress(decoder.missing()))
   while decoder.missing() > 0 {
-    match link.receive() {
+    invariant Clock.monotonic returned waiting_since
+    invariant after Link.receive(_, _) returned some(:packet(_)) {
+      Clock.monotonic returned waiting_since
+    }
+
+    time_left = max_time_without_packet - (Clock.monotonic() - waiting_since)
+    if time_left <= 0s and not link.has_packet_waiting() { fail Refusal.no_packets }
+
+    match link.receive(time_left) {
       some(:packet(packet)) => {
+        waiting_since = Clock.monotonic()
         decoder.add(packet)
         received += 1
         if received % packets_per_answer == 0 { link.send(:progress(decoder.missing())) }
@@ -70,6 +99,8 @@ pub fn run(edit link: Link, folder: io.Folder, upload: Upload) -> Reply {
 }
 
 fn release(decoder: Decoder, folder: io.Folder, name: Name) -> Report {
+  claim never fails Refusal.no_packets
+
   rebuilt = cores.compute(() => decoder.rebuild()) else fail Abandoned {}
   (file, report) = rebuilt else fail Refusal.mismatch
   storage.save(folder, name, file)
