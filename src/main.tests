@@ -454,6 +454,7 @@ test "a packet that arrived in time counts, even if the server is late to read i
     for _ in 0..puts { expect ann.ask(put, 1ms) is none }
 
     expect ann.ask(:packet(packet_of(source, [0])), 1ms) is none
+    simulate(only: [], () => wait(6s))  // The upload may wake before or after the socket is read.
     for _ in 0..puts { expect ann.listen(6s) == :progress(2) }
 
     expect ann.listen(6s) is none and ann.ask(put) == :progress(1)
