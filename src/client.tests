@@ -1,8 +1,8 @@
 // These tests run the real client against the real server, on a simulated machine.
 import tasks
 import server/scenarios {
-  CommandResult, HostProcess, becomes_true, checkpoint, host, kill, main_host, read_file_bytes,
-  run_command, send_sigterm, start, start_command, udp_listen_at, wait, write_file,
+  CommandResult, HostProcess, TestHost, becomes_true, checkpoint, host, kill, main_host,
+  read_file_bytes, run_command, send_sigterm, start, start_command, udp_listen_at, wait, write_file,
 }
 import /test/relay
 import ./main
@@ -301,6 +301,48 @@ test "the client ignores replies that carry another ticket, before and after its
     while wire.decode_request(exchange("fake", [], 1s)) is some((ticket, request)) {
       expect ticket == fake_ticket and request is not :stop
     }
+  })
+}
+
+// ## Where a download is saved
+
+// A machine with a folder `dir` and a plain file `f`, and nothing called `none`.
+fn furnished_laptop() -> TestHost {
+  laptop = host("laptop")
+  for path in ["dir/f", "f"] { laptop.write_file(path, "keep") }
+
+  laptop
+}
+
+fn count_changes(machine: TestHost) -> Int { machine.edit_disk(disk => disk.changes_tried) }
+
+test "a download that has nowhere to go fails at once, and sends and changes nothing" {
+  with_server(() => {
+    udp_listen_at("fake", 9001)
+    laptop = furnished_laptop()
+    changes = count_changes(laptop)
+    (to, problem) = each(
+      ("none/o", "its parent folder doesn't exist"),
+      ("dir", "it's a folder"),
+      ("f/o", "its parent isn't a folder"),
+    )
+
+    process = laptop.start_command("get a --to {to} --server {main_host().address()}:9001")
+    expect process.wait_for_exit(100ms) == 1
+    expect process.stderr().contains(to) and process.stderr().contains(problem)
+    expect exchange("fake", []).is_empty() and count_changes(laptop) == changes
+  })
+}
+
+test "a download that's refused leaves the disk as it was" {
+  with_server(() => {
+    laptop = furnished_laptop()
+    changes = count_changes(laptop)
+    to = each("f", "new")
+    result = laptop.run_command("get zz --to {to} --server {main_host().address()}:8090")
+    expect result.exit_code == 1 and result.stderr.contains("there's no such file")
+    expect laptop.read_file("f") == "keep" and laptop.read_file("new") is none
+    expect count_changes(laptop) == changes
   })
 }
 
