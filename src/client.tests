@@ -1,4 +1,6 @@
 // These tests run the real client against the real server, on a simulated machine.
+import io
+import system
 import tasks
 import server/scenarios {
   CommandResult, HostProcess, TestHost, becomes_true, checkpoint, host, kill, main_host,
@@ -332,6 +334,28 @@ test "a download that has nowhere to go fails at once, and sends and changes not
     expect process.stderr().contains(to) and process.stderr().contains(problem)
     expect exchange("fake", []).is_empty() and count_changes(laptop) == changes
   })
+}
+
+test "whatever the path, a download begins exactly when it could be saved there" {
+  with_server(() => {
+    udp_listen_at("fake", 9001)
+    laptop = furnished_laptop()
+    changes = count_changes(laptop)
+    to = each("", "dir/", "f/", "none/", "dir/../", "none/../", "dir/f/", "dir/none/")
+      + each("dir", "f", "none", ".", "..")
+      + each("", "/")
+
+    process = laptop.start_command("get a --to {to} --server {main_host().address()}:9001")
+    has_begun = not exchange("fake", []).is_empty()
+    expect count_changes(laptop) == changes
+    expect has_begun or (process.exit_code() == 1 and process.stderr().contains(to))
+    expect has_begun == laptop.run_function(() => can_save(to))
+  })
+}
+
+fn can_save(path: Str) -> Bool {
+  io.save(system.any_path(path), "roses") catch _ { return false }
+  true
 }
 
 test "a download that's refused leaves the disk as it was" {
