@@ -7,7 +7,6 @@
 - **Does a duplicate count as an extra packet?** Here it does. The extra packets are all that arrived before the upload finished, less the number of blocks.
 - **Should a download have to show that its packets arrive?** Here one *get* buys 30 seconds of packets, which is 330 MB at the default limit, and repeating it keeps them coming. So someone who once held an address, and can forge it, can keep flooding its next owner.
 - **Should one sender's work be limited?** Here only its 16 places are. By choosing the widest packets it can make each upload cost 30 seconds and 200 MB, though other transfers still get their turn.
-- **Should the client look at `--to` before it downloads?** Here a missing folder is found only at the end, and the download is thrown away.
 
 ## Rules that must always hold
 1. My upload finishes as soon as the packets that arrived determine every block, whatever their order, and never before.
@@ -32,4 +31,5 @@
 - Only the server's own user can read the files that it saves, and the same goes for a new file that the client saves. A crash during a save may leave a hidden file in the folder, which is never served.
 - The server logs each stored upload, with its count of extra packets.
 - The client gives up after 30 seconds without an answer. If the server restarts within that time, the client carries on, and a download keeps its packets unless the file has changed.
+- `get` fails before it sends anything if `--to` is a folder or ends in a slash, or if its parent is missing or isn't a folder. Looking creates and changes nothing. Other failures to save may be found only at the end.
 - The client replaces the file at `--to`, but only with a whole, checked one. On Ctrl-C it tells the server to stop.

@@ -8,6 +8,7 @@ import sockets
 import system
 import tasks
 import ./client
+import ./destination
 import ./fountain { Source }
 import ./server { Server }
 import ./storage { Name }
@@ -80,6 +81,10 @@ fn put(name: Name, options: PutOptions) {
 }
 
 fn get(name: Name, options: GetOptions) {
+  // It opens no socket until it has looked at where the file is to go.
+  claim before Udp.connect(_, _) { destination.check(path: options.to.path()) returned _ }
+
+  destination.check(options.to.path(), options.to.text())
   (file, report) = client.download(options.server, name, options.rate)
   save_download(options.to.path(), file)
   if io.is_same_file(options.to.path(), "/dev/stdout") {

@@ -66,6 +66,16 @@ fn check_piped_download(port: net.Port) {
   }
 }
 
+// The built program may only reach the path in --to, and not its parent.
+fn check_unusable_destinations(port: net.Port) {
+  for to in ["none/o", "files", "files/poem/o"] {
+    result = run_client("get poem --to {to}", port)
+    if result.code() != 1 or not result.error.contains("can't save to") {
+      panic("{to} wasn't refused before the download")
+    }
+  }
+}
+
 fn check_only_owner_can_read(path: Str) {
   listing = exec.output(exec.any_program("ls", ["-l", path]))
   if not listing.starts_with("-rw-------") { panic("others can read {path}") }
@@ -115,6 +125,7 @@ fn main() {
     check_only_owner_can_read("files/largest")
     check_refusals(port)
     check_piped_download(port)
+    check_unusable_destinations(port)
     tasks.each_index(40, i => check_round_trip("file-{i}", 10_001 * i, 1000, port))
   })
 
