@@ -1,13 +1,5 @@
 # Notes
 
-## Open questions about the spec
-- **Should a download really run until it's told to stop, even if its client has vanished?** Here it also ends after 30 seconds without a word from the client, or one lost "stop" would flood an address for good.
-- **Who may upload and download?** The spec names no users, so anyone who can reach the port may read every file in the folder and add new ones.
-- **May an upload replace a file?** Here it may not, since anyone could then destroy anyone's file.
-- **Does a duplicate count as an extra packet?** Here it does. The extra packets are all that arrived before the upload finished, less the number of blocks.
-- **Should a download have to show that its packets arrive?** Here one *get* buys 30 seconds of packets, which is 330 MB at the default limit, and repeating it keeps them coming. So someone who once held an address, and can forge it, can keep flooding its next owner.
-- **Should one sender's work be limited?** Here only its 16 places are. By choosing the widest packets it can make each upload cost 30 seconds and 200 MB, though other transfers still get their turn.
-
 ## Rules that must always hold
 1. My upload finishes as soon as the packets that arrived determine every block, whatever their order, and never before.
 2. A duplicate or redundant packet never counts as progress.
@@ -20,6 +12,10 @@
 9. My upload is never refused for reason 9 within 2 minutes of one of its packets arriving.
 
 ## Other rules
+- There's no sign-in, so anyone who can reach the port may read every file in the folder and add new ones. An upload never replaces a file.
+- A download also ends after 30 seconds without a word from its client, or one lost stop would flood an address for good. It needn't show that its packets arrive.
+- One sender's work is limited only by its places.
+- A duplicate is an extra packet. The extra packets are all that arrived before the upload finished, less the number of blocks.
 - A name has 1 to 200 bytes, doesn't begin with a dot, and has no slash, backslash or ASCII control character. Subfolders and symbolic links aren't served.
 - The server runs 64 transfers at once, and 16 for one IPv4 address or IPv6 /64. The client waits its turn for up to 30 seconds.
 - A transfer can fall 1,024 datagrams behind. Any more are dropped as if the link had lost them, and don't count as having arrived.
@@ -30,6 +26,6 @@
 - A download is of the file as it was when the download began.
 - Only the server's own user can read the files that it saves, and the same goes for a new file that the client saves. A crash during a save may leave a hidden file in the folder, which is never served.
 - The server logs each stored upload, with its count of extra packets.
-- The client gives up after 30 seconds without an answer. If the server restarts within that time, the client carries on, and a download keeps its packets unless the file has changed.
+- The client gives up after 30 seconds without an answer, as it will on a server that's too old to know a hello's nonce. If the server restarts within that time, the client carries on, and a download keeps its packets unless the file has changed.
 - `get` fails before it sends anything if `--to` is a folder or ends in a slash, or if its parent is missing or isn't a folder. Looking creates and changes nothing. Other failures to save may be found only at the end.
 - The client replaces the file at `--to`, but only with a whole, checked one. On Ctrl-C it tells the server to stop.
