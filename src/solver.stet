@@ -287,6 +287,7 @@ fn unused_remainders(equations: [Equation], steps: [Step], values: [List<u8>]) -
   claim result.size == equations.size - steps.size and are_rows(result, width_of(values))
   claim stand_for(result, equations, values)
 
+  // No two steps use the same equation, so each takes exactly one away.
   proof steps_are_distinct(steps, equations)
   used = Set.of(steps.map(step => step.equation))
   var rows = List<List<u8>>()
