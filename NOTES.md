@@ -10,18 +10,20 @@
 7. A sender without a genuine ticket never gets more bytes than it sent.
 8. Nobody who can't read my traffic can make my client save a file, or report a success, that didn't come from the server.
 9. My upload is never refused for reason 9 within 2 minutes of one of its packets arriving.
+10. However often my transfer is cut off, it finishes as soon as the kept packets and the new ones together determine every block.
+11. Whatever a partial holds, no wrong or unfinished file is saved, served or confirmed.
+12. Keeping or dropping a partial never changes or removes any other file.
 
 ## Other rules
 - There's no sign-in, so anyone who can reach the port may read every file in the folder and add new ones. An upload never replaces a file.
 - A download also ends after 30 seconds without a word from its client, or one lost stop would flood an address for good. It needn't show that its packets arrive.
 - One sender's work is limited only by its places.
-- A duplicate is an extra packet. The extra packets are all that arrived before the upload finished, less the number of blocks.
+- A duplicate is an extra packet. The extra packets are those of this transfer that added nothing, to its other packets or to the kept ones that it began with. If it began with any, `get` or the server's log says how many.
 - A name has 1 to 200 bytes, doesn't begin with a dot, and has no slash, backslash or ASCII control character. Subfolders and symbolic links aren't served.
 - The server runs 64 transfers at once, and 16 for one IPv4 address or IPv6 /64. The client waits its turn for up to 30 seconds.
 - A transfer can fall 1,024 datagrams behind. Any more are dropped as if the link had lost them, and don't count as having arrived.
-- An upload is refused if it would leave less than 64 MiB free on the disk. That's checked when it begins, and again just before it's saved.
+- An upload is refused if it would leave less than 64 MiB free on the disk, even without any partial. That's checked when it begins, and again just before it's saved.
 - An upload that's still missing packets is refused, and its place freed, once it has had none for 2 minutes. Any packet counts, even a duplicate, and a repeated put doesn't. The server first takes a tenth of a second to read what it may have fallen behind on.
-- An upload that's stopped, abandoned or cut off by a restart is forgotten, and a mismatch ends it.
 - If the server runs out of memory, some transfers fail, and the others go on.
 - A download is of the file as it was when the download began.
 - Only the server's own user can read the files that it saves, and the same goes for a new file that the client saves. A crash during a save may leave a hidden file in the folder, which is never served.
@@ -29,3 +31,14 @@
 - The client gives up after 30 seconds without an answer, as it will on a server that's too old to know a hello's nonce. If the server restarts within that time, the client carries on, and a download keeps its packets unless the file has changed.
 - `get` fails before it sends anything if `--to` is a folder or ends in a slash, or if its parent is missing or isn't a folder. Looking creates and changes nothing. Other failures to save may be found only at the end.
 - The client replaces the file at `--to`, but only with a whole, checked one. On Ctrl-C it tells the server to stop.
+
+### Partials
+- A *partial* is the useful packets of one name, length and checksum, in a hidden file that only its owner can read. It's made at the first useful packet, is never served, and never makes a name taken.
+- Ctrl-C, SIGTERM and giving up lose no packet that was counted. A crash or a power loss loses at most the last 5 seconds' packets.
+- A partial that's damaged, cut short or can't be written costs only the packets concerned.
+- A mismatch drops the partial. `put`, or a `get` that began with kept packets, then begins again, once.
+- An upload's partial outlasts a stop, silence, reason 9, a failed save and a restart. Any upload of the same three begins with all that it has. Uploads that run together each count only their own new packets, and the partial gains from all of them.
+- The server's partials of a name go when a file of that name is stored. Each also goes 7 days after its last useful packet.
+- The server keeps at most `--partials`, which is 64. To make room for another it drops the idle one with the fewest packets, and on a tie the one longest without a useful packet. If all are in use, the new upload runs without one.
+- The server's partials hold no places, and never take the disk's last 64 MiB. Rather than refuse an upload for room that they take, it drops them: idle ones in that order, then those in use.
+- `get --keep` keeps one partial for each name, until the file is saved or a packet shows another length or checksum. It fails before it sends anything if it can't use the folder.
