@@ -62,7 +62,7 @@ fn collect_packets(edit line: Session) -> Decoder {
   loop {
     some(:packet(manifest, packet)) = line.receive() else continue
     if manifest != decoder.manifest { decoder = Decoder.new(manifest) }
-    decoder.add(packet)
+    _ = decoder.add(packet)
     if decoder.missing() == 0 { return decoder }
   }
 }

@@ -18,18 +18,30 @@ Report is Shown {
   }
 }
 
+// A report as its receiver prints it. The protocol doesn't tell the sender how many were kept.
+pub data Summary { report: Report, kept: BlockCount }
+
+Summary is Shown {
+  fn text(self) -> Text {
+    if @kept == 0 { "{@report}" } else { "{@report}, kept packets: {@kept.with_commas()}" }
+  }
+}
+
 // Redundant packets aren't kept, so a decoder never holds more packets than the file has blocks.
 pub type Decoder {
   pub readonly manifest: Manifest,
   rank: Rank,
   useful: List<Equation> = [],
   extra: u64 = 0,
+  pub readonly kept: BlockCount = 0,  // The useful packets that came from earlier transfers.
+  pub readonly earlier: ProofOnly<Int> = proof_only(0),  // All that came from those.
   pub readonly given: ProofOnly<List<Equation>> = proof_only([]),  // Every packet so far.
 }
   // It keeps one packet for each step of progress, and so has one for each block at the end.
   claim @rank.block_count == @manifest.block_count()
   claim @useful.size + @rank.missing == @rank.block_count
-  claim @useful.size + @extra == @given.size and solver.mixes_of(@given) == @rank.received
+  claim @kept <= @useful.size and @useful.size - @kept + @extra == @given.size - @earlier
+  claim solver.mixes_of(@given) == @rank.received
   claim every equation in @useful { @given.has(equation) }
   claim solver.mixes_of(@useful) == @rank.useful
     and solver.are_well_formed(@useful, @rank.block_count)
@@ -39,6 +51,7 @@ pub spec fn Decoder.received(self) -> List<List<Size>> { @rank.received }
 
 pub fn Decoder.new(manifest: Manifest) -> Decoder {
   claim result.manifest == manifest and result.received().size == 0 and result.given.size == 0
+  claim result.kept == 0 and result.earlier == 0
 
   Decoder { manifest, rank: Rank.new(manifest.block_count()) }
 }
@@ -50,10 +63,13 @@ pub fn Decoder.missing(self) -> BlockCount {
   @rank.missing
 }
 
-pub fn Decoder.add(edit self, take packet: Packet) {
+// Returns true if the packet was useful.
+pub fn Decoder.add(edit self, take packet: Packet) -> Bool {
   spec mixed = fountain.blocks_of(old packet.seed, old @manifest.block_count())
   claim @received() == old @received() + [mixed] and @manifest == old @manifest
   claim @given == old @given + [Equation { blocks: mixed, payload: old packet.payload }]
+  claim @kept == old @kept and @earlier == old @earlier
+  claim result == (@missing() < old @missing())
 
   // The count drops, by one, only for a packet that tells apart two files that no other did.
   claim @missing() == old @missing()
@@ -66,11 +82,24 @@ pub fn Decoder.add(edit self, take packet: Packet) {
 
   blocks = fountain.blocks_of(packet.seed, @rank.block_count)
   @given = proof_only(@given + [Equation { blocks, payload: packet.payload }])
-  if @rank.add(blocks) {
+  is_useful = @rank.add(blocks)
+  if is_useful {
     @useful.push(Equation { blocks, payload: take packet.payload })
   } else {
     @extra += 1
   }
+
+  is_useful
+}
+
+// Counts all the packets so far as kept from earlier transfers, so that none of them is extra.
+pub fn Decoder.resume(edit self) {
+  claim @manifest == old @manifest and @given == old @given and @missing() == old @missing()
+  claim @earlier == @given.size and @kept == @manifest.block_count() - @missing()
+
+  @earlier = proof_only(@given.size)
+  @kept = @useful.size
+  @extra = 0
 }
 
 // Returns none if the file that the packets describe doesn't match the manifest.
@@ -81,7 +110,7 @@ pub fn Decoder.rebuild(self) -> (Verified, Report)? {
   claim if result is some((file, report)) {
     file.manifest == @manifest
       and report.blocks == @manifest.block_count()
-      and report.extra == @given.size - report.blocks
+      and report.extra == (@given.size - @earlier) - (report.blocks - @kept)
   }
 
   // If the packets all came from the manifest's file, it's rebuilt, and passes the check.

@@ -11,7 +11,7 @@ fn file_of(length: Size) -> List<u8> {
 fn decoder_for(manifest: Manifest, make_packet: fn(u64) -> Packet) -> Decoder {
   var decoder = Decoder.new(manifest), seed: u64 = 0
   while decoder.missing() > 0 {
-    decoder.add(make_packet(seed))
+    _ = decoder.add(make_packet(seed))
     seed += 1
   }
 
@@ -31,7 +31,7 @@ test "in any order and with any repeats, it finishes when the model does" (seeds
   source = Source.new(contents)
   var decoder = Decoder.new(source.manifest), model = Model.new(), received = 0
   for seed in seeds + List.filled_by(100, seed => u8(seed)) {
-    decoder.add(source.packet(seed))
+    _ = decoder.add(source.packet(seed))
     _ = model.add(fountain.blocks_of(seed, 5))
     received += 1
     expect decoder.missing() == 5 - model.rank()
@@ -40,6 +40,17 @@ test "in any order and with any repeats, it finishes when the model does" (seeds
 
   (file, report) = decoder.rebuild() else panic("no match")
   expect file.contents == contents and report.extra == received - 5
+}
+
+test "only packets that came since it resumed are extra" {
+  source = Source.new(file_of(3000))
+  var decoder = Decoder.new(source.manifest)
+  for seed in [2, 2, 5] { _ = decoder.add(source.packet(u64(seed))) }
+
+  decoder.resume()
+  expect not decoder.add(source.packet(3))
+  expect decoder.add(source.packet(1))
+  expect decoder.kept == 2 and decoder.rebuild() is some((_, Report { extra: 1, .. }))
 }
 
 test "a file with a wrong byte isn't released" {
@@ -68,3 +79,10 @@ test "a file isn't released if only its start matches the manifest" {
 
 expect "{Report { blocks: 2000, extra: 2, eliminated: 3 }}"
   == "2,000 blocks (1,997 peeled, 3 by elimination), extra packets: 2"
+
+const report_of_three = Report { blocks: 3, extra: 1, eliminated: 0 }
+
+expect "{Summary { report: report_of_three, kept: 0 }}" == "{report_of_three}"
+
+expect "{Summary { report: report_of_three, kept: 2600 }}"
+  == "{report_of_three}, kept packets: 2,600"

@@ -113,7 +113,7 @@ test "a download's packets are all fresh, and every third is enough to rebuild t
     while decoder.missing() > 0 {
       :packet(_, packet) = ann.listen() else panic("no packet")
       expect seeds.add(packet.seed)
-      if seeds.size % 3 == 0 { decoder.add(packet) }
+      if seeds.size % 3 == 0 { _ = decoder.add(packet) }
     }
 
     expect decoder.rebuild() is some((file, _)) and file.contents == song()

@@ -83,7 +83,7 @@ pub fn run(edit link: Link, folder: io.Folder, upload: Upload) -> Reply {
     match link.receive(time_left) {
       some(:packet(packet)) => {
         waiting_since = Clock.monotonic()
-        decoder.add(packet)
+        _ = decoder.add(packet)
         received += 1
         if received % packets_per_answer == 0 { link.send(:progress(decoder.missing())) }
       }

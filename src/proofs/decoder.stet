@@ -14,7 +14,7 @@ pub fn round_trip(contents: List<u8>, seeds: [u64]) -> Bool {
     invariant decoder.manifest == source.manifest and decoder.given.size == at
     invariant solver.come_from(decoder.given, contents)
 
-    decoder.add(source.packet(seed))
+    _ = decoder.add(source.packet(seed))
   }
 
   decoder.missing() > 0 or (decoder.rebuild() is some((file, _)) and file.contents == contents)
