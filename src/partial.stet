@@ -1,0 +1,184 @@
+// A *partial* is a hidden file that keeps the useful packets of an unfinished transfer.
+//
+// Its name says which file they're of. It holds a *record* for each packet: the seed, the payload
+// and a CRC-32. Records are all one size, so damage costs only those that it touches.
+import codec
+import crc
+import file_details
+import io
+import sha256
+import tasks
+import ./decoder { Decoder }
+import ./fountain { FileSize, Manifest, Packet }
+
+// ## Names
+
+// A client may keep its partials in a server's folder, and neither takes the other's for its own.
+pub type Side = put | get
+
+pub data Key { side: Side, name_hash: [u8; 32], manifest: Manifest }
+
+pub fn Key.new(side: Side, name: Str, manifest: Manifest) -> Key {
+  Key { side, name_hash: hash_name(name), manifest }
+}
+
+// A name itself would be too long, and some disks don't tell its capitals from small letters.
+pub fn hash_name(name: Str) -> [u8; 32] { sha256.sha256(name) }
+
+pub fn Key.file_name(self) -> Text {
+  fields = concat([@name_hash, u32(@manifest.length).be_bytes(), @manifest.checksum])
+  ".partial-{@side.name}-{codec.hex(fields)}"
+}
+
+fn parse_key(side: Side, file_name: Str) -> Key? {
+  claim if result is some(key) { key.side == side and key.file_name() == file_name }
+
+  fields = try codec.from_hex(try file_name.strip_prefix(".partial-{side.name}-"))
+  if fields.size != 68 { return none }
+
+  var name_hash = [u8(0); 32], checksum = [u8(0); 32]
+  name_hash.copy_from(fields[..32])
+  checksum.copy_from(fields[36..])
+  length = try FileSize.of(try fields.be32(32))
+  key = Key { side, name_hash, manifest: Manifest { length, checksum } }
+  if key.file_name() == file_name { key } else { none }
+}
+
+// Picks out one side's partials from the names in a folder.
+pub fn keys_among(side: Side, file_names: [Text]) -> List<Key> {
+  file_names.filter_map(file_name => parse_key(side, file_name))
+}
+
+// ## Records
+
+pub const record_size = 8 + fountain.block_size + 4
+
+// The CRC covers the key too, since after a power loss a file may show what another one held.
+fn Key.crc_of(self, body: [u8]) -> u32 {
+  crc.crc32(crc.crc32(crc.crc32(u32(@manifest.length), @name_hash), @manifest.checksum), body)
+}
+
+fn encode(key: Key, packet: Packet) -> List<u8> {
+  var record = concat([packet.seed.be_bytes(), packet.payload])
+  record.put_be32(key.crc_of(record))
+  record
+}
+
+fn decode(key: Key, record: [u8]) -> Packet? {
+  require record.size == record_size
+  claim never panics
+
+  body = record[..record_size - 4]
+  if record.be32(body.size) != key.crc_of(body) { return none }
+  Packet { seed: try body.be64(0), payload: copy body[8..] }
+}
+
+// ## One transfer's use of a partial
+
+pub type Partial {
+  pub readonly key: Key,
+  file: io.File? = none,
+  seen: Size = 0,  // How many records it has read.
+  has_complained: Bool = false,
+}
+
+pub fn Partial.new(key: Key) -> Partial { Partial { key } }
+
+// Returns a decoder that has all the packets that can be read, unless the task is canceled first.
+pub fn Partial.load(edit self, folder: io.Folder) -> Decoder {
+  claim result.manifest == @key.manifest and @key == old @key
+
+  var decoder = Decoder.new(@key.manifest)
+  {
+    file = folder.open(@key.file_name())
+    while tasks.yield_now() and file.read_exact(@seen * record_size, record_size) is some(record) {
+      @seen += 1
+      if decode(@key, record) is some(packet) { _ = decoder.add(packet) }
+    }
+  } catch e {
+    if e.reason is not :missing { Log.line("can't read a partial: {e}") }
+  }
+
+  decoder.resume()
+  decoder
+}
+
+// Writes a useful packet at once, so that it outlasts the process. Returns how many the partial now
+// has, or none if it couldn't be written. It never waits.
+pub fn Partial.add(edit self, folder: io.Folder, packet: Packet) -> Size? {
+  @append(folder, encode(@key, packet)) catch e {
+    if not replace(edit @has_complained, true) { Log.line("can't keep a packet: {e}") }
+    return none
+  }
+}
+
+fn Partial.append(edit self, folder: io.Folder, record: [u8]) -> Size fails io.Error {
+  // If it has been dropped meanwhile, this packet begins another.
+  if @file is some(open) and file_details.metadata_of(open).links == 0 { @file = none }
+  if @file is none {
+    @file = folder.open_to_write(@key.file_name(), mode: 0o600, durable: false)
+  }
+
+  file = @file else panic("it was just opened")
+  count = size_if_unshared(file) / record_size  // A record that was cut short is written over.
+  file.write_at(count * record_size, record)
+  count + 1
+}
+
+// A change to a file that has a second name would be a change to that other file too.
+fn size_if_unshared(file: io.File) -> Size fails io.Error {
+  details = file_details.metadata_of(file)
+  if details.links > 1 { fail file.error(:denied) }
+  details.size
+}
+
+// ## Dropping and syncing
+
+// A power loss may undo this, until the folder is synced.
+pub fn drop(folder: io.Folder, key: Key) {
+  name = key.file_name()
+  as_cleanup(() => {
+    if folder.stat(name) is some(found) and found.kind is :file {
+      // Its room would stay taken while another task had it open. It's removed in any case.
+      empty(folder.open_to_write(name, create: false)) catch _ {}
+      folder.remove(name, durable: false)
+    }
+  }) catch e {
+    Log.line("can't drop a partial: {e}")
+  }
+}
+
+fn empty(file: io.File) {
+  if size_if_unshared(file) > 0 { file.resize(0) }
+}
+
+// Makes these partials outlast a power loss, along with which ones the folder has.
+pub fn sync(folder: io.Folder, keys: [Key]) {
+  if keys.is_empty() { return }
+  _ = as_cleanup(() => tasks.map(keys.map(key => key.file_name()) + [""], name => {
+    folder.sync(name) catch e {
+      if e.reason is not :missing { Log.line("can't sync a partial: {e}") }
+    }
+  }))
+}
+
+// This leaves the disk 2 seconds for each round, if no packet is to be at risk for more than 5.
+const sync_interval = 1s
+
+// Runs `work`, and syncs the partials that `changed` names every second meanwhile, and at the end.
+// That's done in another task, so no packet waits for the disk.
+pub fn with_syncs<T: Owned, E>(
+  folder: io.Folder,
+  changed: concurrent fn() -> List<Key>,
+  work: fn() -> T fails E,
+) -> T fails E {
+  answer = tasks.cancel_when(work, () => {
+    while tasks.sleep(sync_interval) is :woke { sync(folder, changed()) }
+  }) catch e {
+    sync(folder, as_cleanup(changed))
+    fail e
+  }
+
+  sync(folder, as_cleanup(changed))
+  answer
+}
