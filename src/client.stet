@@ -1,7 +1,8 @@
 // The client's side of uploads and downloads.
 import settings
-import ./decoder { Decoder, Report }
-import ./fountain { Source }
+import ./decoder { Decoder, Report, Summary }
+import ./fountain { Manifest, Packet, Source }
+import ./keep { Keep }
 import ./session { Failure, Session }
 import ./spout { Spout }
 import ./verified { Verified }
@@ -40,14 +41,28 @@ fn send_until_stored(edit line: Session, edit spout: Spout) -> Report? {
   }
 }
 
-pub fn download(server: settings.Peer, name: Str, rate: Rate) -> (Verified, Report) {
-  decoder = session.run(server, :get(Download { name, rate }), collect_packets)
-  decoder.rebuild() else fail Failure.refused(:mismatch)
+pub fn download(server: settings.Peer, name: Str, rate: Rate, keep: Keep) -> (Verified, Summary) {
+  var may_resume = true
+  loop {
+    decoder = session.run(server, :get(Download { name, rate }), (edit line) => {
+      collect_packets(edit line, keep, may_resume)
+    })
+
+    if decoder.rebuild() is some((file, report)) {
+      return (file, Summary { report, kept: decoder.kept })
+    }
+
+    // If a kept packet may be to blame, it tries again with none, even if they can't be dropped.
+    keep.drop(decoder.manifest)
+    if decoder.kept == 0 { fail Failure.refused(:mismatch) }
+    may_resume = false
+  }
 }
 
 // Packets from before a restart of the server still count, unless the file has changed.
-fn collect_packets(edit line: Session) -> Decoder {
-  // Each packet, and the length and checksum that it's checked against, came through the session.
+fn collect_packets(edit line: Session, keep: Keep, may_resume: Bool) -> Decoder {
+  // Each new packet, and the length and checksum that it's checked against, came through the
+  // session.
   claim before Decoder.add(decoder, packet) {
     last Session.receive returned some(:packet(manifest, sent))
       and sent == packet
@@ -58,11 +73,22 @@ fn collect_packets(edit line: Session) -> Decoder {
     last Session.receive returned some(:packet(manifest, _)) and manifest == result.manifest
   }
 
-  var decoder = Decoder.new(Source.new([]).manifest)  // Until a packet says what the file is.
+  var arrival = next_packet(edit line)
   loop {
-    some(:packet(manifest, packet)) = line.receive() else continue
-    if manifest != decoder.manifest { decoder = Decoder.new(manifest) }
-    _ = decoder.add(packet)
-    if decoder.missing() == 0 { return decoder }
+    var kept = keep.choose(arrival.manifest)
+    var decoder = if may_resume { keep.load(edit kept) } else { Decoder.new(arrival.manifest) }
+    while arrival.manifest == decoder.manifest {
+      if decoder.add(arrival.packet) { keep.add(edit kept, arrival.packet) }
+      if decoder.missing() == 0 { return decoder }
+      arrival = next_packet(edit line)
+    }
+  }
+}
+
+data Arrival { manifest: Manifest, packet: Packet }
+
+fn next_packet(edit line: Session) -> Arrival {
+  loop {
+    if line.receive() is some(:packet(manifest, packet)) { return Arrival { manifest, packet } }
   }
 }

@@ -10,18 +10,22 @@ import tasks
 import ./client
 import ./destination
 import ./fountain { Source }
+import ./keep { Keep }
+import ./partial
 import ./server { Server }
 import ./storage { Name }
 import ./verified { Verified }
 import ./wire { Rate }
 
-// The only two functions that write a file both take a Verified.
+// Apart from partials, the only two functions that write a file both take a Verified.
 claim never uses files except [
   files.read,
   io.Folder.open_or_create,
   io.Folder.sync,
   storage.save,
   save_download,
+  partial.Partial.add,
+  partial.drop,
 ]
 
 // Sends and receives files over lossy links, as an endless supply of mixed blocks.
@@ -50,6 +54,7 @@ data GetOptions {
   server: settings.Peer,      // the server's address
   to: cli.File,               // where to save the file
   rate: Rate = default_rate,  // how many packets to ask for each second
+  keep: cli.File?,            // a folder for the packets of a download that's cut off, to resume it
 }
 
 fn serve(options: ServeOptions) -> u8 {
@@ -84,14 +89,28 @@ fn get(name: Name, options: GetOptions) {
   // It opens no socket until it has looked at where the file is to go.
   claim before Udp.connect(_, _) { destination.check(path: options.to.path()) returned _ }
 
-  destination.check(options.to.path(), options.to.text())
-  (file, report) = client.download(options.server, name, options.rate)
-  save_download(options.to.path(), file)
-  if io.is_same_file(options.to.path(), "/dev/stdout") {
+  to = options.to.path()
+  destination.check(to, options.to.text())
+  keep = open_keep(name, options)
+  report = keep.with_syncs(() => {
+    (file, summary) = client.download(options.server, name, options.rate, keep)
+    save_download(to, file)
+    keep.finish(file.manifest, to)
+    summary
+  })
+
+  if io.is_same_file(to, "/dev/stdout") {
     io.print_error("received {name}: {report}")  // Or it would become part of the file.
   } else {
     Console.print("received {name}: {report}")
   }
+}
+
+fn open_keep(name: Name, options: GetOptions) -> Keep {
+  folder = options.keep else return Keep.nowhere(name)
+  keep = Keep.open(name, folder.path(), folder.text())
+  destination.check(options.to.path(), options.to.text())  // It may just have become a folder.
+  keep
 }
 
 fn save_download(path: Path, file: Verified) {

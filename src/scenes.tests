@@ -1,6 +1,6 @@
 // Helpers for the tests that run the real main on a simulated network, disk and clock.
 import random
-import server/scenarios { udp_connect_to, write_bytes }
+import server/scenarios { TestHost, udp_connect_to, write_bytes }
 import ./fountain { Packet, Source }
 import ./wire { Reply, Request, Ticket }
 
@@ -17,6 +17,16 @@ pub fn packet_of(source: Source, blocks: [Size]) -> Packet {
   while fountain.blocks_of(seed, source.manifest.block_count()).sorted() != blocks { seed += 1 }
 
   source.packet(seed)
+}
+
+pub fn spoiled(take packet: Packet) -> Packet {
+  packet.payload[0] ^= 1
+  packet
+}
+
+// Returns the paths of all the partials on a machine's disk.
+pub fn partials_on(machine: TestHost) -> List<Text> {
+  machine.edit_disk(disk => disk.files.keys().filter(path => path.contains(".partial-")))
 }
 
 // Sends a datagram, unless it's empty, and returns the next to arrive. That's empty if none does.
