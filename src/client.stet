@@ -13,6 +13,14 @@ pub fn upload(server: settings.Peer, name: Str, take source: Source, rate: Rate)
   manifest = source.manifest
   offer = Upload { name, length: u32(manifest.length), checksum: manifest.checksum }
   var spout = Spout.new(source, rate)
+
+  // A packet that the server kept from an earlier upload may be to blame, and is gone now.
+  try_upload(server, offer, edit spout) catch :refused(:mismatch) {
+    try_upload(server, offer, edit spout)
+  }
+}
+
+fn try_upload(server: settings.Peer, offer: Upload, edit spout: Spout) -> Report? {
   session.run(server, :put(offer), (edit line) => send_until_stored(edit line, edit spout))
 }
 

@@ -9,7 +9,7 @@ import server/scenarios {
 import /test/relay
 import ./main
 import ./scenes { Caller, exchange, file_of, packet_of, server_arguments }
-import ./wire { Nonce, Reply, Request, Ticket }
+import ./wire { Nonce, Refusal, Reply, Request, Ticket }
 
 with scenarios
 
@@ -221,6 +221,23 @@ test "an upload sends no more packets once none is missing, and waits to hear th
     expect process.wait_for_exit(1s) == 0
     expect process.stdout()
       == "stored song: 30 blocks (28 peeled, 2 by elimination), extra packets: 7\n"
+  })
+}
+
+test "an upload begins again after a mismatch, but only once" {
+  with_server(() => {
+    udp_listen_at("fake", 9001)
+    process = start_command("put song --from mine --rate 1 --server 127.0.0.1:9001")
+    (refusal, tries) = each((Refusal.mismatch, 2), (Refusal.failed, 1))
+    var nonces = Set<Nonce?>(), sent = exchange("fake", [], 1s)
+    while wire.decode_request(sent) is some((_, request)) {
+      if request is :hello(nonce) { nonces.add(nonce) }
+      reply: Reply = if request is :hello(nonce) { :welcome(nonce) } else { :refused(refusal) }
+      sent = exchange("fake", reply.encode(fake_ticket), 1s)
+    }
+
+    expect nonces.size == tries and process.exit_code() == 1
+    expect process.stderr().contains(refusal.message)
   })
 }
 
