@@ -40,6 +40,7 @@ data ServeOptions {
   listen: net.Address,      // the UDP address to listen on (port 0 picks a free one)
   root: cli.File,           // the folder of files, which is made if it's missing
   max_rate: Rate = 10_000,  // the most packets a second that one download gets
+  partials: Size = 64,      // the most unfinished uploads to keep for resuming
 }
 
 const default_rate = 1000
@@ -65,7 +66,7 @@ fn serve(options: ServeOptions) -> u8 {
   bound = Datagrams.local_address(socket)?.endpoint() else panic("a UDP socket has an address")
   Console.line("listening on {options.listen.line_with_port(bound.port)}")
 
-  server = Server { socket, folder, max_rate: options.max_rate }
+  server = Server { socket, folder, max_rate: options.max_rate, max_partials: options.partials }
   was_told_to_stop = tasks.cancel_when(
     () => {
       server.run()

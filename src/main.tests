@@ -379,7 +379,7 @@ test "an upload that's too large is refused before any packet is sent" {
   })
 }
 
-test "an upload that's stopped or abandoned leaves nothing" {
+test "an upload that's stopped or abandoned stores nothing" {
   with_server(() => {
     source = text_source("roses")
     for (name, ending) in [("ann", Reply.stopped), ("bob", Reply.expired)] {

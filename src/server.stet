@@ -2,14 +2,17 @@
 import io
 import net
 import tasks
+import ./catalog { Partials }
 import ./download
 import ./link { Abandoned, Link }
+import ./partial
+import ./resume
 import ./tickets { Issuer, Tickets }
 import ./transfers { Table, Transfers }
 import ./upload
 import ./wire { Rate, Refusal, Reply, Request, Ticket }
 
-pub data Server { socket: net.Socket, folder: io.Folder, max_rate: Rate }
+pub data Server { socket: net.Socket, folder: io.Folder, max_rate: Rate, max_partials: Size }
 
 // A transfer that has a place in the table. If its task panics or runs out of memory, the cleanup
 // frees that place.
@@ -26,18 +29,27 @@ spec fn is_one_name(path: [u8]) -> Bool {
 
 // Returns once it's canceled or the socket fails.
 pub fn Server.run(self) {
-  // Whatever clients send, it only reads and adds files that are directly inside a folder.
+  // Whatever clients send, and apart from its partials, it only reads and adds files that are
+  // directly inside a folder.
   claim never uses files except [
     io.Folder.read,
     io.Folder.save_new,
     io.Folder.sync,
     Disk.free_space,
+    io.Folder.list_names,
+    io.Folder.stat,
+    partial.Partial.load,
+    partial.Partial.add,
+    partial.drop,
   ]
   claim before io.Folder.read(_, path, _) { is_one_name(path) }
   claim before io.Folder.save_new(_, path, _, _, _) { is_one_name(path) }
 
-  with Tickets = Issuer.new(), Transfers = Table.new() {
-    tasks.workers<Job>(limits: tasks.request_limits, () => @next_job(), job => @run_job(job))
+  recovered = resume.recover(@folder, @max_partials)
+  with Tickets = Issuer.new(), Transfers = Table.new(), Partials = recovered {
+    resume.with_upkeep(@folder, () => {
+      tasks.workers<Job>(limits: tasks.request_limits, () => @next_job(), job => @run_job(job))
+    })
   }
 }
 

@@ -3,9 +3,10 @@ import cores
 import io
 import sha256
 import tasks
-import ./decoder { Decoder, Report }
+import ./decoder { Decoder, Report, Summary }
 import ./fountain { FileSize, Manifest }
 import ./link { Abandoned, Link }
+import ./resume { Keeper }
 import ./storage { Name }
 import ./wire { Refusal, Reply, Upload }
 
@@ -66,10 +67,15 @@ pub fn run(edit link: Link, folder: io.Folder, upload: Upload) -> Reply {
   name = storage.parse_name(upload.name)
   length = FileSize.of(upload.length) else fail Refusal.too_large
   manifest = Manifest { length, checksum: upload.checksum }
-  if storage.holds(folder, name, manifest) { return :already_stored }
+  var keeper = Keeper.new(folder, name, manifest)  // From here on, it hears if the name is stored.
+  if storage.holds(folder, name, manifest) {
+    keeper.close_name()
+    return :already_stored
+  }
+
   storage.check_room(folder, length)
 
-  var decoder = Decoder.new(manifest), received = 0
+  var decoder = keeper.load(), received = 0
   link.send(:progress(decoder.missing()))
   while decoder.missing() > 0 {
     invariant Clock.monotonic returned waiting_since
@@ -83,7 +89,7 @@ pub fn run(edit link: Link, folder: io.Folder, upload: Upload) -> Reply {
     match link.receive(time_left) {
       some(:packet(packet)) => {
         waiting_since = Clock.monotonic()
-        _ = decoder.add(packet)
+        if decoder.add(packet) { keeper.add(packet) }
         received += 1
         if received % packets_per_answer == 0 { link.send(:progress(decoder.missing())) }
       }
@@ -93,17 +99,22 @@ pub fn run(edit link: Link, folder: io.Folder, upload: Upload) -> Reply {
     }
   }
 
-  report = tasks.cancel_when(() => release(decoder, folder, name), () => reassure(link))
-  Log.line("stored {name}: {report}")
+  report = tasks.cancel_when(() => release(decoder, keeper, folder, name), () => reassure(link))
+  Log.line("stored {name}: {Summary { report, kept: decoder.kept }}")
   :stored(report)
 }
 
-fn release(decoder: Decoder, folder: io.Folder, name: Name) -> Report {
+fn release(decoder: Decoder, keeper: Keeper, folder: io.Folder, name: Name) -> Report {
   claim never fails Refusal.no_packets
 
   rebuilt = cores.compute(() => decoder.rebuild()) else fail Abandoned {}
-  (file, report) = rebuilt else fail Refusal.mismatch
+  (file, report) = rebuilt else {
+    keeper.drop_spoiled()
+    fail Refusal.mismatch
+  }
+
   storage.save(folder, name, file)
+  keeper.close_name()
   report
 }
 

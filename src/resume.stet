@@ -1,0 +1,112 @@
+// The server's partials. This keeps their files in step with the catalog.
+import io
+import ./catalog { Catalog, Entry, Partials }
+import ./decoder { Decoder }
+import ./fountain { Manifest, Packet }
+import ./partial { Key, Partial }
+import ./storage { Name }
+
+// Lists the partials that an earlier run left, and drops those that are no longer to be kept.
+pub fn recover(folder: io.Folder, limit: Size) -> Catalog {
+  file_names = folder.list_names() catch e {
+    Log.line("can't look for partials: {e}")
+    return Catalog.new(limit, Map())
+  }
+
+  keys = partial.keys_among(:put, file_names)
+  stored = stored_names(folder, file_names, keys)  // A crash may have come just after a save.
+  var found = List<(Key, Entry)>()
+  for key in keys {
+    stat = plain_file(folder, key.file_name()) else continue
+    entry = Entry { packets: stat.size / partial.record_size, last_useful: stat.modified.moment() }
+    if stored.has(key.name_hash) or entry.has_expired(Clock.now()) {
+      partial.drop(folder, key)
+    } else {
+      found.push((key, entry))
+    }
+  }
+
+  found.sort_by(((_, entry)) => entry.worth())
+  kept = found.split_off(max(found.size - limit, 0))
+  for (key, _) in found { partial.drop(folder, key) }
+
+  Catalog.new(limit, Map.of_pairs(kept))
+}
+
+// Returns the hashes of those of the keys' names that a file has.
+fn stored_names(folder: io.Folder, file_names: [Text], keys: [Key]) -> Set<[u8; 32]> {
+  wanted = Set.of(keys.map(key => key.name_hash))
+  Set.of(file_names.filter_map(name => {
+    hash = partial.hash_name(name)
+    if wanted.has(hash) and plain_file(folder, name) is not none { hash } else { none }
+  }))
+}
+
+// One that can't be looked at is passed over, since it mustn't keep the server from starting.
+fn plain_file(folder: io.Folder, name: Str) -> io.Stat? {
+  stat = try (folder.stat(name) catch _ { none })
+  if stat.kind is :file { stat } else { none }
+}
+
+// Runs `work`, and meanwhile syncs the partials and drops those that expire.
+pub fn with_upkeep(folder: io.Folder, work: fn()) {
+  partial.with_syncs(folder, () => {
+    drop_expired(folder)
+    Partials.take_unsynced()
+  }, work)
+}
+
+fn drop_expired(folder: io.Folder) {
+  for key in Partials.expired(Clock.now()) { drop(folder, key) }
+}
+
+fn drop(folder: io.Folder, key: Key) {
+  Partials.forget(key)
+  partial.drop(folder, key)
+}
+
+// However an upload's task ends, it stops using its partial.
+unique type User { id: u64 } cleanup Partials.leave(id)
+
+// Keeps the packets of one upload.
+pub type Keeper { folder: read io.Folder, user: User, pub readonly kept: Partial }
+
+pub fn Keeper.new(folder: io.Folder, name: Name, manifest: Manifest) -> Keeper {
+  claim result.kept.key.manifest == manifest
+
+  key = Key.new(:put, name, manifest)
+  Keeper { folder, user: User { id: Partials.join(key) }, kept: Partial.new(key) }
+}
+
+// A file that isn't in the catalog is one that couldn't be dropped, so it's left unread.
+pub fn Keeper.load(edit self) -> Decoder {
+  claim result.manifest == @kept.key.manifest and @kept.key == old @kept.key
+
+  drop_expired(@folder)
+  if Partials.has(@kept.key) { @kept.load(@folder) } else { Decoder.new(@kept.key.manifest) }
+}
+
+// Takes a packet that was useful to the upload.
+pub fn Keeper.add(edit self, packet: Packet) {
+  storage.check_room(@folder, partial.record_size) catch _ { return }
+  match Partials.admit(@user.id, Clock.now()) {
+    :refused => return
+    :replacing(other) => partial.drop(@folder, other)
+    :granted => {}
+  }
+
+  if @kept.add(@folder, packet) is some(packets) {
+    Partials.note(@kept.key, Entry { packets, last_useful: Clock.now() })
+  }
+}
+
+// A client tries only once more after a mismatch, so a power loss mustn't bring the partial back.
+pub fn Keeper.drop_spoiled(self) {
+  drop(@folder, @kept.key)
+  partial.sync(@folder, [@kept.key])
+}
+
+// Drops every partial of the name, now that a file has it.
+pub fn Keeper.close_name(self) {
+  for key in Partials.close_name(@kept.key.name_hash) { drop(@folder, key) }
+}

@@ -1,0 +1,289 @@
+// These tests cut off uploads to the real server, on a simulated network, disk and clock.
+import tasks
+import server/scenarios {
+  checkpoint, day, host, kill, main_host, power_loss, read_file, read_file_bytes, run_command,
+  send_sigterm, set_disk_fault, start, wait, write_file,
+}
+import ./decoder { Report }
+import ./fountain { Source }
+import ./main
+import ./scenes { Caller, file_of, partials_on, server_arguments, spoiled }
+import ./wire { Download, Reply, Request, Upload }
+
+with scenarios
+
+// Seed 4 chooses its block 0, seed 0 block 1, and seed 6 block 2. Seed 2 chooses blocks 0 and 1,
+// seed 5 blocks 1 and 2, seed 3 blocks 0 and 2, and seed 1 all three.
+fn film() -> Source { Source.new(file_of(3000)) }
+
+fn other_film() -> Source { Source.new(file_of(3000).reversed()) }
+
+fn with_server(options: [Text] = [], scene: fn()) {
+  arguments = server_arguments + options
+  scenarios.run(
+    main.main,
+    settings: arguments.map(word => word[..]),
+    files: [("mine", file_of(3000))],
+    scene,
+  )
+}
+
+fn partials() -> List<Text> { partials_on(main_host()) }
+
+// An upload that the test drives one datagram at a time.
+data Sender { caller: Caller, put: Request, source: Source }
+
+fn Sender.new(name: Str, take source: Source = film(), port_name: Str = "ann") -> Sender {
+  Manifest { length, checksum } = source.manifest
+  put = Request.put(Upload { name, length: u32(length), checksum })
+  Sender { caller: Caller.new(port_name), put, source }
+}
+
+fn Sender.progress(self) -> Int {
+  :progress(missing) = @caller.ask(@put) else panic("no progress")
+  missing
+}
+
+fn Sender.send(self, seeds: [u64]) {
+  for seed in seeds { _ = @caller.ask(:packet(@source.packet(seed))) }
+}
+
+fn Sender.stop(self) { expect @caller.ask(:stop) == :stopped }
+
+fn Sender.ending(self) -> Reply? {
+  loop {
+    reply = @caller.listen()
+    if reply is not some(:progress(_)) { return reply }
+  }
+}
+
+// Begins an upload, sends these packets and stops. Returns the count that it began at.
+fn send_some(name: Str, seeds: [u64], source: Source = film()) -> Int {
+  sender = Sender.new(name, source, "passer-by")
+  missing = sender.progress()
+  sender.send(seeds)
+  sender.stop()
+  missing
+}
+
+fn begins_at(name: Str, source: Source = film()) -> Int { send_some(name, [], source) }
+
+fn expect_one_put_stores() {
+  expect run_command("put a --from mine --server 127.0.0.1:8090").exit_code == 0
+  expect read_file_bytes("files/a") == file_of(3000) and partials().is_empty()
+}
+
+type Cut = stop | silence | no_packets | sigterm | crash | power_loss
+
+test "an upload begins where the last one was cut off, even after a restart" {
+  with_server(() => {
+    first = Sender.new("a")
+    expect first.progress() == 3 and partials().is_empty()
+    first.send([2, 2, 5])
+    expect first.progress() == 1
+    expect Caller.new("eve").ask(:get(Download { name: "a", rate: 1 })) == :refused(:not_found)
+
+    match each(Cut.all) {
+      :stop => first.stop()
+      :silence => expect first.caller.listen(31s) == :expired
+      :no_packets => {
+        while first.caller.listen(20s) != :refused(:no_packets) { expect first.progress() == 1 }
+      }
+      :sigterm => send_sigterm()
+      :crash => kill()
+      :power_loss => {
+        wait(each(4s, 6s))
+        power_loss()
+      }
+    }
+
+    start(server_arguments)
+    since = checkpoint()
+    second = Sender.new("a", port_name: "bob")
+    expect second.progress() == 1
+    second.send([3])
+    expect second.progress() == 1
+    second.send([1])
+    expect second.ending() is some(:stored(Report { blocks: 3, extra: 1, .. }))
+    expect since.was_logged("extra packets: 1, kept packets: 2")
+    expect read_file_bytes("files/a") == file_of(3000) and partials().is_empty()
+  })
+}
+
+test "the real client resumes an upload from another machine" {
+  with_server(() => {
+    expect send_some("a", [2, 5]) == 3
+    since = checkpoint()
+    host("laptop").write_file("mine", file_of(3000))
+    result = host("laptop").run_command("put a --from mine --server {main_host().address()}:8090")
+    expect result.exit_code == 0 and since.was_logged("kept packets: 2")
+  })
+}
+
+test "a partial is for one name and one file, and goes when any file of that name is stored" {
+  with_server(() => {
+    expect send_some("a", [2, 5]) == 3
+    expect begins_at("b") == 3 and begins_at("a", other_film()) == 3 and begins_at("a") == 1
+
+    loser = Sender.new("a", port_name: "bob")
+    winner = Sender.new("a", other_film())
+    expect loser.progress() == 1 and winner.progress() == 3
+    winner.send([4, 0, 6])
+    expect winner.ending() is some(:stored(_)) and partials().is_empty()
+
+    loser.send([1])
+    expect loser.ending() == :refused(:name_taken) and partials().is_empty()
+    expect Caller.new("eve").ask(loser.put) == :refused(:name_taken)
+  })
+}
+
+test "a partial whose name has a file goes when that's found to be stored, or at a restart" {
+  with_server(() => {
+    expect send_some("a", [2, 5]) == 3
+    write_file("files/a", file_of(3000))
+    if each(true, false) { start(server_arguments) } else { expect_one_put_stores() }
+    wait(1s)
+    expect partials().is_empty()
+  })
+}
+
+test "uploads that run together count only their own new packets, and the partial has both's" {
+  with_server(() => {
+    (ann, bob) = (Sender.new("a"), Sender.new("a", port_name: "bob"))
+    expect ann.progress() == 3
+    ann.send([4])
+    expect ann.progress() == 2 and bob.progress() == 2
+    ann.send([0])
+    bob.send([6])
+    expect ann.progress() == 1 and bob.progress() == 1
+    ann.stop()
+    bob.stop()
+
+    third = Sender.new("a")
+    expect third.progress() == 0 and third.ending() is some(:stored(Report { extra: 0, .. }))
+    expect read_file_bytes("files/a") == file_of(3000)
+  })
+}
+
+test "a mismatch drops the partial for good, and one put gets past it" {
+  with_server(() => {
+    eve = Sender.new("a", port_name: "eve")
+    expect eve.progress() == 3 and eve.caller.ask(:packet(spoiled(film().packet(4)))) is none
+    eve.stop()
+    wait(5s)
+    if each(true, false) {
+      ann = Sender.new("a")
+      expect ann.progress() == 2
+      ann.send([0, 6])
+      expect ann.ending() == :refused(:mismatch) and read_file_bytes("files/a") is none
+      power_loss()
+      start(server_arguments)
+      expect begins_at("a") == 3
+    }
+
+    expect_one_put_stores()
+  })
+}
+
+test "one put stores the file after its partial is cut short or changed" {
+  with_server(() => {
+    expect send_some("a", [2, 5]) == 3
+    [path] = partials() else panic("no partial")
+    var bytes = read_file_bytes(path) else panic("no partial")
+    at = each(0, 8, partial.record_size, bytes.size - 1)
+    if each(true, false) { bytes[at] ^= 1 } else { bytes.truncate(at) }
+    write_file(path, bytes)
+    if each(true, false) { start(server_arguments) }
+    expect_one_put_stores()
+  })
+}
+
+test "an upload goes on if its partial can't be written" {
+  with_server(() => {
+    ann = Sender.new("a")
+    expect ann.progress() == 3
+    set_disk_fault(each(:full, :error))
+    ann.send([4, 0])
+    wait(2s)
+    set_disk_fault(:ok)
+    ann.send([6])
+    expect ann.ending() is some(:stored(_)) and partials().is_empty()
+  })
+}
+
+test "a slow disk doesn't hold up an upload's packets" {
+  with_server(() => {
+    ann = Sender.new("a")
+    expect ann.progress() == 3
+    set_disk_fault(:slow(2s))
+    ann.send([4])
+    for _ in 0..49 {
+      expect ann.progress() == 2
+      wait(100ms)
+    }
+
+    power_loss()
+    set_disk_fault(:ok)
+    start(server_arguments)
+    expect begins_at("a") == 2
+  })
+}
+
+test "at the limit, the idle partial with the fewest packets makes way, and each lasts 7 days" {
+  options: List<Text> = ["--partials", "2"]
+  with_server(options, () => {
+    restarts = each(true, false)
+    expect [send_some("a", [2, 5]), send_some("b", [4]), send_some("c", [4])] == [3, 3, 3]
+    expect [begins_at("a"), begins_at("b"), begins_at("c")] == [1, 3, 2]
+
+    wait(day * 6)
+    if restarts { start(server_arguments + options) }
+    expect send_some("a", [3]) == 1  // That packet isn't useful, so it doesn't renew the partial.
+    wait(day * 2)
+    expect partials().is_empty() and begins_at("a") == 3
+  })
+}
+
+test "with --partials 0, nothing is written" {
+  with_server(["--partials", "0"], () => {
+    changes = main_host().edit_disk(disk => disk.changes_tried)
+    for name in ["a", "b", "c", "a", "b", "c"] { expect send_some(name, [2, 5]) == 3 }
+
+    expect main_host().edit_disk(disk => disk.changes_tried) == changes
+  })
+}
+
+test "64 partials are kept by default, they hold no places, and a lower limit drops the rest" {
+  with_server(() => {
+    expect send_some("a", [2, 5]) == 3
+    for i in 0..64 { expect send_some("b{i}", [4]) == 3 }
+
+    expect partials().size == 64 and begins_at("b0") == 3 and begins_at("b1") == 2
+
+    write_file("files/.partial-put-notes", "keep")
+    start(server_arguments + ["--partials", "2"])
+    expect begins_at("a") == 1 and begins_at("b63") == 2
+    expect partials().size == 3 and read_file("files/.partial-put-notes") == "keep"
+  })
+}
+
+test "if every partial is in use, a new upload runs without one" {
+  with_server(["--partials", "1"], () => {
+    ann = Sender.new("b")
+    expect ann.progress() == 3
+    ann.send([4])
+    expect send_some("a", [2, 5]) == 3 and begins_at("a") == 3
+    expect run_command("put a --from mine --server 127.0.0.1:8090").exit_code == 0
+    expect begins_at("b") == 2
+  })
+}
+
+test "a partial is never served, and can't be uploaded" {
+  with_server(() => {
+    expect send_some("a", [2, 5]) == 3
+    name = partials()[0].trim_prefix("files/")
+    for request in [Request.get(Download { name, rate: 1 }), Sender.new(name).put] {
+      expect Caller.new("eve").ask(request) == :refused(:bad_name)
+    }
+  })
+}
