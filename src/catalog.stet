@@ -8,6 +8,9 @@ pub shared port Partials = Catalog {
   join,
   leave,
   has,
+  keys,
+  first_idle,
+  next_for_room,
   admit,
   note,
   forget,
@@ -59,6 +62,8 @@ pub fn Catalog.leave(edit self, user: u64) {
 
 pub fn Catalog.has(self, key: Key) -> Bool { @entries.has(key) }
 
+pub fn Catalog.keys(self) -> List<Key> { @entries.keys() }
+
 fn Catalog.is_in_use(self, key: Key) -> Bool { @users.any((_, used) => used == key) }
 
 // No upload is using it, and no other such partial has fewer packets, or as many and has been
@@ -81,6 +86,22 @@ pub fn Catalog.first_idle(self) -> Key? {
 
   idle = @entries.entry_list().filter(entry => not @is_in_use(entry.key))
   idle.min_by(entry => entry.value.worth())?.key
+}
+
+// Chooses a partial to drop, so that a file can be saved. Of those in use, the file's own is first,
+// since the save will end it anyway.
+pub fn Catalog.next_for_room(self, own: Key) -> Key? {
+  claim never panics
+  claim if result is some(chosen) {
+    @entries.has(chosen)
+      and (@is_first_idle(chosen) or every key, _ in @entries { @is_in_use(key) })
+  } else {
+    @entries.is_empty()
+  }
+
+  if @first_idle() is some(key) { return key }
+  if @entries.has(own) { return own }
+  @entries.entry_list().min_by(entry => entry.value.worth())?.key
 }
 
 // With `:replacing`, the caller has to drop that partial's file.

@@ -134,6 +134,14 @@ fn size_if_unshared(file: io.File) -> Size fails io.Error {
 
 // ## Dropping and syncing
 
+// A disk gives out whole blocks, but may not have done so yet for what was just written.
+pub fn room_taken(folder: io.Folder, key: Key) -> Int {
+  claim never uses files except [files.read]
+
+  details = (file_details.metadata_in(folder, key.file_name()) catch _ { none }) else return 0
+  max(details.size, details.blocks * 512)
+}
+
 // A power loss may undo this, until the folder is synced.
 pub fn drop(folder: io.Folder, key: Key) {
   name = key.file_name()

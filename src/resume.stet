@@ -5,6 +5,8 @@ import ./decoder { Decoder }
 import ./fountain { Manifest, Packet }
 import ./partial { Key, Partial }
 import ./storage { Name }
+import ./verified { Verified }
+import ./wire { Refusal }
 
 // Lists the partials that an earlier run left, and drops those that are no longer to be kept.
 pub fn recover(folder: io.Folder, limit: Size) -> Catalog {
@@ -88,7 +90,7 @@ pub fn Keeper.load(edit self) -> Decoder {
 
 // Takes a packet that was useful to the upload.
 pub fn Keeper.add(edit self, packet: Packet) {
-  storage.check_room(@folder, partial.record_size) catch _ { return }
+  if not storage.has_room(@folder, partial.record_size) { return }
   match Partials.admit(@user.id, Clock.now()) {
     :refused => return
     :replacing(other) => partial.drop(@folder, other)
@@ -109,4 +111,33 @@ pub fn Keeper.drop_spoiled(self) {
 // Drops every partial of the name, now that a file has it.
 pub fn Keeper.close_name(self) {
   for key in Partials.close_name(@kept.key.name_hash) { drop(@folder, key) }
+}
+
+// ## Room for the file itself
+
+// Fails unless the file would fit without the partials. Idle ones make way for it now, and those in
+// use only when it's saved, since by then they may not have to.
+pub fn Keeper.make_room(self) fails Refusal {
+  while not storage.has_room(@folder, @kept.key.manifest.length) {
+    if not @would_fit() { fail :disk_full }
+    drop(@folder, Partials.first_idle() else return)
+  }
+}
+
+// Saves the file, and drops as many partials as that takes.
+pub fn Keeper.save(self, name: Name, file: Verified) fails Refusal {
+  loop {
+    storage.save(@folder, name, file) catch :disk_full {
+      if not @would_fit() { fail :disk_full }
+      drop(@folder, Partials.next_for_room(@kept.key) else fail :disk_full)
+      continue
+    }
+
+    return @close_name()
+  }
+}
+
+fn Keeper.would_fit(self) -> Bool {
+  taken = Partials.keys().sum(key => partial.room_taken(@folder, key))
+  storage.has_room(@folder, @kept.key.manifest.length, freed: taken)
 }

@@ -1,8 +1,8 @@
 // These tests cut off uploads to the real server, on a simulated network, disk and clock.
 import tasks
 import server/scenarios {
-  checkpoint, day, host, kill, main_host, power_loss, read_file, read_file_bytes, run_command,
-  send_sigterm, set_disk_fault, start, wait, write_file,
+  DiskFault, checkpoint, day, host, kill, main_host, power_loss, read_file, read_file_bytes,
+  run_command, send_sigterm, set_disk_fault, start, wait, write_file,
 }
 import ./decoder { Report }
 import ./fountain { Source }
@@ -285,5 +285,108 @@ test "a partial is never served, and can't be uploaded" {
     for request in [Request.get(Download { name, rate: 1 }), Sender.new(name).put] {
       expect Caller.new("eve").ask(request) == :refused(:bad_name)
     }
+  })
+}
+
+// ## Room
+
+const reserve = 64 << 20
+
+fn set_free(bytes: Int) {
+  main_host().edit_disk(disk => { disk.free_bytes = bytes })
+}
+
+fn free() -> Int { main_host().edit_disk(disk => disk.free_bytes) }
+
+// Sends packets until only that many are missing, and watches the disk meanwhile.
+fn Sender.send_until(self, missing: Int) {
+  var seed: u64 = 0
+  while @caller.ask(@put) is some(:progress(count)) and count > missing {
+    _ = @caller.ask(:packet(@source.packet(seed)), 5ms)
+    expect free() >= reserve
+    seed += 1
+  }
+}
+
+test "a file of 1 MiB is stored with 65.5 MiB free, even after another left 900 packets" {
+  set_time_limit(120s)
+  with_server(() => {
+    set_free(reserve + (3 << 19))
+    other = Sender.new("b", Source.new(file_of(1 << 20).reversed()), "bob")
+    other.send_until(1024 - 900)
+    if each(true, false) { other.stop() }
+
+    ann = Sender.new("a", Source.new(file_of(1 << 20)))
+    ann.send_until(0)
+    wait(1s)
+    expect read_file_bytes("files/a") == file_of(1 << 20) and free() >= reserve
+  })
+}
+
+test "a partial stops short of the last 64 MiB" {
+  with_server(() => {
+    ann = Sender.new("a")
+    expect ann.progress() == 3
+    set_free(reserve + 2 * partial.record_size - 1)
+    ann.send([4, 0])
+    expect ann.progress() == 1 and free() == reserve + partial.record_size - 1
+  })
+}
+
+test "only as many partials as a file needs make room for it, and idle ones first" {
+  with_server(() => {
+    expect [send_some("small", [4]), send_some("large", [4, 0])] == [3, 3]
+    (ann, bob) = (Sender.new("a"), Sender.new("used", port_name: "bob"))
+    expect ann.progress() == 3 and bob.progress() == 3
+    bob.send([4])
+
+    // There's no room for a partial of Ann's, and the file lacks that many packets' room.
+    (lacking, left) = each((2, [3, 3, 2]), (3, [3, 3, 2]), (4, [3, 3, 3]), (20, [2, 1, 2]))
+    set_free(reserve + 3000 - lacking * partial.record_size)
+    ann.send([4, 0, 6])
+    ending = ann.ending()
+    expect if lacking > 4 { ending == :refused(:disk_full) } else { ending is some(:stored(_)) }
+
+    set_free(2 * reserve)
+    expect [begins_at("small"), begins_at("large"), begins_at("used")] == left
+  })
+}
+
+test "an upload that begins makes room from idle partials in order, and keeps its own" {
+  with_server(() => {
+    expect [send_some("small", [4]), send_some("large", [4, 0]), send_some("a", [4])] == [3, 3, 3]
+    (lacking, left) = each((0, [2, 1]), (1, [3, 1]), (2, [3, 3]), (4, [3, 3]))
+    set_free(reserve + 3000 - lacking * partial.record_size)
+    expect begins_at("a") == 2 and begins_at("a") == 2
+
+    set_free(2 * reserve)
+    expect [begins_at("small"), begins_at("large")] == left
+  })
+}
+
+test "no partial is dropped for an upload that wouldn't fit anyway" {
+  with_server(() => {
+    expect send_some("b", [4, 0]) == 3
+    set_free(reserve)
+    ann = Sender.new("a", Source.new(file_of(10_000)))
+    expect ann.caller.ask(ann.put) == :refused(:disk_full) and partials().size == 1
+  })
+}
+
+test "a whole partial outlasts a save that fails" {
+  with_server(() => {
+    (ann, bob) = (Sender.new("a"), Sender.new("a", port_name: "bob"))
+    expect ann.progress() == 3 and bob.progress() == 3
+    ann.send([4, 0])
+    bob.send([6])
+
+    (fault, refusal) = each((DiskFault.full, Refusal.disk_full), (DiskFault.error, Refusal.failed))
+    set_disk_fault(fault)
+    ann.send([6])
+    expect ann.ending() == :refused(refusal)
+
+    set_disk_fault(:ok)
+    again = Sender.new("a")
+    expect again.progress() == 0 and again.ending() is some(:stored(_))
   })
 }

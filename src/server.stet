@@ -40,6 +40,7 @@ pub fn Server.run(self) {
     io.Folder.stat,
     partial.Partial.load,
     partial.Partial.add,
+    partial.room_taken,
     partial.drop,
   ]
   claim before io.Folder.read(_, path, _) { is_one_name(path) }

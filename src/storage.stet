@@ -70,11 +70,18 @@ pub fn holds(folder: io.Folder, name: Name, manifest: Manifest) -> Bool fails Re
   true
 }
 
-// A disk that doesn't say how much room it has is found to be full only by `save`.
-pub fn check_room(folder: io.Folder, length: Size) fails Refusal {
-  if Disk.free_space(folder.handle) is :ok(free) and free < reserved_space + length {
-    fail :disk_full
-  }
+// Says whether that many more bytes would fit, once `freed` others had gone. A disk that doesn't
+// say how much room it has is found to be full only by `save`.
+pub fn has_room(folder: io.Folder, length: Size, freed: Int = 0) -> Bool {
+  claim last Disk.free_space returned answer
+    and result == if answer is :ok(free) { free + freed - length >= 64 << 20 } else { true }
+
+  :ok(free) = Disk.free_space(folder.handle) else return true
+  free + freed >= reserved_space + length
+}
+
+fn check_room(folder: io.Folder, length: Size) fails Refusal {
+  if not has_room(folder, length) { fail :disk_full }
 }
 
 // Returns once the file is safely on the disk. It never replaces another.

@@ -73,8 +73,7 @@ pub fn run(edit link: Link, folder: io.Folder, upload: Upload) -> Reply {
     return :already_stored
   }
 
-  storage.check_room(folder, length)
-
+  keeper.make_room()
   var decoder = keeper.load(), received = 0
   link.send(:progress(decoder.missing()))
   while decoder.missing() > 0 {
@@ -99,12 +98,12 @@ pub fn run(edit link: Link, folder: io.Folder, upload: Upload) -> Reply {
     }
   }
 
-  report = tasks.cancel_when(() => release(decoder, keeper, folder, name), () => reassure(link))
+  report = tasks.cancel_when(() => release(decoder, keeper, name), () => reassure(link))
   Log.line("stored {name}: {Summary { report, kept: decoder.kept }}")
   :stored(report)
 }
 
-fn release(decoder: Decoder, keeper: Keeper, folder: io.Folder, name: Name) -> Report {
+fn release(decoder: Decoder, keeper: Keeper, name: Name) -> Report {
   claim never fails Refusal.no_packets
 
   rebuilt = cores.compute(() => decoder.rebuild()) else fail Abandoned {}
@@ -113,8 +112,7 @@ fn release(decoder: Decoder, keeper: Keeper, folder: io.Folder, name: Name) -> R
     fail Refusal.mismatch
   }
 
-  storage.save(folder, name, file)
-  keeper.close_name()
+  keeper.save(name, file)
   report
 }
 
