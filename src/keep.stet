@@ -61,7 +61,7 @@ pub fn Keep.load(self, edit kept: Partial) -> Decoder {
 }
 
 pub fn Keep.add(self, edit kept: Partial, packet: Packet) {
-  if @folder is some(folder) { _ = kept.add(folder, packet) }
+  if @folder is some(folder) and kept.needs(folder, packet) { _ = kept.add(folder, packet) }
 }
 
 pub fn Keep.drop(self, manifest: Manifest) {

@@ -24,6 +24,7 @@ claim never uses files except [
   io.Folder.sync,
   storage.save,
   save_download,
+  partial.Partial.needs,
   partial.Partial.add,
   partial.drop,
 ]

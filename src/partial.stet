@@ -10,6 +10,7 @@ import sha256
 import tasks
 import ./decoder { Decoder }
 import ./fountain { FileSize, Manifest, Packet }
+import ./rank { Rank }
 
 // ## Names
 
@@ -78,7 +79,8 @@ fn decode(key: Key, record: [u8]) -> Packet? {
 pub type Partial {
   pub readonly key: Key,
   file: io.File? = none,
-  seen: Size = 0,  // How many records it has read.
+  seen: Size = 0,       // How many records it has read or written.
+  joint: Rank? = none,  // The rank of those, once another transfer has written any.
   has_complained: Bool = false,
 }
 
@@ -103,6 +105,36 @@ pub fn Partial.load(edit self, folder: io.Folder) -> Decoder {
   decoder
 }
 
+// Takes a packet that was useful to this transfer, and says whether to add it. It needn't be, if
+// what others have added since makes it redundant. Finding that out may wait.
+pub fn Partial.needs(edit self, folder: io.Folder, packet: Packet) -> Bool {
+  is_up_to_date = @catch_up(folder) catch _ { false }
+  if not is_up_to_date { return true }
+  edit joint = @joint else return true
+  joint.add(fountain.blocks_of(packet.seed, joint.block_count))
+}
+
+// Returns false if the task is canceled first.
+fn Partial.catch_up(edit self, folder: io.Folder) -> Bool fails io.Error {
+  while @open(folder, create: false) > @seen {
+    if @joint is none {
+      @joint = Rank.new(@key.manifest.block_count())
+      @seen = 0
+    }
+
+    file = @file else panic("it was just opened")
+    record = file.read_exact(@seen * record_size, record_size) else return false
+    @seen += 1
+    if decode(@key, record) is some(packet) and edit @joint is some(joint) {
+      _ = joint.add(fountain.blocks_of(packet.seed, joint.block_count))
+    }
+
+    if not tasks.yield_now() { return false }
+  }
+
+  true
+}
+
 // Writes a useful packet at once, so that it outlasts the process. Returns how many the partial now
 // has, or none if it couldn't be written. It never waits.
 pub fn Partial.add(edit self, folder: io.Folder, packet: Packet) -> Size? {
@@ -113,16 +145,28 @@ pub fn Partial.add(edit self, folder: io.Folder, packet: Packet) -> Size? {
 }
 
 fn Partial.append(edit self, folder: io.Folder, record: [u8]) -> Size fails io.Error {
-  // If it has been dropped meanwhile, this packet begins another.
-  if @file is some(open) and file_details.metadata_of(open).links == 0 { @file = none }
+  count = @open(folder, create: true)
+  file = @file else panic("it was just opened")
+  file.write_at(count * record_size, record)  // A record that was cut short is written over.
+  if @seen == count { @seen += 1 }
+  count + 1
+}
+
+// Opens the file if need be, and returns how many whole records it has.
+fn Partial.open(edit self, folder: io.Folder, create: Bool) -> Size fails io.Error {
+  // If it has been dropped meanwhile, what's known of it doesn't hold for the next one.
+  if @file is some(file) and file_details.metadata_of(file).links == 0 { self = Partial.new(@key) }
   if @file is none {
-    @file = folder.open_to_write(@key.file_name(), mode: 0o600, durable: false)
+    @file = folder.open_to_write(@key.file_name(), create, mode: 0o600, durable: false)
   }
 
-  file = @file else panic("it was just opened")
-  count = size_if_unshared(file) / record_size  // A record that was cut short is written over.
-  file.write_at(count * record_size, record)
-  count + 1
+  count = size_if_unshared(@file else panic("it was just opened")) / record_size
+  if count < @seen {
+    @seen = 0
+    @joint = none
+  }
+
+  count
 }
 
 // A change to a file that has a second name would be a change to that other file too.

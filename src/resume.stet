@@ -90,6 +90,7 @@ pub fn Keeper.load(edit self) -> Decoder {
 
 // Takes a packet that was useful to the upload.
 pub fn Keeper.add(edit self, packet: Packet) {
+  if not @kept.needs(@folder, packet) { return }
   if not storage.has_room(@folder, partial.record_size) { return }
   match Partials.admit(@user.id, Clock.now()) {
     :refused => return

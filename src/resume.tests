@@ -7,6 +7,7 @@ import server/scenarios {
 import ./decoder { Report }
 import ./fountain { Source }
 import ./main
+import ./model { Model }
 import ./scenes { Caller, file_of, partials_on, server_arguments, spoiled }
 import ./wire { Download, Reply, Request, Upload }
 
@@ -162,6 +163,83 @@ test "uploads that run together count only their own new packets, and the partia
     third = Sender.new("a")
     expect third.progress() == 0 and third.ending() is some(:stored(Report { extra: 0, .. }))
     expect read_file_bytes("files/a") == file_of(3000)
+  })
+}
+
+type Slot = Int where 0 <= it < 3
+type Step = send(Slot, seed: u8) | stop(Slot) | restart | crash
+
+// An upload, and what the ticket says that it has counted.
+type Modeled { sender: Sender, counted: Model }
+
+test "however uploads overlap and are cut off, each counts the kept packets and its own" (
+  steps: List<Step>,
+) {
+  with_server(() => {
+    source = Source.new(file_of(8 * 1024))
+    var kept = Model.new(), running = Map<Int, Modeled>()
+    for step in steps {
+      match step {
+        :send(slot, seed) => {
+          edit upload = running.get_or_insert_by(slot, () => {
+            Modeled { sender: Sender.new("a", source, "port-{checkpoint().at}"), counted: kept }
+          })
+
+          expect upload.sender.progress() == 8 - upload.counted.rank()
+          if upload.counted.rank() < 8 {
+            upload.sender.send([u64(seed)])
+            _ = upload.counted.add(fountain.blocks_of(seed, 8))
+            _ = kept.add(fountain.blocks_of(seed, 8))
+          }
+
+          if upload.counted.rank() == 8 {
+            expect upload.sender.ending() is some(:stored(_))
+            expect read_file_bytes("files/a") == file_of(8 * 1024) and partials().is_empty()
+            return
+          }
+        }
+        :stop(slot) => if running.swap_remove(slot) is some(upload) { upload.sender.stop() }
+        :restart | :crash => {
+          if step is :crash { kill() }
+          start(server_arguments)
+          running.clear()
+        }
+      }
+
+      // The partial has no redundant packet, whoever it was useful to.
+      bytes = partials().sum(path => read_file_bytes(path)?.size else panic("it was listed"))
+      expect bytes == kept.rank() * partial.record_size
+    }
+  })
+}
+
+test "uploads that send at the same time leave each useful packet in the partial once" {
+  with_server(() => {
+    senders = List.filled_by(3, i => Sender.new("a", port_name: "port-{i}"))
+    for sender in senders { expect sender.progress() == 3 }
+
+    seeds: List<List<u64>> = [[4, 0], [4, 2], [0, 6]]
+    simulate(only: [], () => tasks.each_index(3, i => senders[i].send(seeds[i])))
+    expect read_file_bytes(partials()[0])?.size == 3 * partial.record_size
+    expect Sender.new("a").progress() == 0
+  })
+}
+
+test "whatever fails while an upload resumes, the file is whole or absent, and one put stores it" {
+  with_server(() => {
+    expect send_some("a", [2]) == 3
+    ann = Sender.new("a")
+    simulate(() => {
+      _ = ann.caller.ask(ann.put)
+      ann.send([5])
+      wait(1s)
+      ann.send([1])
+    })
+
+    expect read_file_bytes("files/a") is none or read_file_bytes("files/a") == file_of(3000)
+    power_loss()
+    start(server_arguments)
+    expect_one_put_stores()
   })
 }
 

@@ -39,6 +39,7 @@ pub fn Server.run(self) {
     io.Folder.list_names,
     io.Folder.stat,
     partial.Partial.load,
+    partial.Partial.needs,
     partial.Partial.add,
     partial.room_taken,
     partial.drop,
