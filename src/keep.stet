@@ -57,11 +57,17 @@ pub fn Keep.choose(self, manifest: Manifest) -> Partial {
 pub fn Keep.load(self, edit kept: Partial) -> Decoder {
   claim result.manifest == kept.key.manifest and kept.key == old kept.key
 
-  if @folder is some(folder) { kept.load(folder) } else { Decoder.new(kept.key.manifest) }
+  if @folder is some(folder) {
+    kept.load(folder, _ => {})
+  } else {
+    Decoder.new(kept.key.manifest)
+  }
 }
 
 pub fn Keep.add(self, edit kept: Partial, packet: Packet) {
-  if @folder is some(folder) and kept.needs(folder, packet) { _ = kept.add(folder, packet) }
+  if @folder is some(folder) and kept.needs(folder, packet, () => {}) {
+    _ = kept.add(folder, packet)
+  }
 }
 
 pub fn Keep.drop(self, manifest: Manifest) {

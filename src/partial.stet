@@ -9,7 +9,7 @@ import io
 import sha256
 import tasks
 import ./decoder { Decoder }
-import ./fountain { FileSize, Manifest, Packet }
+import ./fountain { BlockCount, FileSize, Manifest, Packet }
 import ./rank { Rank }
 
 // ## Names
@@ -87,35 +87,49 @@ pub type Partial {
 pub fn Partial.new(key: Key) -> Partial { Partial { key } }
 
 // Returns a decoder that has all the packets that can be read, unless the task is canceled first.
-pub fn Partial.load(edit self, folder: io.Folder) -> Decoder {
+// That can take seconds, so it keeps calling `meanwhile` with how many it expects to be missing.
+pub fn Partial.load(edit self, folder: io.Folder, meanwhile: fn(BlockCount)) -> Decoder {
   claim result.manifest == @key.manifest and @key == old @key
 
+  packets = @read(folder)
   var decoder = Decoder.new(@key.manifest)
-  {
-    file = folder.open(@key.file_name())
-    while tasks.yield_now() and file.read_exact(@seen * record_size, record_size) is some(record) {
-      @seen += 1
-      if decode(@key, record) is some(packet) { _ = decoder.add(packet) }
-    }
-  } catch e {
-    if e.reason is not :missing { Log.line("can't read a partial: {e}") }
+  expected = max(decoder.missing() - Set.of(packets.map(packet => packet.seed)).size, 0)
+  for packet in take packets {
+    if not tasks.yield_now() { break }
+    meanwhile(expected)
+    _ = decoder.add(packet)
   }
 
   decoder.resume()
   decoder
 }
 
+fn Partial.read(edit self, folder: io.Folder) -> List<Packet> {
+  var packets = List<Packet>()
+  {
+    file = folder.open(@key.file_name())
+    while tasks.yield_now() and file.read_exact(@seen * record_size, record_size) is some(record) {
+      @seen += 1
+      if decode(@key, record) is some(packet) { packets.push(packet) }
+    }
+  } catch e {
+    if e.reason is not :missing { Log.line("can't read a partial: {e}") }
+  }
+
+  packets
+}
+
 // Takes a packet that was useful to this transfer, and says whether to add it. It needn't be, if
-// what others have added since makes it redundant. Finding that out may wait.
-pub fn Partial.needs(edit self, folder: io.Folder, packet: Packet) -> Bool {
-  is_up_to_date = @catch_up(folder) catch _ { false }
+// what others have added since makes it redundant. Finding out can take as long as a load.
+pub fn Partial.needs(edit self, folder: io.Folder, packet: Packet, meanwhile: fn()) -> Bool {
+  is_up_to_date = @catch_up(folder, meanwhile) catch _ { false }
   if not is_up_to_date { return true }
   edit joint = @joint else return true
   joint.add(fountain.blocks_of(packet.seed, joint.block_count))
 }
 
 // Returns false if the task is canceled first.
-fn Partial.catch_up(edit self, folder: io.Folder) -> Bool fails io.Error {
+fn Partial.catch_up(edit self, folder: io.Folder, meanwhile: fn()) -> Bool fails io.Error {
   while @open(folder, create: false) > @seen {
     if @joint is none {
       @joint = Rank.new(@key.manifest.block_count())
@@ -130,6 +144,7 @@ fn Partial.catch_up(edit self, folder: io.Folder) -> Bool fails io.Error {
     }
 
     if not tasks.yield_now() { return false }
+    meanwhile()
   }
 
   true

@@ -18,7 +18,7 @@ fn keep(folder: io.Folder, name: Str, seeds: [u64]) {
 
 fn load(folder: io.Folder, name: Str) -> Decoder {
   var kept = Partial.new(key_of(name))
-  kept.load(folder)
+  kept.load(folder, _ => {})
 }
 
 test "a partial is known by its exact name, and only to its own side" (key: Key) {

@@ -2,7 +2,7 @@
 import io
 import ./catalog { Catalog, Entry, Partials }
 import ./decoder { Decoder }
-import ./fountain { Manifest, Packet }
+import ./fountain { BlockCount, Manifest, Packet }
 import ./partial { Key, Partial }
 import ./storage { Name }
 import ./verified { Verified }
@@ -81,16 +81,20 @@ pub fn Keeper.new(folder: io.Folder, name: Name, manifest: Manifest) -> Keeper {
 }
 
 // A file that isn't in the catalog is one that couldn't be dropped, so it's left unread.
-pub fn Keeper.load(edit self) -> Decoder {
+pub fn Keeper.load(edit self, meanwhile: fn(BlockCount)) -> Decoder {
   claim result.manifest == @kept.key.manifest and @kept.key == old @kept.key
 
   drop_expired(@folder)
-  if Partials.has(@kept.key) { @kept.load(@folder) } else { Decoder.new(@kept.key.manifest) }
+  if Partials.has(@kept.key) {
+    @kept.load(@folder, meanwhile)
+  } else {
+    Decoder.new(@kept.key.manifest)
+  }
 }
 
 // Takes a packet that was useful to the upload.
-pub fn Keeper.add(edit self, packet: Packet) {
-  if not @kept.needs(@folder, packet) { return }
+pub fn Keeper.add(edit self, packet: Packet, meanwhile: fn()) {
+  if not @kept.needs(@folder, packet, meanwhile) { return }
   if not storage.has_room(@folder, partial.record_size) { return }
   match Partials.admit(@user.id, Clock.now()) {
     :refused => return

@@ -307,6 +307,21 @@ test "a slow disk doesn't hold up an upload's packets" {
   })
 }
 
+test "an upload whose partial is slow to load reports its count meanwhile" {
+  with_server(() => {
+    expect send_some("a", [2, 5]) == 3
+    [path] = partials() else panic("no partial")
+    bytes = read_file_bytes(path) else panic("no partial")
+    write_file(path, bytes + bytes + bytes.reversed())  // Neither repeats nor damage may count.
+
+    ann = Sender.new("a")
+    set_disk_fault(:stalled(path))
+    expect ann.caller.ask(ann.put, 2s) is none
+    set_disk_fault(:ok)
+    expect List.filled_by(3, _ => ann.caller.listen()) == [:progress(1), :progress(1), none]
+  })
+}
+
 test "at the limit, the idle partial with the fewest packets makes way, and each lasts 7 days" {
   options: List<Text> = ["--partials", "2"]
   with_server(options, () => {

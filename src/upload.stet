@@ -74,7 +74,7 @@ pub fn run(edit link: Link, folder: io.Folder, upload: Upload) -> Reply {
   }
 
   keeper.make_room()
-  var decoder = keeper.load(), received = 0
+  var decoder = keeper.load(missing => link.send_if_behind(:progress(missing))), received = 0
   link.send(:progress(decoder.missing()))
   while decoder.missing() > 0 {
     invariant Clock.monotonic returned waiting_since
@@ -88,7 +88,10 @@ pub fn run(edit link: Link, folder: io.Folder, upload: Upload) -> Reply {
     match link.receive(time_left) {
       some(:packet(packet)) => {
         waiting_since = Clock.monotonic()
-        if decoder.add(packet) { keeper.add(packet) }
+        if decoder.add(packet) {
+          keeper.add(packet, () => link.send_if_behind(:progress(decoder.missing())))
+        }
+
         received += 1
         if received % packets_per_answer == 0 { link.send(:progress(decoder.missing())) }
       }
