@@ -3,6 +3,7 @@ import settings
 import ./decoder { Decoder, Report, Summary }
 import ./fountain { Manifest, Packet, Source }
 import ./keep { Keep }
+import ./partial
 import ./session { Failure, Session }
 import ./spout { Spout }
 import ./verified { Verified }
@@ -69,12 +70,11 @@ pub fn download(server: settings.Peer, name: Str, rate: Rate, keep: Keep) -> (Ve
 
 // Packets from before a restart of the server still count, unless the file has changed.
 fn collect_packets(edit line: Session, keep: Keep, may_resume: Bool) -> Decoder {
-  // Each new packet, and the length and checksum that it's checked against, came through the
-  // session.
+  // Each packet was kept or came through the session, as the length and checksum always did.
   claim before Decoder.add(decoder, packet) {
     last Session.receive returned some(:packet(manifest, sent))
-      and sent == packet
       and manifest == decoder.manifest
+      and (sent == packet or (last partial.Partial.read returned earlier and earlier.has(packet)))
   }
 
   claim if succeeds {
@@ -83,9 +83,15 @@ fn collect_packets(edit line: Session, keep: Keep, may_resume: Bool) -> Decoder 
 
   var arrival = next_packet(edit line)
   loop {
+    invariant last Session.receive returned some(:packet(manifest, packet))
+      and arrival == Arrival { manifest, packet }
+
     var kept = keep.choose(arrival.manifest)
     var decoder = if may_resume { keep.load(edit kept) } else { Decoder.new(arrival.manifest) }
     while arrival.manifest == decoder.manifest {
+      invariant last Session.receive returned some(:packet(manifest, packet))
+        and arrival == Arrival { manifest, packet }
+
       if decoder.add(arrival.packet) { keep.add(edit kept, arrival.packet) }
       if decoder.missing() == 0 { return decoder }
       arrival = next_packet(edit line)

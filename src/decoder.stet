@@ -34,13 +34,13 @@ pub type Decoder {
   useful: List<Equation> = [],
   extra: u64 = 0,
   pub readonly kept: BlockCount = 0,  // The useful packets that came from earlier transfers.
-  pub readonly earlier: ProofOnly<Int> = proof_only(0),  // All that came from those.
+  pub readonly earlier: ProofOnly<List<Equation>> = proof_only([]),  // All that came from those.
   pub readonly given: ProofOnly<List<Equation>> = proof_only([]),  // Every packet so far.
 }
   // It keeps one packet for each step of progress, and so has one for each block at the end.
   claim @rank.block_count == @manifest.block_count()
   claim @useful.size + @rank.missing == @rank.block_count
-  claim @kept <= @useful.size and @useful.size - @kept + @extra == @given.size - @earlier
+  claim @kept <= @useful.size and @useful.size - @kept + @extra == @given.size - @earlier.size
   claim solver.mixes_of(@given) == @rank.received
   claim every equation in @useful { @given.has(equation) }
   claim solver.mixes_of(@useful) == @rank.useful
@@ -51,7 +51,7 @@ pub spec fn Decoder.received(self) -> List<List<Size>> { @rank.received }
 
 pub fn Decoder.new(manifest: Manifest) -> Decoder {
   claim result.manifest == manifest and result.received().size == 0 and result.given.size == 0
-  claim result.kept == 0 and result.earlier == 0
+  claim result.kept == 0 and result.earlier.size == 0
 
   Decoder { manifest, rank: Rank.new(manifest.block_count()) }
 }
@@ -95,9 +95,9 @@ pub fn Decoder.add(edit self, take packet: Packet) -> Bool {
 // Counts all the packets so far as kept from earlier transfers, so that none of them is extra.
 pub fn Decoder.resume(edit self) {
   claim @manifest == old @manifest and @given == old @given and @missing() == old @missing()
-  claim @earlier == @given.size and @kept == @manifest.block_count() - @missing()
+  claim @earlier == @given and @kept == @manifest.block_count() - @missing()
 
-  @earlier = proof_only(@given.size)
+  @earlier = proof_only(@given)
   @kept = @useful.size
   @extra = 0
 }
@@ -110,7 +110,7 @@ pub fn Decoder.rebuild(self) -> (Verified, Report)? {
   claim if result is some((file, report)) {
     file.manifest == @manifest
       and report.blocks == @manifest.block_count()
-      and report.extra == (@given.size - @earlier) - (report.blocks - @kept)
+      and report.extra == (@given.size - @earlier.size) - (report.blocks - @kept)
   }
 
   // If the packets all came from the manifest's file, it's rebuilt, and passes the check.

@@ -2,6 +2,7 @@
 import io
 import ./fountain { Source }
 import ./link { Link }
+import ./partial
 import ./spout { Spout }
 import ./storage
 import ./wire { Download, Rate, Reply }
@@ -12,6 +13,10 @@ pub fn run(edit link: Link, folder: io.Folder, download: Download, max_rate: Rat
   // It reads only the file that was asked for, and only once.
   claim before io.Folder.read(_, path, _) { path == download.name }
   claim io.Folder.read.calls.size <= 1
+
+  // A partial is never served.
+  claim before io.Folder.read(_, path, _) { not partial.is_file_name(path) }
+  claim never uses files except [io.Folder.read]
 
   // It sends nothing once it has received a stop, and only a stop makes it return.
   claim before Link.send(_, _) {

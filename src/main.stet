@@ -24,10 +24,15 @@ claim never uses files except [
   io.Folder.sync,
   storage.save,
   save_download,
-  partial.Partial.needs,
-  partial.Partial.add,
-  partial.drop,
+  io.Folder.open_to_write,
+  io.File.write_at,
+  io.File.resize,
+  io.Folder.remove,
 ]
+
+// Nothing but a partial is opened to be changed, or is removed.
+claim before io.Folder.open_to_write(_, path, _, _, _) { partial.is_file_name(path) }
+claim before io.Folder.remove(_, path, _) { partial.is_file_name(path) }
 
 // Sends and receives files over lossy links, as an endless supply of mixed blocks.
 type Command =

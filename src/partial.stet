@@ -26,7 +26,14 @@ pub fn Key.new(side: Side, name: Str, manifest: Manifest) -> Key {
 // A name itself would be too long, and some disks don't tell its capitals from small letters.
 pub fn hash_name(name: Str) -> [u8; 32] { sha256.sha256(name) }
 
+// It's directly inside its folder, and hidden, so it's never a name that a client may use.
+pub spec fn is_file_name(path: [u8]) -> Bool {
+  path.starts_with(".partial-") and every byte in path { byte is not '/' | '\\' | 0 }
+}
+
 pub fn Key.file_name(self) -> Text {
+  claim is_file_name(result)
+
   fields = concat([@name_hash, u32(@manifest.length).be_bytes(), @manifest.checksum])
   ".partial-{@side.name}-{codec.hex(fields)}"
 }
@@ -90,6 +97,9 @@ pub fn Partial.new(key: Key) -> Partial { Partial { key } }
 // That can take seconds, so it keeps calling `meanwhile` with how many it expects to be missing.
 pub fn Partial.load(edit self, folder: io.Folder, meanwhile: fn(BlockCount)) -> Decoder {
   claim result.manifest == @key.manifest and @key == old @key
+
+  // None of these packets will count as extra.
+  claim result.earlier == result.given
 
   packets = @read(folder)
   var decoder = Decoder.new(@key.manifest)

@@ -94,6 +94,11 @@ pub fn Keeper.load(edit self, meanwhile: fn(BlockCount)) -> Decoder {
 
 // Takes a packet that was useful to the upload.
 pub fn Keeper.add(edit self, packet: Packet, meanwhile: fn()) {
+  // It's written only if the disk was just found to have room, beyond its last 64 MiB.
+  claim before io.File.write_at(_, _, bytes) {
+    last storage.has_room(_, length, freed) returned true and length == bytes.size and freed == 0
+  }
+
   if not @kept.needs(@folder, packet, meanwhile) { return }
   if not storage.has_room(@folder, partial.record_size) { return }
   match Partials.admit(@user.id, Clock.now()) {
@@ -131,6 +136,8 @@ pub fn Keeper.make_room(self) fails Refusal {
 
 // Saves the file, and drops as many partials as that takes.
 pub fn Keeper.save(self, name: Name, file: Verified) fails Refusal {
+  claim never fails Refusal.mismatch
+
   loop {
     storage.save(@folder, name, file) catch :disk_full {
       if not @would_fit() { fail :disk_full }

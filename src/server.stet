@@ -1,4 +1,5 @@
 // Reads the server's one socket, and gives each transfer a task of its own.
+import file_details
 import io
 import net
 import tasks
@@ -29,8 +30,8 @@ spec fn is_one_name(path: [u8]) -> Bool {
 
 // Returns once it's canceled or the socket fails.
 pub fn Server.run(self) {
-  // Whatever clients send, and apart from its partials, it only reads and adds files that are
-  // directly inside a folder.
+  // Whatever clients send, it only reads and adds files that are directly inside a folder, and only
+  // changes or removes partials.
   claim never uses files except [
     io.Folder.read,
     io.Folder.save_new,
@@ -38,14 +39,20 @@ pub fn Server.run(self) {
     Disk.free_space,
     io.Folder.list_names,
     io.Folder.stat,
-    partial.Partial.load,
-    partial.Partial.needs,
-    partial.Partial.add,
-    partial.room_taken,
-    partial.drop,
+    file_details.metadata_in,
+    file_details.metadata_of,
+    io.Folder.open,
+    io.Folder.open_to_write,
+    io.Folder.remove,
+    io.File.read_exact,
+    io.File.write_at,
+    io.File.resize,
   ]
   claim before io.Folder.read(_, path, _) { is_one_name(path) }
   claim before io.Folder.save_new(_, path, _, _, _) { is_one_name(path) }
+  claim before io.Folder.open(_, path) { partial.is_file_name(path) }
+  claim before io.Folder.open_to_write(_, path, _, _, _) { partial.is_file_name(path) }
+  claim before io.Folder.remove(_, path, _) { partial.is_file_name(path) }
 
   recovered = resume.recover(@folder, @max_partials)
   with Tickets = Issuer.new(), Transfers = Table.new(), Partials = recovered {

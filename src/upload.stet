@@ -6,6 +6,7 @@ import tasks
 import ./decoder { Decoder, Report, Summary }
 import ./fountain { FileSize, Manifest }
 import ./link { Abandoned, Link }
+import ./partial
 import ./resume { Keeper }
 import ./storage { Name }
 import ./wire { Refusal, Reply, Upload }
@@ -44,14 +45,24 @@ pub fn run(edit link: Link, folder: io.Folder, upload: Upload) -> Reply {
     }
   }
 
-  // Each packet that it receives goes to the decoder, and it only waits while some are missing.
+  // The decoder gets each packet that's received, and no others but those that were kept. It only
+  // waits while some are missing.
   claim before Decoder.add(_, packet) {
-    last Link.receive returned some(:packet(sent)) and sent == packet
+    (last Link.receive returned some(:packet(sent)) and sent == packet)
+      or (last partial.Partial.read returned kept and kept.has(packet))
   }
 
   claim before Link.receive(_, _) { last Decoder.missing returned count and count > 0 }
   claim after Link.receive(_, _) returned some(:packet(sent)) { Decoder.add(packet: sent) called }
   claim before Decoder.rebuild(decoder) { decoder.missing() == 0 }
+
+  // However it ends, each packet that it received was either redundant or passed on to be kept.
+  claim after Link.receive(_, _) returned some(:packet(sent)) {
+    Decoder.add(packet: sent) returned false or Keeper.add(packet: sent) called
+  }
+
+  // A mismatch drops the partial.
+  claim if fails Refusal.mismatch { Keeper.drop_spoiled called }
 
   // It's refused for lack of packets only if some are missing and none is waiting to be read, and
   // only once 2 minutes have passed since it began, and since each packet that it received.
