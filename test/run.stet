@@ -39,6 +39,45 @@ fn check_largest_file(port: net.Port) {
   )
 }
 
+fn partials_in(folder: Path) -> List<io.Entry> {
+  entries = io.list(folder) catch io.Error { reason: :missing, .. } { [] }
+  entries.filter(entry => entry.name.starts_with(".partial-"))
+}
+
+// Kills a client once the partial in that folder has 12 MiB, and returns the partial's name.
+fn cut_off(step: Str, folder: Path, port: net.Port) -> Text {
+  :started(client) = exec.start(
+    command("{step} --rate 5000 --server 127.0.0.1:{port}"),
+    exec.Start {},
+  ) else panic("the client didn't start")
+  for _ in 0..10_000 {
+    if partials_in(folder) is [kept] and kept.stat.size >= 12 << 20 {
+      _ = exec.stop(client, :kill, 10s)
+      return kept.name
+    }
+
+    _ = tasks.sleep(10ms)
+  }
+
+  panic("{step} kept too little")
+}
+
+fn check_largest_file_resumes(port: net.Port) {
+  put = "put resumed --from sent/largest"
+  check_only_owner_can_read("files/{cut_off(put, "files", port)}")
+  if run_client("{put} --rate 10000", port).code() != 0 { panic("{put} failed") }
+
+  get = "get resumed --to received/resumed --keep kept/below"
+  check_only_owner_can_read("kept/below/{cut_off(get, "kept/below", port)}")
+  result = run_client("{get} --rate 10000", port)
+  if result.code() != 0 or not result.unchecked_output.contains(", kept packets: 1") {
+    panic("{get} didn't resume")
+  }
+
+  if io.read("received/resumed") != io.read("sent/largest") { panic("it was resumed wrong") }
+  if partials_in("files").size + partials_in("kept/below").size > 0 { panic("a partial is left") }
+}
+
 fn check_refusals(port: net.Port) {
   io.save("files/too-large", List.filled((16 << 20) + 1, u8(0)), durable: false)
   _ = exec.output(exec.any_program("ln", ["-s", "../sent/largest", "files/link"]))
@@ -123,6 +162,7 @@ fn main() {
     check_datagram_speed(port)
     check_largest_file(port)
     check_only_owner_can_read("files/largest")
+    check_largest_file_resumes(port)
     check_refusals(port)
     check_piped_download(port)
     check_unusable_destinations(port)
