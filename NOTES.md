@@ -35,10 +35,15 @@
 ### Partials
 - A *partial* is the useful packets of one name, length and checksum, in a hidden file that only its owner can read. It's made at the first useful packet, is never served, and never makes a name taken.
 - Ctrl-C, SIGTERM and giving up lose no packet that was counted. A crash or a power loss loses at most the last 5 seconds' packets.
-- A partial that's damaged, cut short or can't be written costs only the packets concerned.
+- A partial that's damaged, cut short or can't be written costs only the packets concerned. One that has a second name, by a hard link, isn't added to.
+- If a partial is dropped while a transfer is using it, that transfer's next useful packet begins another, unless the server has stored that name.
 - A mismatch drops the partial. `put`, or a `get` that began with kept packets, then begins again, once.
 - An upload's partial outlasts a stop, silence, reason 9, a failed save and a restart. Any upload of the same three begins with all that it has. Uploads that run together each count only their own new packets, and the partial gains from all of them.
-- The server's partials of a name go when a file of that name is stored. Each also goes 7 days after its last useful packet.
-- The server keeps at most `--partials`, which is 64. To make room for another it drops the idle one with the fewest packets, and on a tie the one longest without a useful packet. If all are in use, the new upload runs without one.
-- The server's partials hold no places, and never take the disk's last 64 MiB. Rather than refuse an upload for room that they take, it drops them: idle ones in that order, then those in use.
+- The server's partials of a name go when a file of that name is stored. If the file was put there by hand, they go at an *already stored* or a restart. Each also goes 7 days after its last useful packet, even if it's in use.
+- A packet that another transfer has made redundant isn't added to a partial, so it doesn't raise its count or renew it.
+- If a partial takes over a second to load, the upload meanwhile reports the blocks less its different, undamaged packets. Only the count after loading can finish it.
+- The server keeps at most `--partials`, which is 64. To make room for another it drops the idle one with the fewest packets, and on a tie the one longest without a useful packet. If all are in use, the new upload runs without one, to its end. Damaged packets count here. A server that starts with a lower limit drops the rest in the same order, and with 0 drops them all.
+- The server's partials hold no places, and never take the disk's last 64 MiB. Rather than refuse an upload for room that they take, it drops them: idle ones in that order, then those in use. Those in use go only when the file is saved, and its own first. None is dropped if the disk's free space shows that the file wouldn't fit anyway.
 - `get --keep` keeps one partial for each name, until the file is saved or a packet shows another length or checksum. It fails before it sends anything if it can't use the folder.
+- `get` looks at `--to` before it makes the `--keep` folder, so `--to` can be inside that only if it exists. The client's partials may take the last of its disk, and never expire.
+- Two runs of `get` may share a partial. If they write at the same instant, it may keep only one of the two packets.

@@ -57,6 +57,15 @@ While the count is above zero, an upload that gets no packet for 2 minutes is re
 
 If the server has the same file under that name, it answers *put* with *already stored*. To give up on an upload, send *stop*, which has no effect once the count has reached zero.
 
+## Resuming
+No message is needed for this. The server keeps an unfinished upload's useful packets, as a *partial* for that name, length and checksum, even after a stop, silence, reason 9 or a restart. A *put* of the same three, from any address, begins with all that the partial has, and its first *progress* shows that. If that's zero, the upload finishes without a packet. Uploads that run together each count only their own new packets, and the partial gains from all of them.
+
+Begin each try at a random seed, or it will repeat what's kept. The extra packets in *stored* are just those of this upload that added nothing. No message says how many were kept.
+
+Don't rely on a partial being there. It goes when any file of its name is stored, 7 days after its last useful packet, or when the server needs the room. It also goes after reason 5, which a kept packet may have caused, so begin again from hello, once.
+
+The server keeps nothing for a download. A client may add new packets to those that it kept, so long as their length and checksum are the same.
+
 ## The code
 A file is cut into `k` blocks of 1,024 bytes, and the last is filled up with zeros. A packet's payload is the exclusive-or of the blocks that its seed chooses, counted from 0. A file of no bytes has no blocks, so its payloads are all zeros.
 
