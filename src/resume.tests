@@ -322,6 +322,38 @@ test "an upload whose partial is slow to load reports its count meanwhile" {
   })
 }
 
+// Restarts the server with a partial of `a` that has just these packets, useful or not.
+fn plant_partial(source: Source, seeds: [u64]) {
+  main_host().run_function(() => {
+    folder = io.Folder.open_or_create("files") catch e { panic("no folder: {e}") }
+    var kept = Partial.new(Key.new(:put, "a", source.manifest))
+    for seed in seeds { _ = kept.add(folder, source.packet(seed)) }
+  })
+
+  start(server_arguments)
+}
+
+// Sends one put, holds up the load of its partial for that long, and returns the counts it hears.
+fn Sender.counts_after_stall(self, time: Duration) -> List<Int> {
+  [path] = partials() else panic("no partial")
+  set_disk_fault(:stalled(path))
+  expect @caller.ask(@put, time) is none
+  set_disk_fault(:ok)
+
+  var counts = List<Int>()
+  while @caller.listen() is some(:progress(missing)) { counts.push(missing) }
+
+  counts
+}
+
+test "a redundant packet in a partial isn't progress while that's loading" {
+  with_server(() => {
+    plant_partial(film(), [2, 5, 3])
+    counts = Sender.new("a").counts_after_stall(2s)
+    expect counts.min() == 1 and counts.last() == 1
+  })
+}
+
 test "at the limit, the idle partial with the fewest packets makes way, and each lasts 7 days" {
   options: List<Text> = ["--partials", "2"]
   with_server(options, () => {

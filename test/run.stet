@@ -7,17 +7,11 @@ import net
 import random
 import settings
 import tasks
+import /src/decoder { Report }
+import /src/fountain { Source }
 import /src/wire { Request }
+import ./built { Sender, command, run_client, with_server }
 import ./relay
-
-fn command(arguments: Str) -> exec.Command {
-  program = Env.get("PROGRAM") else panic("PROGRAM isn't set")
-  exec.any_program(program, arguments.words().map(word => Text(word)))
-}
-
-fn run_client(arguments: Str, port: net.Port) -> exec.RunResult {
-  exec.run(command("{arguments} --server 127.0.0.1:{port}"), timeout: 100s)
-}
 
 fn check_round_trip(name: Str, size: Size, rate: Int, port: net.Port) {
   var rng = random.new(size)
@@ -76,6 +70,27 @@ fn check_largest_file_resumes(port: net.Port) {
 
   if io.read("received/resumed") != io.read("sent/largest") { panic("it was resumed wrong") }
   if partials_in("files").size + partials_in("kept/below").size > 0 { panic("a partial is left") }
+}
+
+// The server is stopped while it's finding out that the second upload's packet adds nothing, so the
+// partial may keep that.
+fn check_overlap_then_restart() {
+  source = Source.new(io.read("sent/largest"))
+  with_server("500MB", (_, port) => {
+    (first, second) = (Sender.new("a", source, port), Sender.new("a", source, port))
+    if first.counts() != [16_384] or second.counts() != [16_384] { panic("they didn't begin") }
+    first.send_first(16_457)
+    if first.counts().last() != 1 { panic("the first upload doesn't lack just one") }
+    second.send(:packet(source.packet(16_459)))
+    _ = tasks.sleep(300ms)
+  })
+
+  with_server("500MB", (_, port) => {
+    third = Sender.new("a", source, port)
+    third.check_counts_settle_at(1)
+    third.send(:packet(source.packet(16_457)))
+    if third.ending() is not some(:stored(Report { extra: 0, .. })) { panic("it wasn't stored") }
+  })
 }
 
 fn check_refusals(port: net.Port) {
@@ -139,26 +154,10 @@ fn check_out_of_memory(port: net.Port) {
   check_round_trip("small", 5000, 1000, port)
 }
 
-// Starts a server on any free port, and passes that port to `check`.
-fn with_server<E>(memory: Setting, check: fn(net.Port) fails E) {
-  options = exec.Start {
-    output: :pipe,
-    error: :inherit,
-    settings: [exec.EnvVar { name: "STET_MEMORY", value: memory }],
-  }
-
-  :started(server) = exec.start(command("serve --listen 127.0.0.1:0 --root files"), options)
-    else panic("the server didn't start")
-  greeting = Exec.stream(server, :output)?.next() else panic("the server didn't listen")
-  (_, digits) = greeting.trim().cut_last(':')
-  check(net.Port(digits?.to_int() else panic("the server didn't name its port")))
-  if exec.stop(server, :term, 10s) is not :exited(0) { panic("the server didn't stop cleanly") }
-}
-
 fn main() {
   io.make_folders("sent")
   io.make_folders("received")
-  with_server("500MB", port => {
+  with_server("500MB", (_, port) => {
     check_datagram_speed(port)
     check_largest_file(port)
     check_only_owner_can_read("files/largest")
@@ -169,5 +168,6 @@ fn main() {
     tasks.each_index(40, i => check_round_trip("file-{i}", 10_001 * i, 1000, port))
   })
 
-  with_server("30MB", check_out_of_memory)
+  check_overlap_then_restart()
+  with_server("30MB", (_, port) => check_out_of_memory(port))
 }
