@@ -354,6 +354,20 @@ test "a redundant packet in a partial isn't progress while that's loading" {
   })
 }
 
+test "whatever a partial holds, no count is too low or goes up, and the last is the true one" {
+  with_server(() => {
+    // The first 7 seeds make all the packets that this file has, and this tries each set of them.
+    chosen = each(1..128)
+    seeds = List.filled_by(7, seed => u64(seed)).filter(seed => ((chosen >> seed) & 1) == 1)
+    plant_partial(film(), seeds)
+    var kept = Model.new()
+    for seed in seeds { _ = kept.add(fountain.blocks_of(seed, 3)) }
+
+    counts = Sender.new("a").counts_after_stall(2s)
+    expect counts.reversed().is_sorted() and counts.last() == 3 - kept.rank()
+  })
+}
+
 test "at the limit, the idle partial with the fewest packets makes way, and each lasts 7 days" {
   options: List<Text> = ["--partials", "2"]
   with_server(options, () => {

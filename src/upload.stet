@@ -56,6 +56,14 @@ pub fn run(edit link: Link, folder: io.Folder, upload: Upload) -> Reply {
   claim after Link.receive(_, _) returned some(:packet(sent)) { Decoder.add(packet: sent) called }
   claim before Decoder.rebuild(decoder) { decoder.missing() == 0 }
 
+  // Each count that it sends is a decoder's latest, and it has only one decoder. So no count is
+  // lower than the true one, or higher than an earlier one.
+  claim before Link.send(_, reply) {
+    if reply is :progress(count) { last Decoder.missing returned missing and count == missing }
+  }
+
+  claim Decoder.new.calls.size <= 1
+
   // However it ends, each packet that it received was either redundant or passed on to be kept.
   claim after Link.receive(_, _) returned some(:packet(sent)) {
     Decoder.add(packet: sent) returned false or Keeper.add(packet: sent) called
