@@ -2,7 +2,7 @@
 
 ## Rules that must always hold
 1. My upload finishes as soon as the packets that arrived determine every block, whatever their order, and never before.
-2. A duplicate or redundant packet never counts as progress.
+2. A duplicate or redundant packet never counts as progress, in any count that the server sends, whatever a partial holds.
 3. A rebuilt file is released only if its length and checksum match.
 4. A file that the server has confirmed is on its disk, and no later upload changes it.
 5. My download gets fresh packets until I say stop, and once it has stopped it never starts again.
@@ -40,8 +40,8 @@
 - A mismatch drops the partial. `put`, or a `get` that began with kept packets, then begins again, once.
 - An upload's partial outlasts a stop, silence, reason 9, a failed save and a restart. Any upload of the same three begins with all that it has. Uploads that run together each count only their own new packets, and the partial gains from all of them.
 - The server's partials of a name go when a file of that name is stored. If the file was put there by hand, they go at an *already stored* or a restart. Each also goes 7 days after its last useful packet, even if it's in use.
-- A packet that another transfer has made redundant isn't added to a partial, so it doesn't raise its count or renew it.
-- If a partial takes over a second to load, the upload meanwhile reports the blocks less its different, undamaged packets. Only the count after loading can finish it.
+- A packet that another transfer has made redundant isn't added to a partial, so it doesn't raise its count or renew it. If the server is stopped while it's finding that out, it keeps the packet.
+- If a partial takes over a second to load, the upload meanwhile reports how many are missing from what has loaded so far, four times a second.
 - The server keeps at most `--partials`, which is 64. To make room for another it drops the idle one with the fewest packets, and on a tie the one longest without a useful packet. If all are in use, the new upload runs without one, to its end. Damaged packets count here. A server that starts with a lower limit drops the rest in the same order, and with 0 drops them all.
 - The server's partials hold no places, and never take the disk's last 64 MiB. Rather than refuse an upload for room that they take, it drops them: idle ones in that order, then those in use. Those in use go only when the file is saved, and its own first. None is dropped if the disk's free space shows that the file wouldn't fit anyway.
 - `get --keep` keeps one partial for each name, until the file is saved or a packet shows another length or checksum. It fails before it sends anything if it can't use the folder.

@@ -51,14 +51,14 @@ Any datagram may be lost, so a client repeats each request until it's answered. 
 Send *get*, and repeat it several times a second to show that you're still there. The server sends packets at the rate in the first one, or at its own limit if that's lower. Each has a new seed, and the file's length and checksum. When you have enough, send *stop* until you get *stopped*.
 
 ## Uploading
-Send *put*, keep repeating it, and send packets with any seeds. Those that arrive before the first *put* are ignored. Each *put* and every 16th packet is answered with *progress*, which counts down only for a packet that isn't an exclusive-or of earlier ones. At zero the server rebuilds the file and checks it, and you can stop sending packets. It says *stored* once the file is on its disk, or else *refused*.
+Send *put*, keep repeating it, and send packets with any seeds. Those that arrive before the first *put* are ignored. Each *put* and every 16th packet is answered with *progress*, which counts down only for a packet that isn't an exclusive-or of earlier ones. It's never lower than the number really missing, and never goes up within one upload. At zero the server rebuilds the file and checks it, and you can stop sending packets. It says *stored* once the file is on its disk, or else *refused*.
 
 While the count is above zero, an upload that gets no packet for 2 minutes is refused with reason 9. That time runs from its beginning or its last packet, useful or not, and repeating *put* doesn't extend it.
 
 If the server has the same file under that name, it answers *put* with *already stored*. To give up on an upload, send *stop*, which has no effect once the count has reached zero.
 
 ## Resuming
-No message is needed for this. The server keeps an unfinished upload's useful packets, as a *partial* for that name, length and checksum, even after a stop, silence, reason 9 or a restart. A *put* of the same three, from any address, begins with all that the partial has, and its first *progress* shows that. If that's zero, the upload finishes without a packet. Uploads that run together each count only their own new packets, and the partial gains from all of them.
+No message is needed for this. The server keeps an unfinished upload's useful packets, as a *partial* for that name, length and checksum, even after a stop, silence, reason 9 or a restart. A *put* of the same three, from any address, begins with all that the partial has, and its first *progress* shows that, unless the partial takes over a second to load. Then the counts begin higher, and come down as it loads. If they reach zero, the upload finishes without a packet. Uploads that run together each count only their own new packets, and the partial gains from all of them.
 
 Begin each try at a random seed, or it will repeat what's kept. The extra packets in *stored* are just those of this upload that added nothing. No message says how many were kept.
 

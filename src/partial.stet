@@ -94,19 +94,18 @@ pub type Partial {
 pub fn Partial.new(key: Key) -> Partial { Partial { key } }
 
 // Returns a decoder that has all the packets that can be read, unless the task is canceled first.
-// That can take seconds, so it keeps calling `meanwhile` with how many it expects to be missing.
+// That can take seconds, so it keeps calling `meanwhile` with how many are missing so far.
 pub fn Partial.load(edit self, folder: io.Folder, meanwhile: fn(BlockCount)) -> Decoder {
   claim result.manifest == @key.manifest and @key == old @key
 
   // None of these packets will count as extra.
   claim result.earlier == result.given
 
-  packets = @read(folder)
   var decoder = Decoder.new(@key.manifest)
-  expected = max(decoder.missing() - Set.of(packets.map(packet => packet.seed)).size, 0)
+  packets = @read(folder, () => meanwhile(decoder.missing()))
   for packet in take packets {
     if not tasks.yield_now() { break }
-    meanwhile(expected)
+    meanwhile(decoder.missing())
     _ = decoder.add(packet)
   }
 
@@ -114,13 +113,14 @@ pub fn Partial.load(edit self, folder: io.Folder, meanwhile: fn(BlockCount)) -> 
   decoder
 }
 
-fn Partial.read(edit self, folder: io.Folder) -> List<Packet> {
+fn Partial.read(edit self, folder: io.Folder, meanwhile: fn()) -> List<Packet> {
   var packets = List<Packet>()
   {
     file = folder.open(@key.file_name())
     while tasks.yield_now() and file.read_exact(@seen * record_size, record_size) is some(record) {
       @seen += 1
       if decode(@key, record) is some(packet) { packets.push(packet) }
+      meanwhile()
     }
   } catch e {
     if e.reason is not :missing { Log.line("can't read a partial: {e}") }

@@ -80,13 +80,17 @@ pub fn Keeper.new(folder: io.Folder, name: Name, manifest: Manifest) -> Keeper {
   Keeper { folder, user: User { id: Partials.join(key) }, kept: Partial.new(key) }
 }
 
-// A file that isn't in the catalog is one that couldn't be dropped, so it's left unread.
+// A file that isn't in the catalog is one that couldn't be dropped, so it's left unread. The counts
+// that `meanwhile` gets may be too high, so it gets none until the load has taken a second.
 pub fn Keeper.load(edit self, meanwhile: fn(BlockCount)) -> Decoder {
   claim result.manifest == @kept.key.manifest and @kept.key == old @kept.key
 
   drop_expired(@folder)
   if Partials.has(@kept.key) {
-    @kept.load(@folder, meanwhile)
+    began = Clock.monotonic()
+    @kept.load(@folder, missing => {
+      if Clock.monotonic() - began >= 1s { meanwhile(missing) }
+    })
   } else {
     Decoder.new(@kept.key.manifest)
   }

@@ -314,11 +314,15 @@ test "an upload whose partial is slow to load reports its count meanwhile" {
     bytes = read_file_bytes(path) else panic("no partial")
     write_file(path, bytes + bytes + bytes.reversed())  // Neither repeats nor damage may count.
 
-    ann = Sender.new("a")
-    set_disk_fault(:stalled(path))
-    expect ann.caller.ask(ann.put, 2s) is none
-    set_disk_fault(:ok)
-    expect List.filled_by(3, _ => ann.caller.listen()) == [:progress(1), :progress(1), none]
+    expect Sender.new("a").counts_after_stall(2s) == [3, 1]
+  })
+}
+
+test "if a partial loads within a second, the first count shows all of it" {
+  with_server(() => {
+    expect send_some("a", [2, 5]) == 3
+    (path, time) = each((partials()[0], 500ms), ("files", 2s))
+    expect Sender.new("a").counts_after_stall(time, path) == [1]
   })
 }
 
@@ -333,10 +337,9 @@ fn plant_partial(source: Source, seeds: [u64]) {
   start(server_arguments)
 }
 
-// Sends one put, holds up the load of its partial for that long, and returns the counts it hears.
-fn Sender.counts_after_stall(self, time: Duration) -> List<Int> {
-  [path] = partials() else panic("no partial")
-  set_disk_fault(:stalled(path))
+// Sends one put, stalls a file or else the partial for that long, and returns the counts it hears.
+fn Sender.counts_after_stall(self, time: Duration, path: Text? = none) -> List<Int> {
+  set_disk_fault(:stalled(path else partials()[0]))
   expect @caller.ask(@put, time) is none
   set_disk_fault(:ok)
 
