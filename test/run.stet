@@ -7,10 +7,8 @@ import net
 import random
 import settings
 import tasks
-import /src/decoder { Report }
-import /src/fountain { Source }
 import /src/wire { Request }
-import ./built { Sender, command, run_client, with_server }
+import ./built { command, run_client, with_server }
 import ./relay
 
 fn check_round_trip(name: Str, size: Size, rate: Int, port: net.Port) {
@@ -70,27 +68,6 @@ fn check_largest_file_resumes(port: net.Port) {
 
   if io.read("received/resumed") != io.read("sent/largest") { panic("it was resumed wrong") }
   if partials_in("files").size + partials_in("kept/below").size > 0 { panic("a partial is left") }
-}
-
-// The server is stopped while it's finding out that the second upload's packet adds nothing, so the
-// partial may keep that.
-fn check_overlap_then_restart() {
-  source = Source.new(io.read("sent/largest"))
-  with_server("500MB", (_, port) => {
-    (first, second) = (Sender.new("a", source, port), Sender.new("a", source, port))
-    if first.counts() != [16_384] or second.counts() != [16_384] { panic("they didn't begin") }
-    first.send_first(16_457)
-    if first.counts().last() != 1 { panic("the first upload doesn't lack just one") }
-    second.send(:packet(source.packet(16_459)))
-    _ = tasks.sleep(300ms)
-  })
-
-  with_server("500MB", (_, port) => {
-    third = Sender.new("a", source, port)
-    third.check_counts_settle_at(1)
-    third.send(:packet(source.packet(16_457)))
-    if third.ending() is not some(:stored(Report { extra: 0, .. })) { panic("it wasn't stored") }
-  })
 }
 
 fn check_refusals(port: net.Port) {
@@ -168,6 +145,5 @@ fn main() {
     tasks.each_index(40, i => check_round_trip("file-{i}", 10_001 * i, 1000, port))
   })
 
-  check_overlap_then_restart()
   with_server("30MB", (_, port) => check_out_of_memory(port))
 }

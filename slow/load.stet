@@ -1,11 +1,12 @@
 // Resumes the largest upload on a server that hardly gets to run, so that it loads for 45 seconds.
+// After `stet build`, run it in an empty folder, with the path of tmp/main in PROGRAM.
 import exec
 import io
 import random
 import tasks
 import /src/fountain { Source }
 import /src/partial { Key, Partial }
-import ./built { Sender, run_client, with_server }
+import /test/built { Sender, run_client, with_server }
 
 // Lets the server run for a hundredth of the time.
 fn hold_up(server: exec.Child, time: Duration) {
