@@ -11,8 +11,8 @@ pub fn command(arguments: Str) -> exec.Command {
   exec.any_program(program, arguments.words().map(word => Text(word)))
 }
 
-pub fn run_client(arguments: Str, port: net.Port) -> exec.RunResult {
-  exec.run(command("{arguments} --server 127.0.0.1:{port}"), timeout: 100s)
+pub fn run_client(arguments: Str, port: net.Port, timeout: Duration = 100s) -> exec.RunResult {
+  exec.run(command("{arguments} --server 127.0.0.1:{port}"), timeout: timeout)
 }
 
 // Starts a server on any free port, and passes it and that port to `check`.

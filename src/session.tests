@@ -1,0 +1,107 @@
+// These tests run the real client against the real server, over a narrow link. slow/narrow.stet
+// runs the costly ones more often, and on real sockets.
+import server/scenarios { checkpoint, read_file_bytes, start_command }
+import /test/narrow { Narrow }
+import ./fountain { Manifest, Source }
+import ./main
+import ./rank { Rank }
+import ./scenes { Caller, file_of, server_arguments }
+import ./wire { Upload }
+
+with scenarios
+
+// The client has a file of that size called `mine`, and the server has it as `song`.
+fn with_link(link: Narrow, seed: Int, size: Size = 50_000, scene: fn()) {
+  scenarios.run(
+    main.main,
+    settings: server_arguments.map(word => word[..]),
+    files: [("mine", file_of(size)), ("files/song", file_of(size))],
+    beside: () => link.run(9000, 8090, seed),
+    scene,
+  )
+}
+
+const put = "put a --from mine --server 127.0.0.1:9000"
+
+fn expect_stored_within(limit: Duration, options: Str = "") {
+  expect start_command("{put} {options}").wait_for_exit(limit) == 0
+  expect read_file_bytes("files/a") == read_file_bytes("mine")
+}
+
+// Leaves a partial of `a` with that many packets.
+fn leave_partial(count: Int) {
+  source = Source.new(read_file_bytes("mine") else panic("no file"))
+  Manifest { length, checksum } = source.manifest
+  ann = Caller.new("ann")
+  _ = ann.ask(:put(Upload { name: "a", length: u32(length), checksum }))
+
+  var sent = Rank.new(source.manifest.block_count()), seed: u64 = 0
+  while sent.block_count - sent.missing < count {
+    _ = ann.ask(:packet(source.packet(seed)))
+    _ = sent.add(fountain.blocks_of(seed, sent.block_count))
+    seed += 1
+  }
+
+  expect ann.ask(:stop) == :stopped
+}
+
+test "at 120 a second with half lost, a put at the default rate takes under 15 seconds" {
+  link = Narrow { rate: 120, loss: 0.5, room: each(:datagrams(50), :bytes(52_850)) }
+  with_link(link, each(0..20), () => expect_stored_within(15s))
+}
+
+test "at 120 a second with half lost, a put at 10,000 takes under 15 seconds" {
+  set_time_limit(120s)
+  link = Narrow { rate: 120, loss: 0.5, room: each(:datagrams(50), :bytes(52_850)) }
+  with_link(link, each(0..2), () => expect_stored_within(15s, "--rate 10000"))
+}
+
+test "at 30 a second with half lost, a put takes under 20 seconds" {
+  with_link(Narrow { rate: 30, loss: 0.5 }, each(0..20), () => expect_stored_within(20s))
+}
+
+test "at 30 a second with half lost, a put that resumes takes under 20 seconds" {
+  with_link(Narrow { rate: 30, loss: 0.5 }, each(0..20), () => {
+    leave_partial(20)
+    since = checkpoint()
+    expect_stored_within(20s)
+    expect since.was_logged("kept packets: 20")
+  })
+}
+
+test "at 30 a second with 90% lost, a put of 200,000 bytes takes under 150 seconds" {
+  set_time_limit(120s)
+  with_link(Narrow { rate: 30, loss: 0.9 }, each(0..2), 200_000, () => expect_stored_within(150s))
+}
+
+test "at 30 a second with 90% lost, a get of 200,000 bytes takes under 150 seconds" {
+  set_time_limit(120s)
+  with_link(Narrow { rate: 30, loss: 0.9 }, 0, 200_000, () => {
+    expect start_command("get song --to copy --server 127.0.0.1:9000").wait_for_exit(150s) == 0
+    expect read_file_bytes("copy") == file_of(200_000)
+  })
+}
+
+test "a put takes under 10 seconds if the link is full by the time that it passes puts" {
+  // Each delay lines the client's timers up differently with the link's.
+  link = Narrow { rate: 120, put_outage: 200ms, delay: 300ms + each(0..10) * 1ms }
+  with_link(link, 0, () => expect_stored_within(10s))
+}
+
+test "with room to spare, a put of 50,000 bytes takes under 1.5 seconds" {
+  with_link(Narrow { rate: 5000 }, 0, () => expect_stored_within(1500ms))
+}
+
+test "a put at too high a rate still gives up, if nothing or no packet gets through" {
+  set_time_limit(120s)
+  (link, seconds, why) = each(
+    (Narrow { rate: 30, loss: 1.0 }, 30, "hasn't answered"),
+    (Narrow { rate: 30, max_size: 599 }, 120, "no packet has reached the server"),
+  )
+
+  with_link(link, 0, () => {
+    process = start_command("{put} --rate 100")
+    expect process.wait_for_exit(seconds * 1s - 100ms) is none and process.wait_for_exit(5s) == 1
+    expect process.stderr().contains(why)
+  })
+}
