@@ -37,7 +37,7 @@ fn Trial.run(self, name: Str, link_port: net.Port, server_port: net.Port) -> Dur
   began = Clock.monotonic()
   result = tasks.cancel_when(
     () => run_client(@step.replace("NEW", name), link_port, @limit),
-    () => @link.run(link_port, server_port, Random.below(1 << 30)),
+    () => @link.run("127.0.0.1", link_port, server_port, Random.below(1 << 30)),
   ) catch _ {
     return none  // It timed out.
   }

@@ -1,6 +1,8 @@
 // These tests run the real client against the real server, over a narrow link. slow/narrow.stet
 // runs the costly ones more often, and on real sockets.
-import server/scenarios { checkpoint, read_file_bytes, start_command }
+import server/scenarios {
+  checkpoint, host, kill, main_host, read_file_bytes, start, start_command, wait,
+}
 import /test/narrow { Narrow }
 import ./fountain { Manifest, Source }
 import ./main
@@ -16,7 +18,7 @@ fn with_link(link: Narrow, seed: Int, size: Size = 50_000, scene: fn()) {
     main.main,
     settings: server_arguments.map(word => word[..]),
     files: [("mine", file_of(size)), ("files/song", file_of(size))],
-    beside: () => link.run(9000, 8090, seed),
+    beside: () => link.run("0.0.0.0", 9000, 8090, seed),
     scene,
   )
 }
@@ -103,5 +105,53 @@ test "a put at too high a rate still gives up, if nothing or no packet gets thro
     process = start_command("{put} --rate 100")
     expect process.wait_for_exit(seconds * 1s - 100ms) is none and process.wait_for_exit(5s) == 1
     expect process.stderr().contains(why)
+  })
+}
+
+// The time that a file's packets take at that rate, with a few extra ones.
+fn time_to_send(size: Size, rate: Int, loss: F64 = 0.0) -> Duration {
+  packets = F64(size.ceil_div(fountain.block_size) + 5)
+  (1000.0 * packets / (F64(rate) * (1.0 - loss))).to_int_clamped(0, 1 << 30) * 1ms
+}
+
+test "on any narrow link, too high a rate makes a put neither fail nor take much longer" {
+  set_time_limit(120s)
+  link = Narrow {
+    rate: each(4, 10, 30),
+    loss: each(0.0, 0.5, 0.9),
+    room: each(:datagrams(50), :bytes(52_850)),
+    put_outage: each(0s, 1s),
+  }
+
+  size = each(1000, 20_000)
+  with_link(link, 0, size, () => {
+    if size > 1000 and each(true, false) { leave_partial(10) }
+
+    // The right rate leaves room for the repeated puts. An upload may also have to wait once for a
+    // full queue to empty, and for answers that are lost.
+    limit = time_to_send(size, link.rate - 2, link.loss) * 3 / 2 + 50s / link.rate + 10s
+    expect_stored_within(limit, "--rate {link.rate * 10}")
+  })
+}
+
+test "a put at too high a rate resumes promptly after a restart of the server" {
+  with_link(Narrow { rate: 30, loss: 0.5 }, each(0..5), () => {
+    laptop = host("laptop")
+    laptop.write_file("mine", file_of(50_000))
+    process =
+      laptop.start_command("put a --from mine --rate 300 --server {main_host().address()}:9000")
+    wait(2500ms)
+    kill()
+    wait(each(0s, 10s))
+    start(server_arguments)
+    expect process.wait_for_exit(10s) == 0 and read_file_bytes("files/a") == file_of(50_000)
+  })
+}
+
+test "with room to spare, a put never waits for an answer, however long the round trip" {
+  link = Narrow { rate: 250, delay: each(0ms, 300ms, 2s, 5s) }
+  with_link(link, 0, 500_000, () => {
+    // One round trip gets the ticket, and the other is the last packet's and the confirmation's.
+    expect_stored_within(link.delay * 4 + time_to_send(500_000, 200) + 150ms, "--rate 200")
   })
 }

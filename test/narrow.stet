@@ -14,8 +14,8 @@ pub data Narrow {
   loss: F64 = 0.0,              // The chance that a datagram is lost once it has been sent.
   room: Room = :datagrams(50),  // The datagram that's being sent takes room too.
   delay: Duration = 300ms,
-  put_outage: Duration = 0s,    // All puts are lost for this long, from the first one on.
-  max_size: Size = 2000,        // Any larger datagram is lost.
+  put_outage: Duration = 0s,  // All puts are lost for this long, from the first one on.
+  max_size: Size = 2000,      // Any larger datagram is lost.
 }
 
 data Queued { sent_at: MonotonicTime, size: Size }
@@ -40,7 +40,9 @@ fn Lane.offer(edit self, link: Narrow, take datagram: List<u8>, is_lost: Bool) {
   sent_at = (@queue.last()?.sent_at else now) + 1s * datagram.size / (packet_size * link.rate)
   @queue.push_back(Queued { sent_at, size: datagram.size })
   @bytes += datagram.size
-  if not is_lost { @flying.push_back(Flying { arrives_at: sent_at + link.delay, datagram }) }
+  if not is_lost {
+    @flying.push_back(Flying { arrives_at: sent_at + link.delay, datagram })
+  }
 }
 
 fn Lane.time_to_next(self) -> Duration {
@@ -52,8 +54,8 @@ fn Lane.take_arrived(edit self) -> List<u8>? {
 }
 
 // Runs until it's canceled. Each seed gives different losses.
-pub fn Narrow.run(self, own_port: net.Port, server_port: net.Port, seed: Int) {
-  socket = net.listen_udp("127.0.0.1", own_port) catch e { panic("can't listen: {e}") }
+pub fn Narrow.run(self, own_host: net.Host, own_port: net.Port, server_port: net.Port, seed: Int) {
+  socket = net.listen_udp(own_host, own_port) catch e { panic("can't listen: {e}") }
   var rng = random.new(seed), up = Lane {}, down = Lane {}
   var client: net.Peer? = none, first_put: MonotonicTime? = none
   while not tasks.is_canceled() {
