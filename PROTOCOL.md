@@ -53,6 +53,8 @@ Send *get*, and repeat it several times a second to show that you're still there
 ## Uploading
 Send *put*, keep repeating it, and send packets with any seeds. Those that arrive before the first *put* are ignored. Each *put* and every 16th packet is answered with *progress*, which counts down only for a packet that isn't an exclusive-or of earlier ones. It's never lower than the number really missing, and never goes up within one upload. At zero the server rebuilds the file and checks it, and you can stop sending packets. It says *stored* once the file is on its disk, or else *refused*.
 
+If you send faster than your link can carry, your packets keep its queue full, and a *put* that's repeated on a timer seldom gets in. So until you hear *progress*, and whenever you've heard none for some seconds, also send *put* just ahead of your packets.
+
 While the count is above zero, an upload that gets no packet for 2 minutes is refused with reason 9. That time runs from its beginning or its last packet, useful or not, and repeating *put* doesn't extend it.
 
 If the server has the same file under that name, it answers *put* with *already stored*. To give up on an upload, send *stop*, which has no effect once the count has reached zero.

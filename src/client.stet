@@ -45,7 +45,7 @@ fn send_until_stored(edit line: Session, edit spout: Spout) -> Report? {
     }
 
     if is_wanted {
-      for packet in spout.pour(Clock.monotonic()) { line.send(:packet(packet)) }
+      for packet in spout.pour(Clock.monotonic()) { line.send_packet(packet) }
     }
   }
 }

@@ -2,6 +2,8 @@
 import net
 import settings
 import tasks
+import ./escort { Escort }
+import ./fountain { Packet }
 import ./wire { Nonce, Refusal, Reply, Request, Ticket }
 
 // A hello is repeated fastest, since it's the only exchange that has to get through both ways.
@@ -36,6 +38,7 @@ pub type Session {
   next_repeat: MonotonicTime,
   last_heard: MonotonicTime,
   was_busy: Bool = false,
+  escort: Escort,
 }
   claim every method { @nonce == old @nonce }
 
@@ -45,7 +48,7 @@ fn Session.new(take socket: net.Socket, take request: Request) -> Session {
 
   nonce = Random.bytes(8).be64(0) else panic("there are 8 bytes")
   now = Clock.monotonic()
-  Session { socket, request, nonce, next_repeat: now, last_heard: now }
+  Session { socket, request, nonce, next_repeat: now, last_heard: now, escort: Escort.new(now) }
 }
 
 // Runs `work` on a session that keeps making this request, and then stops the transfer if the
@@ -66,9 +69,17 @@ pub fn run<T: Owned>(
   answer
 }
 
+// Sends an upload's packet, and sees to it that packets don't shut out the request.
+pub fn Session.send_packet(edit self, take packet: Packet) {
+  now = Clock.monotonic()
+  for _ in 0..@escort.repeats_ahead(now, silence: now - @last_heard) { @send(@request) }
+
+  @send(:packet(packet))
+}
+
 // Without a ticket, it says hello instead. A request that can't be sent is just one more that's
 // lost.
-pub fn Session.send(self, request: Request) {
+fn Session.send(self, request: Request) {
   datagram = if @ticket is some(ticket) {
     request.encode(ticket)
   } else {
@@ -114,6 +125,7 @@ pub fn Session.receive(edit self, timeout: Duration = forever) -> Reply? fails F
   if @ticket is none and reply is :welcome(_) {
     @ticket = ticket
     @next_repeat = now
+    @escort = Escort.new(now)
   }
 
   if @ticket != ticket { return none }
@@ -128,7 +140,10 @@ fn Session.note(edit self, reply: Reply) fails Failure {
     :welcome(_) | :refused(:busy) => {}
     :refused(refusal) => fail :refused(refusal)
     :expired | :stored(_) | :already_stored | :stopped => @ticket = none
-    :packet(_, _) | :progress(_) => @last_heard = Clock.monotonic()
+    :packet(_, _) | :progress(_) => {
+      @last_heard = Clock.monotonic()
+      @escort.note_answer()
+    }
   }
 }
 
