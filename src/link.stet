@@ -15,25 +15,30 @@ pub type Link {
   client: net.Peer,
   ticket: Ticket,
   last_heard: MonotonicTime,
-  last_reassured: MonotonicTime,
+  last_spaced: MonotonicTime,
 }
 
 pub fn Link.new(socket: net.Socket, client: net.Peer, ticket: Ticket) -> Link {
   now = Clock.monotonic()
-  Link { socket, client, ticket, last_heard: now, last_reassured: now }
+  Link { socket, client, ticket, last_heard: now, last_spaced: now }
 }
 
 // A reply that can't be sent is just one more that's lost.
 pub fn Link.send(self, reply: Reply) { _ = Udp.reply(@socket, @client, reply.encode(@ticket)) }
 
+// Sends the reply, unless this has sent one within that time.
+pub fn Link.send_spaced(edit self, reply: Reply, gap: Duration) {
+  now = Clock.monotonic()
+  if now - @last_spaced >= gap {
+    @last_spaced = now
+    @send(reply)
+  }
+}
+
 // Long work keeps calling this, so that the client doesn't give up. It sends the reply four times a
 // second, once the transfer has received nothing for a second.
 pub fn Link.send_if_behind(edit self, reply: Reply) {
-  now = Clock.monotonic()
-  if now - @last_heard >= 1s and now - @last_reassured >= 250ms {
-    @last_reassured = now
-    @send(reply)
-  }
+  if Clock.monotonic() - @last_heard >= 1s { @send_spaced(reply, 250ms) }
 }
 
 // The client has fallen silent, or the server is shutting down.

@@ -244,7 +244,8 @@ test "repeats aren't progress, and the packet that determines the file finishes 
     // No packet has a single block, so peeling can't start.
     steps: List<(List<Size>, Int)> = [([0, 1], 2), ([0, 1], 2), ([1, 2], 1), ([0, 2], 1)]
     for (blocks, missing) in steps {
-      expect ann.ask(:packet(packet_of(source, blocks))) is none
+      wait(50ms)
+      expect ann.ask(:packet(packet_of(source, blocks))) == :progress(missing)
       expect ann.ask(put) == :progress(missing)
       expect read_file("files/poem") is none
     }
@@ -259,14 +260,31 @@ test "repeats aren't progress, and the packet that determines the file finishes 
   })
 }
 
-test "every 16th packet is answered, and a flood of duplicates is no progress" {
+test "every 16th packet of a burst is answered, and a flood of duplicates is no progress" {
   with_server(() => {
     source = Source.new(file_of(3000))
     ann = Caller.new("ann")
     expect ann.ask(put_request("poem", source.manifest)) == :progress(3)
-    for count in 1..=32 {
-      reply = ann.ask(:packet(packet_of(source, [1])))
-      expect if count % 16 == 0 { reply == :progress(2) } else { reply is none }
+    packets = each(1, 15, 16, 31, 32)
+    main_host().pause(1s)  // So the server gets them all at once.
+    for _ in 0..packets { expect ann.ask(:packet(packet_of(source, [1])), 1ms) is none }
+
+    // The first is answered for coming after a gap.
+    for _ in 0..1 + packets / 16 { expect ann.listen() == :progress(2) }
+
+    expect ann.listen() is none
+  })
+}
+
+test "a packet is answered if it comes 50 ms after the upload began, or the last that was" {
+  with_server(() => {
+    source = Source.new(file_of(3000))
+    ann = Caller.new("ann")
+    expect ann.ask(put_request("poem", source.manifest)) == :progress(3)
+    for _ in 0..5 {
+      expect ann.ask(:packet(packet_of(source, [1])), 30ms) is none
+      expect ann.ask(:packet(packet_of(source, [1])), 30ms) is none
+      expect ann.ask(:packet(packet_of(source, [1])), 30ms) == :progress(2)
     }
   })
 }
@@ -409,7 +427,7 @@ test "any packet gives an upload 2 more minutes, even a duplicate" {
     ann = Caller.new("ann")
     keep_asking(ann, put, 100, missing: 2)
     for _ in 0..2 {
-      expect ann.ask(:packet(packet_of(source, [0])), 1ms) is none
+      expect ann.ask(:packet(packet_of(source, [0]))) == :progress(1)
       keep_asking(ann, put, 100, missing: 1)
     }
 
@@ -457,7 +475,8 @@ test "a packet that arrived in time counts, even if the server is late to read i
     simulate(only: [], () => wait(6s))  // The upload may wake before or after the socket is read.
     for _ in 0..puts { expect ann.listen(6s) == :progress(2) }
 
-    expect ann.listen(6s) is none and ann.ask(put) == :progress(1)
+    expect ann.listen(6s) == :progress(1) and ann.listen(6s) is none
+    expect ann.ask(put) == :progress(1)
   })
 }
 

@@ -11,8 +11,10 @@ import ./resume { Keeper }
 import ./storage { Name }
 import ./wire { Refusal, Reply, Upload }
 
-// On a bad link few puts get their answer, so some packets are answered too.
+// On a bad link few puts get their answer, so packets are answered too: every 16th, and any that
+// comes this long after the last that was. So the fewer get through, the more of them are answered.
 const packets_per_answer = 16
+const answer_gap = 50ms
 
 // A link that drops large datagrams still passes puts, so its client never falls silent.
 const max_time_without_packet = 2m
@@ -112,7 +114,8 @@ pub fn run(edit link: Link, folder: io.Folder, upload: Upload) -> Reply {
         }
 
         received += 1
-        if received % packets_per_answer == 0 { link.send(:progress(decoder.missing())) }
+        gap = if received % packets_per_answer == 0 { 0s } else { answer_gap }
+        if decoder.missing() > 0 { link.send_spaced(:progress(decoder.missing()), gap) }
       }
       some(:put(_)) => link.send(:progress(decoder.missing()))
       some(:stop) => return :stopped
