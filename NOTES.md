@@ -29,7 +29,7 @@
 - A download is of the file as it was when the download began.
 - Only the server's own user can read the files that it saves, and the same goes for a new file that the client saves. A crash during a save may leave a hidden file in the folder, which is never served.
 - The server logs each stored upload, with its count of extra packets.
-- `put` never slows down or waits for an answer. It repeats its request 20 times a second, and also just ahead of some packets: each of a ticket's first 32, and then one in 8, until the server answers. After 5 seconds without an answer, it does so up to 8 times ahead of every packet.
+- `put` keeps to its rate whatever the link carries, and sends packets as soon as it has a ticket. It repeats its request 20 times a second, and also just ahead of some packets: each of a ticket's first 32, and then one in 8, until the server answers. After 5 seconds without an answer, it does so up to 8 times ahead of every packet.
 - The client gives up after 30 seconds without an answer, as it will on a server that's too old to know a hello's nonce. If the server restarts within that time, the client carries on, and a download keeps its packets unless the file has changed.
 - `get` fails before it sends anything if `--to` is a folder or ends in a slash, or if its parent is missing or isn't a folder. Looking creates and changes nothing. Other failures to save may be found only at the end.
 - The client replaces the file at `--to`, but only with a whole, checked one. On Ctrl-C it tells the server to stop.

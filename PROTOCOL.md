@@ -51,7 +51,7 @@ Any datagram may be lost, so a client repeats each request until it's answered. 
 Send *get*, and repeat it several times a second to show that you're still there. The server sends packets at the rate in the first one, or at its own limit if that's lower. Each has a new seed, and the file's length and checksum. When you have enough, send *stop* until you get *stopped*.
 
 ## Uploading
-Send *put*, keep repeating it, and send packets with any seeds. Those that arrive before the first *put* are ignored. Each *put* is answered with *progress*. So is every 16th packet, and any that comes 50 ms or more after the upload began and after the last one that was. It counts down only for a packet that isn't an exclusive-or of earlier ones. It's never lower than the number really missing, and never goes up within one upload. At zero the server rebuilds the file and checks it, and you can stop sending packets. It says *stored* once the file is on its disk, or else *refused*.
+Send *put*, keep repeating it, and send packets with any seeds. Those that arrive before the first *put* are ignored. Each *put* is answered with *progress*. So is every 16th packet, and any that comes 50 ms or more after the upload began and after the last one that was. The count goes down only for a packet that isn't an exclusive-or of earlier ones. It's never lower than the number really missing, and never goes up within one upload. At zero the server rebuilds the file and checks it, and you can stop sending packets. It says *stored* once the file is on its disk, or else *refused*.
 
 If you send faster than your link can carry, your packets keep its queue full, and a *put* that's repeated on a timer seldom gets in. So until you hear *progress*, and whenever you've heard none for some seconds, also send *put* just ahead of your packets.
 
