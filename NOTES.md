@@ -8,12 +8,14 @@
 5. My download gets fresh packets until I say stop, and once it has stopped it never starts again.
 6. Nobody can use the server to flood an address that didn't ask for anything, or to reach a file outside its folder.
 7. A sender without a genuine ticket never gets more bytes than it sent.
-8. Nobody who can't read my traffic can make my client save a file, or report a success, that didn't come from the server.
+8. Nobody who can't read my traffic can make my client save a file, or report a success or an answer, that didn't come from the server.
 9. My upload is never refused for reason 9 within 2 minutes of one of its packets arriving.
 10. However often my transfer is cut off, it finishes as soon as the kept packets and the new ones together determine every block.
 11. Whatever a partial holds, no wrong or unfinished file is saved, served or confirmed.
 12. Keeping or dropping a partial never changes or removes any other file.
 13. If my upload would succeed at the rate that my link can carry, a higher rate doesn't make it fail, short of rare bad luck.
+14. The length and checksum that `info` prints are those of one whole file that the server had under that name while the command ran.
+15. Asking changes no file and no partial, and ends no transfer.
 
 ## Other rules
 - There's no sign-in, so anyone who can reach the port may read every file in the folder and add new ones. An upload never replaces a file.
@@ -33,6 +35,14 @@
 - The client gives up after 30 seconds without an answer, as it will on a server that's too old to know a hello's nonce. If the server restarts within that time, the client carries on, and a download keeps its packets unless the file has changed.
 - `get` fails before it sends anything if `--to` is a folder or ends in a slash, or if its parent is missing or isn't a folder. Looking creates and changes nothing. Other failures to save may be found only at the end.
 - The client replaces the file at `--to`, but only with a whole, checked one. On Ctrl-C it tells the server to stop.
+
+### Questions
+- A *question* is what `info` sends. It has no ticket, so rule 7 applies, and it's padded to be longer than any answer.
+- The server reads one file at a time for questions, in the order that they came, and one reading answers all those for that name that were waiting when it began.
+- 1,024 questions can wait. Any more are dropped as if the link had lost them. A repeat of a waiting question takes no more room.
+- A repeat of one of the last 1,024 questions that were answered gets the same answer, without another reading. Each run of `info` is a new question.
+- If a file changes while it's being read, there's no answer until a repeat finds it still. So `info` gives up after 30 seconds on a file that never rests. If a writer pauses partway, the file is described as it stands.
+- `info` repeats its question every 15 ms. A server that's too old to know questions ignores them, so it gives up after 30 seconds.
 
 ### Partials
 - A *partial* is the useful packets of one name, length and checksum, in a hidden file that only its owner can read. It's made at the first useful packet, is never served, and never makes a name taken.
