@@ -19,6 +19,7 @@ A datagram that's damaged, or isn't exactly one of the messages below, is ignore
 | `P` | put | length (4), SHA-256 (32), name (the rest, in UTF-8) |
 | `D` | packet | seed (8), payload (1,024) |
 | `S` | stop | |
+| `I` | question | zeros (36), name (the rest, in UTF-8) |
 | `w` | welcome | the same as the hello's |
 | `x` | expired | |
 | `d` | packet | length (4), SHA-256 (32), seed (8), payload (1,024) |
@@ -27,6 +28,7 @@ A datagram that's damaged, or isn't exactly one of the messages below, is ignore
 | `a` | already stored | |
 | `s` | stopped | |
 | `r` | refused | reason (1) |
+| `i` | answer | length (4), SHA-256 (32) |
 
 | Reason | Meaning |
 |-|-|

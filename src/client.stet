@@ -41,7 +41,7 @@ fn send_until_stored(edit line: Session, edit spout: Spout) -> Report? {
       some(:expired | :stopped | :refused(_)) => is_wanted = false
       some(:stored(report)) => return report
       some(:already_stored) => return none
-      some(:packet(_, _)) | none => {}
+      some(:packet(_, _) | :answer(_)) | none => {}
     }
 
     if is_wanted {

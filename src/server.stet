@@ -161,6 +161,6 @@ fn Server.transfer(self, edit link: Link, request: Request) -> Reply {
   match request {
     :get(wanted) => download.run(edit link, @folder, wanted, @max_rate)
     :put(offered) => upload.run(edit link, @folder, offered)
-    :hello(_) | :packet(_) | :stop => panic("only a get or a put begins a transfer")
+    :hello(_) | :packet(_) | :stop | :question(_) => panic("only a get or a put begins a transfer")
   }
 }

@@ -137,7 +137,7 @@ pub fn Session.receive(edit self, timeout: Duration = forever) -> Reply? fails F
 fn Session.note(edit self, reply: Reply) fails Failure {
   @was_busy = reply is :refused(:busy)
   match reply {
-    :welcome(_) | :refused(:busy) => {}
+    :welcome(_) | :refused(:busy) | :answer(_) => {}
     :refused(refusal) => fail :refused(refusal)
     :expired | :stored(_) | :already_stored | :stopped => @ticket = none
     :packet(_, _) | :progress(_) => {

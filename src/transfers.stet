@@ -121,7 +121,7 @@ pub fn Table.route(
       @remember(number, :stopped)
       :answer(:stopped)
     }
-    :hello(_) | :packet(_) => :nothing
+    :hello(_) | :packet(_) | :question(_) => :nothing
   }
 }
 

@@ -119,7 +119,7 @@ pub fn run(edit link: Link, folder: io.Folder, upload: Upload) -> Reply {
       }
       some(:put(_)) => link.send(:progress(decoder.missing()))
       some(:stop) => return :stopped
-      some(:hello(_) | :get(_)) | none => {}
+      some(:hello(_) | :get(_) | :question(_)) | none => {}
     }
   }
 

@@ -9,7 +9,11 @@ const magic = "FTN1"
 // An Ethernet frame has room for this much over IPv4, and every message is smaller.
 pub const max_datagram_size = 1472
 
-// Names one transfer. Only the server can work out the seal for a number and an address.
+// Anyone can ask in another's name, so a question has as much padding as an answer has body.
+const padding = [u8(0); 36]
+
+// Names one transfer. Only the server can work out the seal for a number and an address. A question
+// has random bytes in its place, which the reply repeats.
 pub data Ticket { number: u64, seal: u64 }
 
 pub const no_ticket = Ticket { number: 0, seal: 0 }
@@ -25,7 +29,13 @@ pub type Rate = Int where 1 <= it <= 65_535
 pub data Download { name: Text, rate: Rate }
 pub data Upload { name: Text, length: u32, checksum: [u8; 32] }
 
-pub type Request = hello(Nonce?) | get(Download) | put(Upload) | packet(Packet) | stop
+pub type Request =
+  | hello(Nonce?)
+  | get(Download)
+  | put(Upload)
+  | packet(Packet)
+  | stop
+  | question(name: Text)
 
 pub type Reply =
   | welcome(Nonce?)
@@ -36,6 +46,7 @@ pub type Reply =
   | already_stored
   | stopped
   | refused(Refusal)
+  | answer(Manifest)
 
 pub table Refusal | code: u8 | message: Literal {
   bad_name        | 1        | "that name isn't allowed"
@@ -64,6 +75,7 @@ pub fn Request.encode(self, ticket: Ticket) -> List<u8> {
       frame('P', ticket, concat([length.be_bytes(), checksum, name]))
     :packet(packet) => frame('D', ticket, packet_bytes(packet))
     :stop => frame('S', ticket, [])
+    :question(name) => frame('I', ticket, concat([padding, name]))
   }
 }
 
@@ -71,8 +83,8 @@ pub fn Reply.encode(self, ticket: Ticket) -> List<u8> {
   match self {
     :welcome(nonce) => frame('w', ticket, nonce_bytes(nonce))
     :expired => frame('x', ticket, [])
-    :packet(Manifest { length, checksum }, packet) =>
-      frame('d', ticket, concat([u32(length).be_bytes(), checksum, packet_bytes(packet)]))
+    :packet(manifest, packet) =>
+      frame('d', ticket, concat([manifest_bytes(manifest), packet_bytes(packet)]))
     :progress(missing) => frame('p', ticket, u32(missing).be_bytes())
     :stored(Report { blocks, extra, eliminated }) => {
       body = concat([u32(blocks).be_bytes(), extra.be_bytes(), u32(eliminated).be_bytes()])
@@ -81,11 +93,16 @@ pub fn Reply.encode(self, ticket: Ticket) -> List<u8> {
     :already_stored => frame('a', ticket, [])
     :stopped => frame('s', ticket, [])
     :refused(refusal) => frame('r', ticket, [refusal.code])
+    :answer(manifest) => frame('i', ticket, manifest_bytes(manifest))
   }
 }
 
 fn nonce_bytes(nonce: Nonce?) -> List<u8> {
   if nonce is some(number) { copy number.be_bytes()[..] } else { [] }
+}
+
+fn manifest_bytes(manifest: Manifest) -> List<u8> {
+  concat([u32(manifest.length).be_bytes(), manifest.checksum])
 }
 
 fn packet_bytes(packet: Packet) -> List<u8> { concat([packet.seed.be_bytes(), packet.payload]) }
@@ -108,6 +125,10 @@ fn read_request(kind: u8, edit body: Cursor) -> Request {
     }
     'D' => :packet(read_packet(edit body))
     'S' => :stop
+    'I' => {
+      if body.bytes(padding.size) != padding { fail Malformed {} }
+      :question(read_name(edit body))
+    }
     else => fail Malformed {}
   }
 }
@@ -117,8 +138,7 @@ fn read_reply(kind: u8, edit body: Cursor) -> Reply {
     'w' => :welcome(read_nonce(edit body))
     'x' => :expired
     'd' => {
-      length = FileSize.of(body.be32()) else fail Malformed {}
-      manifest = Manifest { length, checksum: read_checksum(edit body) }
+      manifest = read_manifest(edit body)
       :packet(manifest, read_packet(edit body))
     }
     'p' => :progress(read_block_count(edit body))
@@ -133,6 +153,7 @@ fn read_reply(kind: u8, edit body: Cursor) -> Reply {
       code = body.u8()
       :refused(Refusal.all.first_where(refusal => refusal.code == code) else fail Malformed {})
     }
+    'i' => :answer(read_manifest(edit body))
     else => fail Malformed {}
   }
 }
@@ -149,6 +170,11 @@ fn read_checksum(edit body: Cursor) -> [u8; 32] {
   var checksum = [u8(0); 32]
   checksum.copy_from(body.bytes(32))
   checksum
+}
+
+fn read_manifest(edit body: Cursor) -> Manifest {
+  length = FileSize.of(body.be32()) else fail Malformed {}
+  Manifest { length, checksum: read_checksum(edit body) }
 }
 
 fn read_block_count(edit body: Cursor) -> BlockCount {

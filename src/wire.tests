@@ -29,6 +29,7 @@ test "so does every other kind of message" {
     ),
     (:packet(packet), 'D', packet_hex, "381dbd0b"),
     (:stop, 'S', "", "7d3117c3"),
+    (:question("a"), 'I', "00".repeat(36) + "61", "b73245ff"),
   ]
 
   for (request, kind, body, crc) in requests {
@@ -55,6 +56,7 @@ test "so does every other kind of message" {
     (:already_stored, 'a', "", "90ff2c83"),
     (:stopped, 's', "", "53922539"),
     (:refused(:busy), 'r', "06", "8b65e674"),
+    (:answer(Manifest { length: 258, checksum }), 'i', "00000102{checksum_hex}", "c0299ff8"),
   ]
 
   for (reply, kind, body, crc) in replies {
@@ -95,6 +97,13 @@ test "numbers outside their ranges are rejected" {
 
   too_long = concat([u32((16 << 20) + 1).be_bytes(), List.filled(32 + 8 + 1024, u8(0))])
   expect decode_reply(frame('d', no_ticket, too_long)) is none
+  expect decode_reply(frame('i', no_ticket, too_long[..36])) is none
+}
+
+test "a question without all of its padding is rejected" {
+  expect decode_request(frame('I', no_ticket, concat([List.filled(each(0..36), u8(0)), "a"])))
+    is none
+  expect decode_request(frame('I', no_ticket, "a".repeat(40))) is none
 }
 
 test "a request reads back as it was written" (ticket: Ticket, request: Request) {
