@@ -3,7 +3,7 @@ import io
 import sha256
 import tasks
 import ./wire { Refusal }
-import ./fountain { Manifest }
+import ./fountain { FileSize, Manifest }
 import ./verified { Verified }
 
 // This leaves room for the longer name that a file has while it's being saved.
@@ -11,6 +11,8 @@ const max_name_size = 200
 
 // Anyone may upload, so this much of the disk is left for the rest of the machine.
 const reserved_space = 64 << 20
+
+const chunk_size = 64 << 10
 
 // One name in the folder itself. Hidden names are left for saves that haven't finished.
 pub type Name = Text
@@ -27,13 +29,41 @@ pub fn parse_name(text: Str) -> Name fails Refusal { Name.of(text) else fail :ba
 
 // Symbolic links aren't followed, since they could lead out of the folder.
 pub fn read(folder: io.Folder, name: Name) -> List<u8> fails Refusal {
-  folder.read(name, fountain.max_file_size) catch e {
-    match e.reason {
-      :missing | :is_folder | :link | :not_file => fail :not_found
-      :too_large => fail :too_large
-      else => fail log_failure(e)
-    }
+  folder.read(name, fountain.max_file_size) catch e { fail refusal_to_read(e) }
+}
+
+fn refusal_to_read(failure: io.Error) -> Refusal {
+  match failure.reason {
+    :missing | :is_folder | :link | :not_file => :not_found
+    :too_large => :too_large
+    else => log_failure(failure)
   }
+}
+
+// Refuses what `read` does. Returns none if the file changed meanwhile. It
+// calls `pause` after each chunk, and holds only one, so that transfers keep their time and memory.
+pub fn describe(folder: io.Folder, name: Name, pause: fn()) -> Manifest? fails Refusal {
+  {
+    // A file's time doesn't show a write that's already under way, so it's also read twice.
+    file = folder.open(name)
+    (first, second) = file.fail_if_changed(() => (measure(file, pause), measure(file, pause)))
+    if first == second { first } else { none }
+  } catch e {
+    if e.reason is :changed { none } else { fail refusal_to_read(e) }
+  }
+}
+
+fn measure(file: io.File, pause: fn()) -> Manifest fails io.Error {
+  length = FileSize.of(file.size()) else fail file.error(:too_large)
+  var hash = sha256.Sha256.new(), at = 0
+  while at < length {
+    chunk = file.read_exact(at, min(chunk_size, length - at)) else fail file.error(:changed)
+    hash.add(chunk)
+    at += chunk.size
+    pause()
+  }
+
+  Manifest { length, checksum: hash.digest() }
 }
 
 // A file with this length and checksum has been read under this name.
