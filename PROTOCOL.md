@@ -43,7 +43,7 @@ A datagram that's damaged, or isn't exactly one of the messages below, is ignore
 | 9 | No packet has reached the server for 2 minutes. The link may drop large datagrams |
 
 ## Tickets
-A client begins with a hello whose ticket is all zeros, and the welcome has a new ticket. That's good for one transfer, from the same address and port, if it begins within a minute. Any other ticket is answered with *expired*, and the client should start again from hello. Tickets don't outlast a restart of the server.
+A transfer's client begins with a hello whose ticket is all zeros, and the welcome has a new ticket. That's good for one transfer, from the same address and port, if it begins within a minute. Any other ticket is answered with *expired*, and the client should start again from hello. Tickets don't outlast a restart of the server.
 
 Anyone can forge the server's address, so put a *nonce* in the hello: 8 bytes that nobody can predict. Keep it the same in each repeat, and ignore any welcome that doesn't have it, and any other reply that doesn't have your ticket. A hello with no body is still answered, for older clients, which can't tell a forged welcome.
 
@@ -60,6 +60,13 @@ If you send faster than your link can carry, your packets keep its queue full, a
 While the count is above zero, an upload that gets no packet for 2 minutes is refused with reason 9. That time runs from its beginning or its last packet, useful or not, and repeating *put* doesn't extend it.
 
 If the server has the same file under that name, it answers *put* with *already stored*. To give up on an upload, send *stop*, which has no effect once the count has reached zero.
+
+## Asking about a file
+Send *question*, with no hello before it. In place of the ticket, put 16 bytes that nobody can predict, and ignore any reply that doesn't have them. The server's reply is *answer*, or *refused* with reason 1, 2, 3 or 8, as for a *get*. It's of the file as it was at some time after the question first arrived.
+
+Repeat the question until you get a reply. Not every repeat gets its own, and there's none while the file keeps changing. A repeat may get the same reply as before, however old that is, so choose new bytes for each new question.
+
+A question isn't a transfer, so it's never refused with reason 6, and needs no *stop*. Its zeros make it longer than any reply, since the server can't tell that the sender's address is real.
 
 ## Resuming
 No message is needed for this. The server keeps an unfinished upload's useful packets, as a *partial* for that name, length and checksum, even after a stop, silence, reason 9 or a restart. A *put* of the same three, from any address, begins with all that the partial has, and its first *progress* shows that, unless the partial takes over a second to load. Then the counts begin higher, and come down as it loads. If they reach zero, the upload finishes without a packet. Uploads that run together each count only their own new packets, and the partial gains from all of them.

@@ -1,4 +1,5 @@
-// Reads the server's one socket, and gives each transfer a task of its own.
+// Reads the server's one socket, and gives each transfer a task of its own. One more task answers
+// all the questions.
 import file_details
 import io
 import net
@@ -7,7 +8,9 @@ import ./catalog { Partials }
 import ./download
 import ./link { Abandoned, Link }
 import ./partial
+import ./questions { Batch, Desk, Question, Questions }
 import ./resume
+import ./storage
 import ./tickets { Issuer, Tickets }
 import ./transfers { Table, Transfers }
 import ./upload
@@ -44,22 +47,43 @@ pub fn Server.run(self) {
     io.Folder.open,
     io.Folder.open_to_write,
     io.Folder.remove,
+    io.File.size,
+    io.File.fail_if_changed,
     io.File.read_exact,
     io.File.write_at,
     io.File.resize,
   ]
   claim before io.Folder.read(_, path, _) { is_one_name(path) }
   claim before io.Folder.save_new(_, path, _, _, _) { is_one_name(path) }
-  claim before io.Folder.open(_, path) { partial.is_file_name(path) }
+  claim before io.Folder.open(_, path) { is_one_name(path) }
   claim before io.Folder.open_to_write(_, path, _, _, _) { partial.is_file_name(path) }
   claim before io.Folder.remove(_, path, _) { partial.is_file_name(path) }
 
   recovered = resume.recover(@folder, @max_partials)
-  with Tickets = Issuer.new(), Transfers = Table.new(), Partials = recovered {
+  with Tickets = Issuer.new(),
+      Transfers = Table.new(),
+      Partials = recovered,
+      Questions = Desk.new() {
     resume.with_upkeep(@folder, () => {
-      tasks.workers<Job>(limits: tasks.request_limits, () => @next_job(), job => @run_job(job))
+      tasks.cancel_when(() => @run_transfers(), () => @answer_questions())
     })
   }
+}
+
+fn Server.run_transfers(self) {
+  claim before io.Folder.open(_, path) { partial.is_file_name(path) }
+
+  tasks.workers<Job>(limits: tasks.request_limits, () => @next_job(), job => @run_job(job))
+}
+
+// It reads one file at a time, so all the questions together get no more turns than one transfer.
+fn Server.answer_questions(self) {
+  tasks.workers<Batch>(
+    max_tasks: 1,
+    limits: tasks.request_limits,
+    () => questions.question_arrived.wait_for_item(() => Questions.next_batch()),
+    batch => @answer(batch),
+  )
 }
 
 // Handles datagrams until one begins a transfer. Returning `:not_yet` after each of the others
@@ -119,6 +143,11 @@ fn Server.handle_datagram(self, sender: net.Peer, datagram: [u8]) -> Job? {
   }
 
   link = Link.new(@socket, sender, ticket)
+  if request is :question(name) {
+    if take_question(ticket, sender, name) is some(reply) { link.send(reply) }
+    return none
+  }
+
   if not Tickets.is_genuine(ticket, endpoint) {
     link.send(:expired)
     return none
@@ -132,6 +161,27 @@ fn Server.handle_datagram(self, sender: net.Peer, datagram: [u8]) -> Job? {
   }
 
   none
+}
+
+// Returns the reply, if no file has to be read for it.
+fn take_question(nonce: Ticket, asker: net.Peer, text: Str) -> Reply? {
+  name = storage.parse_name(text) catch refusal { return :refused(refusal) }
+  Questions.ask(Question { nonce, asker, name })
+}
+
+// If the file is changing, the questions are dropped, and their repeats try again.
+fn Server.answer(self, batch: Batch) {
+  reply = {
+    manifest = storage.describe(@folder, batch.name, () => { _ = tasks.yield_now() }) else return
+    Reply.answer(manifest)
+  } catch refusal {
+    Reply.refused(refusal)
+  }
+
+  Questions.remember(batch.questions, reply)
+  for question in batch.questions {
+    Link.new(@socket, question.asker, question.nonce).send(reply)
+  }
 }
 
 fn Server.run_job(self, take job: Job) {

@@ -1,0 +1,64 @@
+// Keeps the questions that are waiting for a file to be read, and the recent answers. Questions
+// need no ticket, so anyone can send any number, and all that's kept of them is bounded. Every task
+// shares this state, so a panic here would end the whole server.
+import net
+import tasks
+import ./storage { Name }
+import ./wire { Reply, Ticket }
+
+const max_waiting = 1024
+
+// At least this many are remembered, and at most twice as many.
+const min_answers = 1024
+
+pub shared port Questions = Desk { ask, next_batch, remember }
+
+// The nonce is what came in place of a ticket. It tells a repeat from a new question.
+pub data Question { nonce: Ticket, asker: net.Peer, name: Name }
+
+// Questions that one reading of a file will answer. They all came before it began, so it can't tell
+// any of them about a file that had already gone.
+pub data Batch { name: Name, questions: List<Question> }
+
+// A client repeats its question many times in a round trip, and the repeats shouldn't each cost a
+// reading. An answer is kept only for its own question, since a file can change at any time.
+pub type Desk {
+  waiting: List<Question> = [],
+  answers: Map<Question, Reply> = Map(),
+  older_answers: Map<Question, Reply> = Map(),
+}
+
+pub fn Desk.new() -> Desk { Desk {} }
+
+pub const question_arrived = tasks.Notify.new()
+
+// Returns the answer, if this question has already had one.
+pub fn Desk.ask(edit self, take question: Question) -> Reply? {
+  if (@answers.get(question) else @older_answers.get(question)) is some(reply) { return reply }
+
+  // What doesn't fit is lost, as on the network, and clients allow for that.
+  if @waiting.size < max_waiting and not @waiting.has(question) {
+    @waiting.push(question)
+    question_arrived.wake_all()
+  }
+
+  none
+}
+
+// Takes the question that has waited longest, and the others about its file.
+pub fn Desk.next_batch(edit self) -> Batch? {
+  name = (try @waiting.first()).name
+  questions = @waiting.filter(question => question.name == name)
+  @waiting.retain(question => question.name != name)
+  Batch { name, questions }
+}
+
+pub fn Desk.remember(edit self, questions: [Question], reply: Reply) {
+  for question in questions {
+    if @answers.size >= min_answers { @older_answers = replace(edit @answers, Map()) }
+    @answers[question] = reply
+  }
+
+  // Repeats may have come during the reading.
+  @waiting.retain(question => not questions.has(question))
+}
