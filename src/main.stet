@@ -1,5 +1,6 @@
 // The command line. README.md shows how to use it.
 import cli
+import codec
 import io
 import net
 import serving
@@ -13,6 +14,7 @@ import ./fountain { Source }
 import ./keep { Keep }
 import ./partial
 import ./server { Server }
+import ./session
 import ./storage { Name }
 import ./verified { Verified }
 import ./wire { Rate }
@@ -36,9 +38,10 @@ claim before io.Folder.remove(_, path, _) { partial.is_file_name(path) }
 
 // Sends and receives files over lossy links, as an endless supply of mixed blocks.
 type Command =
-  | serve(ServeOptions)          // run the server
-  | put(name: Name, PutOptions)  // upload a file
-  | get(name: Name, GetOptions)  // download a file
+  | serve(ServeOptions)            // run the server
+  | put(name: Name, PutOptions)    // upload a file
+  | get(name: Name, GetOptions)    // download a file
+  | info(name: Name, InfoOptions)  // print a file's length and SHA-256
 
 Command is cli.Cli
 
@@ -62,6 +65,10 @@ data GetOptions {
   to: cli.File,               // where to save the file
   rate: Rate = default_rate,  // how many packets to ask for each second
   keep: cli.File?,            // a folder for the packets of a download that's cut off, to resume it
+}
+
+data InfoOptions {
+  server: settings.Peer,  // the server's address
 }
 
 fn serve(options: ServeOptions) -> u8 {
@@ -130,6 +137,11 @@ fn save_download(path: Path, file: Verified) {
   io.save(path, file.contents)
 }
 
+fn info(name: Name, options: InfoOptions) {
+  manifest = session.ask(options.server, name)
+  Console.print("{manifest.length} {codec.hex(manifest.checksum)}")
+}
+
 // Catches Ctrl-C, so that the client has time to tell the server to stop.
 fn run_client<E>(work: fn() fails E) -> u8 {
   _ = sockets.until_signal([:int, :term], 5s, work)
@@ -142,5 +154,6 @@ fn main() -> u8 {
     :serve(options) => serve(options)
     :put(name, options) => run_client(() => put(name, options))
     :get(name, options) => run_client(() => get(name, options))
+    :info(name, options) => run_client(() => info(name, options))
   }
 }

@@ -3,7 +3,8 @@ import tasks
 import server/scenarios { TestHost, host, main_host }
 import ./main
 import ./scenes { file_of, server_arguments }
-import ./wire { Download }
+import ./wire { Download, Upload }
+import ./fountain { Source }
 
 with scenarios
 
@@ -77,5 +78,30 @@ test "each address gets its own 16 places, until the server has 64 transfers" {
     crowds = ["ann", "bob", "cat", "dan"].map(name => crowd(name))
     expect crowds.all(((_, served)) => served == 16)
     expect crowd("eve").1 == 0
+  })
+}
+
+test "info is answered while uploads hold all 64 places, and they all go on to be stored" {
+  with_server(() => {
+    source = Source.new(copy "hello".bytes)
+    uploads = tasks.map_index(64, i => {
+      remote = Remote.new(["ann", "bob", "cat", "dan"][i % 4], net.Port(5000 + i))
+      ticket = remote.ticket()
+      put = Upload { name: "file-{i}", length: 5, checksum: source.manifest.checksum }
+      expect remote.ask(ticket, :put(put)) == (ticket, :progress(1))
+      (remote, ticket)
+    })
+
+    expect crowd("eve").1 == 0
+    main_host().write_file("files/a", "hello")
+    process = host("ann").start_command("info a --server {main_host().address()}:8090")
+    expect process.wait_for_exit(1s) == 0
+    expect process.stdout()
+      == "5 2cf24dba5fb0a30e26e83b2ac5b9e29e1b161e5c1fa7425e73043362938b9824\n"
+
+    for (remote, ticket) in uploads {
+      expect remote.ask(ticket, :packet(source.packet(0))) == (ticket, :progress(0))
+      expect remote.listen() is some((_, :stored(_)))
+    }
   })
 }

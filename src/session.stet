@@ -3,11 +3,11 @@ import net
 import settings
 import tasks
 import ./escort { Escort }
-import ./fountain { Packet }
+import ./fountain { Manifest, Packet }
 import ./wire { Nonce, Refusal, Reply, Request, Ticket }
 
-// A hello is repeated fastest, since it's the only exchange that has to get through both ways.
-const hello_interval = 15ms
+// A hello and a question are repeated fastest, since only they have to get through both ways.
+const round_trip_interval = 15ms
 const repeat_interval = 50ms
 const max_silence = 30s
 
@@ -46,10 +46,12 @@ fn Session.new(take socket: net.Socket, take request: Request) -> Session {
   // It has no ticket yet, and all of its nonce is random.
   claim result.ticket is none and last Random.bytes returned drawn and drawn.be64(0) == result.nonce
 
-  nonce = Random.bytes(8).be64(0) else panic("there are 8 bytes")
+  nonce = draw_nonce()
   now = Clock.monotonic()
   Session { socket, request, nonce, next_repeat: now, last_heard: now, escort: Escort.new(now) }
 }
+
+fn draw_nonce() -> Nonce { Random.bytes(8).be64(0) else panic("there are 8 bytes") }
 
 // Runs `work` on a session that keeps making this request, and then stops the transfer if the
 // server hasn't ended it.
@@ -67,6 +69,17 @@ pub fn run<T: Owned>(
 
   session.stop()
   answer
+}
+
+// Asks about a file. That's no transfer, so there's no hello and no stop. It makes up its own
+// ticket, which a stranger can no more guess than one from the server.
+pub fn ask(server: settings.Peer, name: Str) -> Manifest fails Failure {
+  :ok(socket) = Udp.connect(server.host, server.port) else fail :unreachable
+  var session = Session.new(socket, :question(name))
+  session.ticket = Ticket { number: session.nonce, seal: draw_nonce() }
+  loop {
+    if session.receive() is some(:answer(manifest)) { return manifest }
+  }
 }
 
 // Sends an upload's packet, and sees to it that packets don't shut out the request.
@@ -117,7 +130,8 @@ pub fn Session.receive(edit self, timeout: Duration = forever) -> Reply? fails F
 
   if now >= @next_repeat {
     @send(@request)
-    @next_repeat = now + if @ticket is none { hello_interval } else { repeat_interval }
+    is_round_trip = @ticket is none or @request is :question(_)
+    @next_repeat = now + if is_round_trip { round_trip_interval } else { repeat_interval }
   }
 
   (ticket, reply) = try @read(min(timeout, @next_repeat - now))

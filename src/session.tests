@@ -1,7 +1,7 @@
 // These tests run the real client against the real server, over a narrow link. slow/narrow.stet
 // runs the costly ones more often, and on real sockets.
 import server/scenarios {
-  checkpoint, host, kill, main_host, read_file_bytes, start, start_command, wait,
+  checkpoint, host, kill, main_host, read_file_bytes, write_file, start, start_command, wait,
 }
 import /test/narrow { Narrow }
 import ./fountain { Manifest, Source }
@@ -154,4 +154,20 @@ test "with room to spare, a put never waits for an answer, however long the roun
     // One round trip gets the ticket, and the other is the last packet's and the confirmation's.
     expect_stored_within(link.delay * 4 + time_to_send(500_000, 200) + 150ms, "--rate 200")
   })
+}
+
+fn expect_info_within(limit: Duration) {
+  name = "survey-2027-01-06-north-ridge-camera-04-morning.raw"
+  write_file("files/{name}", "hello")
+  process = start_command("info {name} --server 127.0.0.1:9000")
+  expect process.wait_for_exit(limit) == 0
+  expect process.stdout() == "5 2cf24dba5fb0a30e26e83b2ac5b9e29e1b161e5c1fa7425e73043362938b9824\n"
+}
+
+test "info takes one round trip, even on a narrow link" {
+  with_link(Narrow { rate: each(4, 5000), delay: 1s }, 0, () => expect_info_within(2100ms))
+}
+
+test "with 90% lost each way, info is answered in each of 20 runs" {
+  with_link(Narrow { rate: 5000, loss: 0.9 }, each(0..20), () => expect_info_within(30s))
 }
