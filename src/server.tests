@@ -1,10 +1,10 @@
 // These tests call the real server from several simulated machines, each with its own address.
 import tasks
 import server/scenarios { TestHost, host, main_host }
+import ./fountain { Source }
 import ./main
 import ./scenes { file_of, server_arguments }
 import ./wire { Download, Upload }
-import ./fountain { Source }
 
 with scenarios
 
