@@ -4,7 +4,7 @@
 import net
 import tasks
 import ./storage { Name }
-import ./wire { Reply, Ticket }
+import ./wire { Answer, Ticket }
 
 const max_waiting = 1024
 
@@ -24,8 +24,14 @@ pub data Batch { name: Name, questions: List<Question> }
 // reading. An answer is kept only for its own question, since a file can change at any time.
 pub type Desk {
   waiting: List<Question> = [],
-  answers: Map<Question, Reply> = Map(),
-  older_answers: Map<Question, Reply> = Map(),
+  answers: Map<Question, Answer> = Map(),
+  older_answers: Map<Question, Answer> = Map(),
+}
+  claim @waiting.size <= max_waiting
+  claim @answers.size <= min_answers and @older_answers.size <= min_answers
+
+spec fn Desk.has_answered(self, question: Question, reply: Answer) -> Bool {
+  @answers.get(question) == reply or @older_answers.get(question) == reply
 }
 
 pub fn Desk.new() -> Desk { Desk {} }
@@ -33,7 +39,13 @@ pub fn Desk.new() -> Desk { Desk {} }
 pub const question_arrived = tasks.Notify.new()
 
 // Returns the answer, if this question has already had one.
-pub fn Desk.ask(edit self, take question: Question) -> Reply? {
+pub fn Desk.ask(edit self, take question: Question) -> Answer? {
+  claim never panics
+
+  // It gets its own earlier answer or one turn in the queue, and never both.
+  claim if result is some(reply) { @has_answered(old question, reply) }
+  claim @waiting == old @waiting or (result is none and @waiting == old @waiting + [old question])
+
   if (@answers.get(question) else @older_answers.get(question)) is some(reply) { return reply }
 
   // What doesn't fit is lost, as on the network, and clients allow for that.
@@ -47,13 +59,32 @@ pub fn Desk.ask(edit self, take question: Question) -> Reply? {
 
 // Takes the question that has waited longest, and the others about its file.
 pub fn Desk.next_batch(edit self) -> Batch? {
+  claim never panics
+  claim (result is none) == (old @waiting).is_empty()
+
+  // Each question leaves the queue once, for a reading of its own file.
+  claim if result is some(batch) {
+    batch.questions == (old @waiting).filter(question => question.name == batch.name)
+      and @waiting == (old @waiting).filter(question => question.name != batch.name)
+  }
+
   name = (try @waiting.first()).name
   questions = @waiting.filter(question => question.name == name)
   @waiting.retain(question => question.name != name)
   Batch { name, questions }
 }
 
-pub fn Desk.remember(edit self, questions: [Question], reply: Reply) {
+pub fn Desk.remember(edit self, questions: [Question], reply: Answer) {
+  claim never panics
+
+  // No other question gets this answer, or loses or gains a turn.
+  claim @waiting == (old @waiting).filter(question => not questions.has(question))
+  claim every other: Question, kept: Answer {
+    if @has_answered(other, kept) {
+      (old self).has_answered(other, kept) or (questions.has(other) and kept == reply)
+    }
+  }
+
   for question in questions {
     if @answers.size >= min_answers { @older_answers = replace(edit @answers, Map()) }
     @answers[question] = reply

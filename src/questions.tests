@@ -7,7 +7,7 @@ import ./fountain { Manifest, Source }
 import ./main
 import ./rank { Rank }
 import ./scenes { Caller, exchange, file_of, partials_on, server_arguments }
-import ./wire { Download, Request, Upload }
+import ./wire { Download, Reply, Request, Upload }
 
 with scenarios
 

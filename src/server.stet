@@ -14,7 +14,7 @@ import ./storage
 import ./tickets { Issuer, Tickets }
 import ./transfers { Table, Transfers }
 import ./upload
-import ./wire { Rate, Refusal, Reply, Request, Ticket }
+import ./wire { Answer, Rate, Refusal, Reply, Request, Ticket }
 
 pub data Server { socket: net.Socket, folder: io.Folder, max_rate: Rate, max_partials: Size }
 
@@ -78,6 +78,12 @@ fn Server.run_transfers(self) {
 
 // It reads one file at a time, so all the questions together get no more turns than one transfer.
 fn Server.answer_questions(self) {
+  // It changes no file, opens no partial, and leaves the transfers and the catalog alone.
+  claim never uses files except [files.read]
+  claim before io.Folder.open(_, path) { not partial.is_file_name(path) }
+  claim never uses Transfers
+  claim never uses Partials
+
   tasks.workers<Batch>(
     max_tasks: 1,
     limits: tasks.request_limits,
@@ -127,6 +133,18 @@ fn Server.handle_datagram(self, sender: net.Peer, datagram: [u8]) -> Job? {
     bytes.size <= datagram.size or last Tickets.is_genuine returned true
   }
 
+  // A question is kept as the sender asked it, and only if it's as long as any answer. It gets no
+  // reply now if it may get one later, and it never reaches the table.
+  claim before Questions.ask(question) {
+    question.asker == sender
+      and datagram.size >= wire.max_answer_size
+      and wire.decode_request(datagram) == (question.nonce, :question(question.name))
+  }
+
+  claim Questions.ask.calls.size <= 1
+  claim Udp.reply never called or not Questions.ask returned none
+  claim before Transfers.route(_, _, _, request) { request is not :question(_) }
+
   // A transfer is for the sender too, and begins only if the table says so.
   claim if result is some(job) {
     job.client == sender
@@ -164,13 +182,32 @@ fn Server.handle_datagram(self, sender: net.Peer, datagram: [u8]) -> Job? {
 }
 
 // Returns the reply, if no file has to be read for it.
-fn take_question(nonce: Ticket, asker: net.Peer, text: Str) -> Reply? {
+fn take_question(nonce: Ticket, asker: net.Peer, text: Str) -> Answer? {
   name = storage.parse_name(text) catch refusal { return :refused(refusal) }
   Questions.ask(Question { nonce, asker, name })
 }
 
+spec fn is_from_reading(name: Str, reply: Reply) -> Bool {
+  if reply is :answer(manifest) {
+    last storage.describe(_, described, _) returned some(found)
+      and described == name
+      and found == manifest
+  }
+}
+
 // If the file is changing, the questions are dropped, and their repeats try again.
 fn Server.answer(self, batch: Batch) {
+  // Each question gets at most one reply, which goes to its asker and is no longer than it was.
+  claim before Udp.reply(_, to, bytes) {
+    batch.questions.get(Udp.reply.calls.size)?.asker == to and bytes.size <= wire.max_answer_size
+  }
+
+  // What it sends and remembers comes from a new reading of the file that was asked about.
+  claim before Link.send(_, reply) { is_from_reading(batch.name, reply) }
+  claim before Questions.remember(asked, reply) {
+    asked == batch.questions and is_from_reading(batch.name, reply)
+  }
+
   reply = {
     manifest = storage.describe(@folder, batch.name, () => { _ = tasks.yield_now() }) else return
     Reply.answer(manifest)

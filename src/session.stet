@@ -74,6 +74,11 @@ pub fn run<T: Owned>(
 // Asks about a file. That's no transfer, so there's no hello and no stop. It makes up its own
 // ticket, which a stranger can no more guess than one from the server.
 pub fn ask(server: settings.Peer, name: Str) -> Manifest fails Failure {
+  // It returns only an answer that the session heeded.
+  claim if succeeds {
+    last Session.receive returned some(:answer(manifest)) and manifest == result
+  }
+
   :ok(socket) = Udp.connect(server.host, server.port) else fail :unreachable
   var session = Session.new(socket, :question(name))
   session.ticket = Ticket { number: session.nonce, seal: draw_nonce() }

@@ -40,9 +40,17 @@ fn refusal_to_read(failure: io.Error) -> Refusal {
   }
 }
 
-// Refuses what `read` does. Returns none if the file changed meanwhile. It
-// calls `pause` after each chunk, and holds only one, so that transfers keep their time and memory.
+// Refuses what `read` does. Returns none if the file changed meanwhile. It calls `pause` after each
+// chunk, and holds only one, so that transfers keep their time and memory.
 pub fn describe(folder: io.Folder, name: Name, pause: fn()) -> Manifest? fails Refusal {
+  // If the reads all agree with some contents, it gives their length and checksum.
+  claim never uses files except [files.read, pause]
+  claim every contents: List<u8> {
+    if succeeds and result is some(manifest) and io.holds(folder.name_of(name), contents) {
+      manifest.describes(contents)
+    }
+  }
+
   {
     // A file's time doesn't show a write that's already under way, so it's also read twice.
     file = folder.open(name)
@@ -54,15 +62,29 @@ pub fn describe(folder: io.Folder, name: Name, pause: fn()) -> Manifest? fails R
 }
 
 fn measure(file: io.File, pause: fn()) -> Manifest fails io.Error {
+  claim every contents: List<u8> {
+    if succeeds and io.holds(file.name, contents) { result.describes(contents) }
+  }
+
   length = FileSize.of(file.size()) else fail file.error(:too_large)
   var hash = sha256.Sha256.new(), at = 0
+  spec var seen: [u8] = []
   while at < length {
+    invariant at == seen.size and at <= length and hash.has_input(seen)
+    invariant every contents: List<u8> {
+      if io.holds(file.name, contents) { contents.size == length and seen == contents[..at] }
+    }
+
     chunk = file.read_exact(at, min(chunk_size, length - at)) else fail file.error(:changed)
+    spec was = hash
     hash.add(chunk)
+    proof hash.add_appends_input(was, seen, chunk)
+    spec seen = seen + chunk
     at += chunk.size
     pause()
   }
 
+  proof hash.digest_matches_spec(seen)
   Manifest { length, checksum: hash.digest() }
 }
 

@@ -48,6 +48,12 @@ pub type Reply =
   | refused(Refusal)
   | answer(Manifest)
 
+// What a question may be told.
+pub type Answer = Reply where it is :answer(_) | :refused(_)
+
+// No answer is longer than this, and no question is shorter.
+pub const max_answer_size = 61
+
 pub table Refusal | code: u8 | message: Literal {
   bad_name        | 1        | "that name isn't allowed"
   not_found       | 2        | "there's no such file"
@@ -80,6 +86,8 @@ pub fn Request.encode(self, ticket: Ticket) -> List<u8> {
 }
 
 pub fn Reply.encode(self, ticket: Ticket) -> List<u8> {
+  claim if self is :answer(_) | :refused(_) { result.size <= max_answer_size }
+
   match self {
     :welcome(nonce) => frame('w', ticket, nonce_bytes(nonce))
     :expired => frame('x', ticket, [])
@@ -107,7 +115,11 @@ fn manifest_bytes(manifest: Manifest) -> List<u8> {
 
 fn packet_bytes(packet: Packet) -> List<u8> { concat([packet.seed.be_bytes(), packet.payload]) }
 
-pub fn decode_request(datagram: [u8]) -> (Ticket, Request)? { unframe(datagram, read_request) }
+pub fn decode_request(datagram: [u8]) -> (Ticket, Request)? {
+  claim if result is some((_, :question(_))) { datagram.size >= max_answer_size }
+
+  unframe(datagram, read_request)
+}
 
 pub fn decode_reply(datagram: [u8]) -> (Ticket, Reply)? { unframe(datagram, read_reply) }
 
