@@ -1,5 +1,8 @@
 # Notes
 
+## Open question
+Is a file whole while someone is still writing it by hand? The server can't tell that a writer has only paused. So for now, a file that holds still for one reading is described as it stands, as `get` would send it. While `cp` overwrites one, that may be empty or half written. Copying to a name with a leading dot and then renaming it avoids that.
+
 ## Rules that must always hold
 1. My upload finishes as soon as the packets that arrived determine every block, whatever their order, and never before.
 2. A duplicate or redundant packet never counts as progress, in any count that the server sends, whatever a partial holds.
@@ -20,7 +23,7 @@
 ## Other rules
 - There's no sign-in, so anyone who can reach the port may read every file in the folder and add new ones. An upload never replaces a file.
 - A download also ends after 30 seconds without a word from its client, or one lost stop would flood an address for good. It needn't show that its packets arrive.
-- One sender's work is limited only by its places.
+- One sender's transfers are limited only by its places. Questions have no limit for each sender.
 - A duplicate is an extra packet. The extra packets are those of this transfer that added nothing, to its other packets or to the kept ones that it began with. If it began with any, `get` or the server's log says how many.
 - A name has 1 to 200 bytes, doesn't begin with a dot, and has no slash, backslash or ASCII control character. Subfolders and symbolic links aren't served.
 - The server runs 64 transfers at once, and 16 for one IPv4 address or IPv6 /64. The client waits its turn for up to 30 seconds.
@@ -41,7 +44,7 @@
 - The server reads one file at a time for questions, in the order that they came, and one reading answers all those for that name that were waiting when it began.
 - 1,024 questions can wait. Any more are dropped as if the link had lost them. A repeat of a waiting question takes no more room.
 - A repeat of one of the last 1,024 questions that were answered gets the same answer, without another reading. Each run of `info` is a new question.
-- If a file changes while it's being read, there's no answer until a repeat finds it still. So `info` gives up after 30 seconds on a file that never rests. If a writer pauses partway, the file is described as it stands.
+- If a file changes while it's being read, there's no answer until a repeat finds it still. So `info` gives up after 30 seconds on a file that never rests.
 - `info` repeats its question every 15 ms. A server that's too old to know questions ignores them, so it gives up after 30 seconds.
 
 ### Partials
