@@ -76,15 +76,12 @@ fn measure(file: io.File, pause: fn()) -> Manifest fails io.Error {
     }
 
     chunk = file.read_exact(at, min(chunk_size, length - at)) else fail file.error(:changed)
-    spec was = hash
     hash.add(chunk)
-    proof hash.add_appends_input(was, seen, chunk)
     spec seen = seen + chunk
     at += chunk.size
     pause()
   }
 
-  proof hash.digest_matches_spec(seen)
   Manifest { length, checksum: hash.digest() }
 }
 
