@@ -1,7 +1,8 @@
 // These tests run the real client against the real server, over a narrow link. slow/narrow.stet
 // runs the costly ones more often, and on real sockets.
 import server/scenarios {
-  checkpoint, host, kill, main_host, read_file_bytes, write_file, start, start_command, wait,
+  HostProcess, checkpoint, host, kill, main_host, read_file_bytes, write_file, start, start_command,
+  wait,
 }
 import /test/narrow { Narrow }
 import ./fountain { Manifest, Source }
@@ -155,6 +156,40 @@ test "with room to spare, a put never waits for an answer, however long the roun
     expect_stored_within(link.delay * 4 + time_to_send(500_000, 200) + 150ms, "--rate 200")
   })
 }
+
+// ## Sharing the link
+
+fn start_on_link(command: Str) -> HostProcess { start_command("{command} --server 127.0.0.1:9000") }
+
+test "at 30 a second with 90% lost, a put that begins during another is stored too" {
+  set_time_limit(120s)
+  options = each("", "--rate 30")
+  seed = if options.is_empty() { each(0..20) } else { 0 }
+  with_link(Narrow { rate: 30, loss: 0.9 }, seed, () => {
+    write_file("mid", file_of(200_000))
+    since = checkpoint()
+    first = start_on_link("put a --from mid {options}")
+    wait(3s)
+    second = start_on_link("put b --from mine {options}")
+    expect second.wait_for_exit(197s) == 0 and first.wait_for_exit(200s) == 0
+    expect checkpoint().at - since.at <= 200_000
+    expect read_file_bytes("files/a") == file_of(200_000)
+    expect read_file_bytes("files/b") == file_of(50_000)
+  })
+}
+
+test "uploads in a row are all stored, behind a queue of up to 15 seconds" {
+  set_time_limit(120s)
+  link = Narrow { rate: 4, room: each(:datagrams(50), :datagrams(60), :bytes(63_420)) }
+  with_link(link, 0, () => {
+    for name in ["a", "b", "c", "d"] {
+      expect start_on_link("put {name} --from mine").wait_for_exit(60s) == 0
+      expect read_file_bytes("files/{name}") == file_of(50_000)
+    }
+  })
+}
+
+// ## Asking about a file
 
 fn expect_info_within(limit: Duration) {
   name = "survey-2027-01-06-north-ridge-camera-04-morning.raw"

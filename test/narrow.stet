@@ -1,5 +1,6 @@
-// A narrow link for tests, between one client and a server on this machine. In each direction it
-// sends one datagram at a time, in order, and drops any that comes while its queue is full.
+// A narrow link for tests, which any number of clients share to reach a server on this machine. In
+// each direction it sends one datagram at a time, in order, and drops any that comes while its
+// queue is full.
 import net
 import random
 import tasks
@@ -53,14 +54,22 @@ fn Lane.take_arrived(edit self) -> List<u8>? {
   if @time_to_next() <= 0s { @flying.pop_front()?.datagram } else { none }
 }
 
+// Returns what a request has in common with its replies. That's a hello's nonce, or else the
+// ticket.
+fn mark_of(datagram: [u8]) -> List<u8> {
+  copy if datagram[4] is 'H' | 'w' { datagram[21..datagram.size - 4] } else { datagram[5..21] }
+}
+
 // Runs until it's canceled. Each seed gives different losses.
 pub fn Narrow.run(self, own_host: net.Host, own_port: net.Port, server_port: net.Port, seed: Int) {
   socket = net.listen_udp(own_host, own_port) catch e { panic("can't listen: {e}") }
   var rng = random.new(seed), up = Lane {}, down = Lane {}
-  var client: net.Peer? = none, first_put: MonotonicTime? = none
+  var clients = Map<List<u8>, net.Peer>(), first_put: MonotonicTime? = none
   while not tasks.is_canceled() {
     while up.take_arrived() is some(due) { _ = Udp.send(socket, "127.0.0.1", server_port, due) }
-    while down.take_arrived() is some(due) and client is some(to) { _ = Udp.reply(socket, to, due) }
+    while down.take_arrived() is some(due) {
+      if clients.get(mark_of(due)) is some(client) { _ = Udp.reply(socket, client, due) }
+    }
 
     var datagram = List<u8>()
     patience = max(min(up.time_to_next(), down.time_to_next()), 1ms)
@@ -71,7 +80,7 @@ pub fn Narrow.run(self, own_host: net.Host, own_port: net.Port, server_port: net
     if sender.endpoint()?.port == u16(server_port) {
       down.offer(self, datagram, is_lost)
     } else {
-      client = sender
+      clients[mark_of(datagram)] = sender
       if datagram.get(4) == 'P' {
         since = first_put else Clock.monotonic()
         first_put = since
