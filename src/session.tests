@@ -1,10 +1,11 @@
 // These tests run the real client against the real server, over a narrow link. slow/narrow.stet
 // runs the costly ones more often, and on real sockets.
+import random
 import server/scenarios {
   HostProcess, checkpoint, host, kill, main_host, read_file_bytes, write_file, start, start_command,
   wait,
 }
-import /test/narrow { Narrow }
+import /test/narrow { Narrow, Room }
 import ./fountain { Manifest, Source }
 import ./main
 import ./rank { Rank }
@@ -186,6 +187,33 @@ test "uploads in a row are all stored, behind a queue of up to 15 seconds" {
       expect start_on_link("put {name} --from mine").wait_for_exit(60s) == 0
       expect read_file_bytes("files/{name}") == file_of(50_000)
     }
+  })
+}
+
+fn pick<T: Copy>(edit rng: random.Rng, choices: [T]) -> T { choices[rng.below(choices.size)] }
+
+// Draws a link from the edge of what README.md says that two commands can share.
+fn draw_link(edit rng: random.Rng) -> Narrow {
+  (rate, loss) = pick(edit rng, [(4, 0.0), (4, 0.5), (30, 0.5), (30, 0.9), (120, 0.9)])
+  Narrow { rate, loss, room: pick(edit rng, [Room.datagrams(50), :bytes(52_850)]) }
+}
+
+test "a put at any rate makes no other command fail, whenever that begins" {
+  set_time_limit(120s)
+  seed = each(0..30)
+  var rng = random.new(seed)
+  link = draw_link(edit rng)
+  rate = link.rate * pick(edit rng, [1, 3, 10, 30])
+  head_start = rng.below(10_000) * 1ms
+  other = pick(edit rng, ["put b --from files/song", "get song --to copy --rate 3", "info song"])
+  with_link(link, seed, 5000, () => {
+    // This keeps the link busy for longer than the other command would wait.
+    blocks = (45.0 * F64(link.rate) * (1.0 - link.loss)).to_int_clamped(0, 1000)
+    write_file("mine", file_of(blocks * fountain.block_size))
+    first = start_on_link("put a --from mine --rate {rate}")
+    wait(head_start)
+    expect start_on_link(other).wait_for_exit(200s) == 0
+    expect first.wait_for_exit(200s) == 0 and read_file_bytes("files/a") == read_file_bytes("mine")
   })
 }
 
