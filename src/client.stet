@@ -6,6 +6,7 @@ import ./keep { Keep }
 import ./partial
 import ./session { Failure, Session }
 import ./spout { Spout }
+import ./throttle { Throttle }
 import ./verified { Verified }
 import ./wire { Download, Rate, Upload }
 
@@ -31,13 +32,19 @@ fn send_until_stored(edit line: Session, edit spout: Spout) -> Report? {
     last Session.receive returned some(:stored(_) | :already_stored)
   }
 
-  var is_wanted = false
+  var is_wanted = false, throttle = Throttle.new(Clock.monotonic())
   loop {
-    timeout = if is_wanted { spout.time_to_next(Clock.monotonic()) } else { forever }
+    timeout = if is_wanted { throttle.time_to_next(spout, Clock.monotonic()) } else { forever }
     match line.receive(timeout) {
       // Waiting for an answer to the put could take many round trips.
-      some(:welcome(_)) => is_wanted = true
-      some(:progress(missing)) => is_wanted = missing > 0
+      some(:welcome(_)) => {
+        is_wanted = true
+        throttle = Throttle.new(Clock.monotonic())
+      }
+      some(:progress(missing)) => {
+        is_wanted = missing > 0
+        throttle.note_progress(spout, missing, Clock.monotonic())
+      }
       some(:expired | :stopped | :refused(_)) => is_wanted = false
       some(:stored(report)) => return report
       some(:already_stored) => return none
@@ -45,7 +52,7 @@ fn send_until_stored(edit line: Session, edit spout: Spout) -> Report? {
     }
 
     if is_wanted {
-      for packet in spout.pour(Clock.monotonic()) { line.send_packet(packet) }
+      for packet in throttle.pour(edit spout, Clock.monotonic()) { line.send_packet(packet) }
     }
   }
 }

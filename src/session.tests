@@ -2,14 +2,14 @@
 // runs the costly ones more often, and on real sockets.
 import random
 import server/scenarios {
-  HostProcess, checkpoint, host, kill, main_host, read_file_bytes, write_file, start, start_command,
-  wait,
+  HostProcess, becomes_true, checkpoint, host, kill, main_host, read_file_bytes, write_file, start,
+  start_command, wait,
 }
 import /test/narrow { Narrow, Room }
 import ./fountain { Manifest, Source }
 import ./main
 import ./rank { Rank }
-import ./scenes { Caller, file_of, server_arguments }
+import ./scenes { Caller, file_of, partials_on, server_arguments }
 import ./wire { Upload }
 
 with scenarios
@@ -155,6 +155,19 @@ test "with room to spare, a put never waits for an answer, however long the roun
   with_link(link, 0, 500_000, () => {
     // One round trip gets the ticket, and the other is the last packet's and the confirmation's.
     expect_stored_within(link.delay * 4 + time_to_send(500_000, 200) + 150ms, "--rate 200")
+  })
+}
+
+test "with room to spare, a put keeps its rate, even with 90% lost" {
+  set_time_limit(120s)
+  with_link(Narrow { rate: 5000, loss: 0.9 }, each(0..3), 1_000_000, () => {
+    process = start_command(put)
+    expect becomes_true(30s, () => not partials_on(main_host()).is_empty())
+    expect becomes_true(time_to_send(1_000_000, 1000, 0.9) + 1500ms, () => {
+      read_file_bytes("files/a") is not none
+    })
+
+    expect process.wait_for_exit(30s) == 0
   })
 }
 

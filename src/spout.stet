@@ -18,14 +18,27 @@ pub fn Spout.new(take source: Source, rate: Rate) -> Spout {
 
 pub fn Spout.manifest(self) -> Manifest { @source.manifest }
 
+pub fn Spout.rate(self) -> Rate { @pace.n }
+
 // Returns the packets that the rate allows by now.
 pub fn Spout.pour(edit self, now: MonotonicTime) -> List<Packet> {
   // Each packet has the next seed, so none is ever repeated.
   claim every at, packet in result { packet.seed == old @next_seed + at }
   claim @next_seed == old @next_seed + result.size
 
+  var count = 0
+  while @allowance.try_take(@pace, now) is :allowed { count += 1 }
+
+  @draw(count)
+}
+
+// Returns that many packets, for a caller that keeps a slower pace of its own.
+pub fn Spout.draw(edit self, count: Size) -> List<Packet> {
+  claim every at, packet in result { packet.seed == old @next_seed + at }
+  claim @next_seed == old @next_seed + result.size
+
   var packets = List<Packet>()
-  while @allowance.try_take(@pace, now) is :allowed {
+  for _ in 0..count {
     packets.push(@source.packet(@next_seed))
     @next_seed += 1
   }
