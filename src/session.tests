@@ -232,8 +232,9 @@ test "a put at any rate makes no other command fail, whenever that begins" {
 
 // ## Asking about a file
 
-fn expect_info_within(limit: Duration) {
-  name = "survey-2027-01-06-north-ridge-camera-04-morning.raw"
+const survey = "survey-2027-01-06-north-ridge-camera-04-morning.raw"
+
+fn expect_info_within(limit: Duration, name: Str = survey) {
   write_file("files/{name}", "hello")
   process = start_command("info {name} --server 127.0.0.1:9000")
   expect process.wait_for_exit(limit) == 0
@@ -244,6 +245,14 @@ test "info takes one round trip, even on a narrow link" {
   with_link(Narrow { rate: each(4, 5000), delay: 1s }, 0, () => expect_info_within(2100ms))
 }
 
+test "each of 20 runs of info in a row takes one round trip, on a link of 4 a second" {
+  name = each(Text(survey), "x".repeat(200))
+  with_link(Narrow { rate: 4, room: :bytes(135_296), delay: 1s }, 0, () => {
+    for _ in 0..20 { expect_info_within(2600ms, name) }
+  })
+}
+
 test "with 90% lost each way, info is answered in each of 20 runs" {
-  with_link(Narrow { rate: 5000, loss: 0.9 }, each(0..20), () => expect_info_within(30s))
+  name = each(Text(survey), "x".repeat(200))
+  with_link(Narrow { rate: 5000, loss: 0.9 }, each(0..20), () => expect_info_within(30s, name))
 }
