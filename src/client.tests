@@ -1,5 +1,6 @@
 // These tests run the real client against the real server, on a simulated machine.
 import io
+import net
 import system
 import tasks
 import server/scenarios {
@@ -589,6 +590,27 @@ test "info sends nothing but its question, and heeds only a reply that has all o
     while wire.decode_request(exchange("fake", [], 1s)) is some(sent) {
       expect sent == (nonce, :question("a"))
     }
+  })
+}
+
+// Plays a server that never answers, and returns when each request came, until they stop.
+fn times_of_requests() -> List<Duration> {
+  socket = net.listen_udp("127.0.0.1", 9001) catch e { panic("can't listen: {e}") }
+  began = Clock.monotonic()
+  var times = List<Duration>(), datagram = List<u8>()
+  while tasks.limit_waits(1s, () => Udp.receive(socket, edit datagram, 2000)) is :ok(_, _) {
+    times.push(Clock.monotonic() - began)
+  }
+
+  times
+}
+
+test "an unanswered info is never more than 5 seconds behind a question every 15 ms" {
+  with_server(() => {
+    _ = start_command("info {"x".repeat(each(1, 200))} --server 127.0.0.1:9001")
+    times = main_host().run_function(times_of_requests)
+    expect times.size >= 25s / 15ms
+    for at, time in times { expect time <= 5s + 15ms * at }
   })
 }
 

@@ -252,6 +252,21 @@ test "each of 20 runs of info in a row takes one round trip, on a link of 4 a se
   })
 }
 
+test "whatever the name and the delay, two scripts of info leave nothing in a link's queue" {
+  seed = each(0..20)
+  var rng = random.new(seed)
+  name = "x".repeat(1 + rng.below(200))
+  link = Narrow { rate: 4, room: :bytes(135_296), delay: rng.below(2300) * 1ms }
+  with_link(link, seed, () => {
+    write_file("files/{name}", "hello")
+    for _ in 0..10 {
+      // Each may also wait for a few of the other's questions.
+      runs = List.filled_by(2, _ => start_on_link("info {name}"))
+      expect becomes_true(link.delay * 2 + 400ms, () => runs.all(run => run.exit_code() == 0))
+    }
+  })
+}
+
 test "with 90% lost each way, info is answered in each of 20 runs" {
   name = each(Text(survey), "x".repeat(200))
   with_link(Narrow { rate: 5000, loss: 0.9 }, each(0..20), () => expect_info_within(30s, name))
