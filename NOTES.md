@@ -46,7 +46,7 @@ Is a file whole while someone is still writing it by hand? The server can't tell
 - 1,024 questions can wait. Any more are dropped as if the link had lost them. A repeat of a waiting question takes no more room.
 - A repeat of one of the last 1,024 questions that were answered gets the same answer, without another reading. Each run of `info` is a new question.
 - If a file changes while it's being read, there's no answer until a repeat finds it still. So `info` gives up after 30 seconds on a file that never rests.
-- `info` repeats its question every 15 ms. A server that's too old to know questions ignores them, so it gives up after 30 seconds.
+- `info` repeats its question at 2,000 bytes a second, which is 7 to 32 times, and after 5 seconds every 15 ms. A server that's too old to know questions ignores them, so it gives up after 30 seconds.
 
 ### Partials
 - A *partial* is the useful packets of one name, length and checksum, in a hidden file that only its owner can read. It's made at the first useful packet, is never served, and never makes a name taken.

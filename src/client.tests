@@ -584,7 +584,7 @@ test "info sends nothing but its question, and heeds only a reply that has all o
       expect next_question() == nonce
     }
 
-    wait(100ms)  // Its repeats pile up, and any stop would come behind them.
+    wait(300ms)  // Its repeats pile up, and any stop would come behind them.
     _ = exchange("fake", Reply.answer(Source.new(copy "hello".bytes).manifest).encode(nonce), 1ms)
     expect process.wait_for_exit(10ms) == 0 and process.stdout() == hello_line
     while wire.decode_request(exchange("fake", [], 1s)) is some(sent) {

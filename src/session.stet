@@ -6,9 +6,16 @@ import ./escort { Escort }
 import ./fountain { Manifest, Packet }
 import ./wire { Nonce, Refusal, Reply, Request, Ticket }
 
-// A hello and a question are repeated fastest, since only they have to get through both ways.
+// A request that has to get through both ways is repeated fastest.
 const round_trip_interval = 15ms
 const repeat_interval = 50ms
+
+// The narrowest link that README.md names carries this many bytes a second. Repeats that come
+// faster pile up in its queue, and hold up whatever is sent next.
+const narrowest_link = 4000
+
+// Until then, the answer may just be on its way. After that, the link is taken to be lossy.
+const long_silence = 5s
 const max_silence = 30s
 
 // If no stop gets through in this time, the server's own timeout ends the transfer.
@@ -135,8 +142,7 @@ pub fn Session.receive(edit self, timeout: Duration = forever) -> Reply? fails F
 
   if now >= @next_repeat {
     @send(@request)
-    is_round_trip = @ticket is none or @request is :question(_)
-    @next_repeat = now + if is_round_trip { round_trip_interval } else { repeat_interval }
+    @next_repeat = now + @interval(silence: now - @last_heard)
   }
 
   (ticket, reply) = try @read(min(timeout, @next_repeat - now))
@@ -150,6 +156,16 @@ pub fn Session.receive(edit self, timeout: Duration = forever) -> Reply? fails F
   if @ticket != ticket { return none }
   @note(reply)
   reply
+}
+
+// The time between repeats of the request.
+fn Session.interval(self, silence: Duration) -> Duration {
+  ticket = @ticket else return round_trip_interval
+  if @request is not :question(_) { return repeat_interval }
+  if silence >= long_silence { return round_trip_interval }
+
+  // This takes half of the narrowest link.
+  1s * @request.encode(ticket).size / narrowest_link * 2
 }
 
 // Only a reply from a transfer that has begun puts off the timeout.
