@@ -324,6 +324,26 @@ test "the client ignores replies that carry another ticket, before and after its
   })
 }
 
+// ## Time that the client loses by itself
+
+fn suspend(process: HostProcess, time: Duration) {
+  process.signal(:stop)
+  wait(time)
+  process.signal(:cont)
+}
+
+test "a transfer that's suspended for 32 seconds finishes within 10 more" {
+  set_time_limit(120s)
+  with_server(() => {
+    write_file("files/film", file_of(3_000_000))
+    work = each("put copy --from files/film", "get film --to files/copy")
+    process = start_command("{work} {direct}")
+    expect process.wait_for_exit(1500ms) is none
+    suspend(process, 32s)
+    expect process.wait_for_exit(10s) == 0 and read_file_bytes("files/copy") == file_of(3_000_000)
+  })
+}
+
 // ## Where a download is saved
 
 // A machine with a folder `dir` and a plain file `f`, and nothing called `none`.

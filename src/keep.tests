@@ -238,6 +238,18 @@ test "a download goes on if its partial can't be written" {
   })
 }
 
+test "a download whose partial takes 45 seconds to load is saved" {
+  with_server(() => {
+    interrupted_get([source().packet(4)])
+    laptop().set_disk_fault(:stalled(partials_on(laptop())[0]))
+    process = laptop().start_command(get_command(8090, "{usual} --rate 10"))
+    expect process.wait_for_exit(45s) is none
+    laptop().set_disk_fault(:ok)
+    expect process.wait_for_exit(10s) == 0 and laptop().read_file_bytes("o") == file_of(3000)
+    expect process.stdout().ends_with("kept packets: 1\n")
+  })
+}
+
 test "a file that's saved over its own partial isn't dropped with it" {
   with_server(() => {
     path = "k/{Key.new(:get, "a", source().manifest).file_name()}"
