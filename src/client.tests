@@ -1,6 +1,7 @@
 // These tests run the real client against the real server, on a simulated machine.
 import io
 import net
+import random
 import system
 import tasks
 import server/scenarios {
@@ -341,6 +342,43 @@ test "a transfer that's suspended for 32 seconds finishes within 10 more" {
     expect process.wait_for_exit(1500ms) is none
     suspend(process, 32s)
     expect process.wait_for_exit(10s) == 0 and read_file_bytes("files/copy") == file_of(3_000_000)
+  })
+}
+
+// Lets the process run for up to 5 seconds and then suspends it, up to 4 times. Returns how long it
+// was suspended in all.
+fn suspend_at_random(process: HostProcess, seed: Int) -> Duration {
+  var rng = random.new(seed), total = 0s
+  for _ in 0..=rng.below(4) {
+    wait(rng.below(5000) * 1ms)
+    time = 200ms + rng.below([1000, 20_000, 150_000][rng.below(3)]) * 1ms
+    suspend(process, time)
+    total += time
+  }
+
+  total
+}
+
+test "however it's suspended, a client gives up after just 30 seconds of listening" {
+  set_time_limit(120s)
+  with_server(() => {
+    work = each("put a --from mine", "get a --to copy", "info a")
+    since = checkpoint()
+    process = start_command("{work} --server 127.0.0.1:9001")
+    suspended = suspend_at_random(process, each(0..8))
+    expect process.wait_for_exit(31s) == 1
+    expect process.stderr() == "error: the server hasn't answered for 30s\n"
+    expect 30s <= (checkpoint().at - since.at) * 1ms - suspended < 31s
+  })
+}
+
+test "however it's suspended, a transfer finishes" {
+  set_time_limit(120s)
+  with_server(loss: 0.5, () => {
+    work = each("put copy --from mine", "get song --to files/copy")
+    process = start_command("{work} --rate 3 {relayed}")
+    _ = suspend_at_random(process, each(0..8))
+    expect process.wait_for_exit(60s) == 0 and read_file_bytes("files/copy") == song()
   })
 }
 
