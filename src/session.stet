@@ -4,6 +4,7 @@ import settings
 import tasks
 import ./escort { Escort }
 import ./fountain { Manifest, Packet }
+import ./silence { Silence }
 import ./wire { Nonce, Refusal, Reply, Request, Ticket }
 
 // A request that has to get through both ways is repeated fastest.
@@ -43,7 +44,7 @@ pub type Session {
   nonce: Nonce,
   ticket: Ticket? = none,
   next_repeat: MonotonicTime,
-  last_heard: MonotonicTime,
+  silence: Silence,
   was_busy: Bool = false,
   escort: Escort,
 }
@@ -55,7 +56,14 @@ fn Session.new(take socket: net.Socket, take request: Request) -> Session {
 
   nonce = draw_nonce()
   now = Clock.monotonic()
-  Session { socket, request, nonce, next_repeat: now, last_heard: now, escort: Escort.new(now) }
+  Session {
+    socket,
+    request,
+    nonce,
+    next_repeat: now,
+    silence: Silence.new(now),
+    escort: Escort.new(now),
+  }
 }
 
 fn draw_nonce() -> Nonce { Random.bytes(8).be64(0) else panic("there are 8 bytes") }
@@ -96,8 +104,7 @@ pub fn ask(server: settings.Peer, name: Str) -> Manifest fails Failure {
 
 // Sends an upload's packet, and sees to it that packets don't shut out the request.
 pub fn Session.send_packet(edit self, take packet: Packet) {
-  now = Clock.monotonic()
-  for _ in 0..@escort.repeats_ahead(now, silence: now - @last_heard) { @send(@request) }
+  for _ in 0..@escort.repeats_ahead(Clock.monotonic(), @silence.length) { @send(@request) }
 
   @send(:packet(packet))
 }
@@ -132,17 +139,23 @@ pub fn Session.receive(edit self, timeout: Duration = forever) -> Reply? fails F
   }
 
   claim if succeeds and result is some(reply) { Session.note(reply: reply) called }
-  claim if Session.note never called { @ticket == old @ticket and @last_heard == old @last_heard }
+  claim if Session.note never called {
+    @ticket == old @ticket and @silence.length >= old @silence.length
+  }
+
+  // It blames the server only after 30 seconds of asking and listening.
+  claim if fails Failure.no_answer { @silence.length >= 30s }
 
   if tasks.is_canceled() { fail :interrupted }
   now = Clock.monotonic()
-  if now - @last_heard >= max_silence {
+  @silence.note_look(now)
+  if @silence.length >= max_silence {
     fail if @was_busy { :refused(:busy) } else { :no_answer }
   }
 
   if now >= @next_repeat {
     @send(@request)
-    @next_repeat = now + @interval(silence: now - @last_heard)
+    @next_repeat = now + @interval()
   }
 
   (ticket, reply) = try @read(min(timeout, @next_repeat - now))
@@ -159,10 +172,10 @@ pub fn Session.receive(edit self, timeout: Duration = forever) -> Reply? fails F
 }
 
 // The time between repeats of the request.
-fn Session.interval(self, silence: Duration) -> Duration {
+fn Session.interval(self) -> Duration {
   ticket = @ticket else return round_trip_interval
   if @request is not :question(_) { return repeat_interval }
-  if silence >= long_silence { return round_trip_interval }
+  if @silence.length >= long_silence { return round_trip_interval }
 
   // This takes half of the narrowest link.
   1s * @request.encode(ticket).size / narrowest_link * 2
@@ -176,7 +189,7 @@ fn Session.note(edit self, reply: Reply) fails Failure {
     :refused(refusal) => fail :refused(refusal)
     :expired | :stored(_) | :already_stored | :stopped => @ticket = none
     :packet(_, _) | :progress(_) => {
-      @last_heard = Clock.monotonic()
+      @silence = Silence.new(Clock.monotonic())
       @escort.note_answer()
     }
   }
@@ -184,7 +197,7 @@ fn Session.note(edit self, reply: Reply) fails Failure {
 
 fn Session.read(self, timeout: Duration) -> (Ticket, Reply)? {
   // With no time at all, even a datagram that has arrived wouldn't be read.
-  limit = max(timeout, 1ms)
+  limit = timeout.clamp(1ms, silence.max_wait)
   var datagram = List<u8>()
   arrival =
     tasks.limit_waits(limit, () => Udp.receive(@socket, edit datagram, wire.max_datagram_size))
