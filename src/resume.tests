@@ -2,7 +2,7 @@
 import tasks
 import server/scenarios {
   DiskFault, checkpoint, day, host, kill, main_host, power_loss, read_file, read_file_bytes,
-  run_command, send_sigterm, set_disk_fault, start, wait, write_file,
+  remove_file, run_command, send_sigterm, set_disk_fault, start, wait, write_file,
 }
 import ./decoder { Report }
 import ./fountain { Source }
@@ -427,6 +427,39 @@ test "a partial is never served, and can't be uploaded" {
     for request in [Request.get(Download { name, rate: 1 }), Sender.new(name).put] {
       expect Caller.new("eve").ask(request) == :refused(:bad_name)
     }
+  })
+}
+
+// ## Partials that are deleted by hand
+
+fn hundred_blocks() -> Source { Source.new(file_of(100 * 1024)) }
+
+// Sends that many useful packets of a new upload, and stops.
+fn leave_partial(name: Str, packets: Int) {
+  sender = Sender.new(name, hundred_blocks())
+  sender.send_until(100 - packets)
+  sender.stop()
+}
+
+fn path_of(name: Str, source: Source) -> Text {
+  "files/{Key.new(:put, name, source.manifest).file_name()}"
+}
+
+test "partials that were deleted don't count toward the limit" {
+  set_time_limit(120s)
+  limit = each(2, 64)
+  options: List<Text> = if limit == 64 { [] } else { ["--partials", "{limit}"] }
+  with_server(options, () => {
+    for i in 0..limit { leave_partial("x{i}", 60) }
+    for path in partials() { remove_file(path) }
+
+    leave_partial("a", 40)
+    leave_partial("b", 5)
+    expect partials().size == 2 and begins_at("a", hundred_blocks()) == 60
+
+    leave_partial("c", 1)
+    left = if limit == 2 { "a c" } else { "a b c" }
+    expect Set.of(partials()) == Set.of(left.words().map(name => path_of(name, hundred_blocks())))
   })
 }
 
