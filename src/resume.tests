@@ -1,4 +1,5 @@
 // These tests cut off uploads to the real server, on a simulated network, disk and clock.
+import random
 import tasks
 import server/scenarios {
   DiskFault, checkpoint, day, host, kill, main_host, power_loss, read_file, read_file_bytes,
@@ -460,6 +461,48 @@ test "partials that were deleted don't count toward the limit" {
     leave_partial("c", 1)
     left = if limit == 2 { "a c" } else { "a b c" }
     expect Set.of(partials()) == Set.of(left.words().map(name => path_of(name, hundred_blocks())))
+  })
+}
+
+type Move = send | stop | delete | restart
+
+const moves: List<Move> = [:send, :send, :send, :send, :stop, :stop, :delete, :delete, :restart]
+
+test "whatever is deleted, a partial is dropped or refused only if the folder is at its limit" {
+  set_time_limit(120s)
+  options: List<Text> = ["--partials", "2"]
+  with_server(options, () => {
+    var rng = random.new(each(0..20)), running = Map<Text, Sender>()
+    source = hundred_blocks()
+    for step in 0..40 {
+      name = "file-{rng.below(4)}"
+      path = path_of(name, source)
+      before = Set.of(partials())
+      match moves[rng.below(moves.size)] {
+        :send => {
+          edit sender =
+            running.get_or_insert_by(name, () => Sender.new(name, source, "port-{step}"))
+          sender.send_until(sender.progress() - 1)
+
+          // An upload that's refused a partial runs without one to its end, so this ends it.
+          after = Set.of(partials())
+          if not after.has(path) {
+            expect before.size == 2 and after == before
+            sender.stop()
+            _ = running.swap_remove(name)
+          }
+
+          expect after.size == min(before.size + Int(not before.has(path)), 2)
+        }
+        :stop => if running.swap_remove(name) is some(sender) { sender.stop() }
+        :delete => remove_file(path)
+        :restart => {
+          start(server_arguments + options)
+          running.clear()
+          expect Set.of(partials()) == before
+        }
+      }
+    }
   })
 }
 
