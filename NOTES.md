@@ -20,6 +20,7 @@ Is a file whole while someone is still writing it by hand? The server can't tell
 14. The length and checksum that `info` prints are those of one whole file that the server had under that name while the command ran.
 15. Asking changes no file and no partial, and ends no transfer.
 16. The client says that the server hasn't answered only after 30 seconds of asking and listening.
+17. The server drops a partial to keep to its limit only if the folder really holds that many.
 
 ## Other rules
 - There's no sign-in, so anyone who can reach the port may read every file in the folder and add new ones. An upload never replaces a file.
@@ -59,7 +60,7 @@ Is a file whole while someone is still writing it by hand? The server can't tell
 - The server's partials of a name go when a file of that name is stored. If the file was put there by hand, they go at an *already stored* or a restart. Each also goes 7 days after its last useful packet, even if it's in use.
 - A packet that another transfer has made redundant isn't added to a partial, so it doesn't raise its count or renew it. If the server is stopped while it's finding that out, it keeps the packet.
 - If a partial takes over a second to load, the upload meanwhile reports how many are missing from what has loaded so far, four times a second.
-- The server keeps at most `--partials`, which is 64. To make room for another it drops the idle one with the fewest packets, and on a tie the one longest without a useful packet. If all are in use, the new upload runs without one, to its end. Damaged packets count here. A server that starts with a lower limit drops the rest in the same order, and with 0 drops them all.
+- The server keeps at most `--partials`, which is 64. To make room for another it drops the idle one with the fewest packets, and on a tie the one longest without a useful packet. If all are in use, the new upload runs without one, to its end. Damaged packets count here. A deleted partial doesn't count toward the limit, even if it was in use. A server that starts with a lower limit drops the rest in the same order, and with 0 drops them all.
 - The server's partials hold no places, and never take the disk's last 64 MiB. Rather than refuse an upload for room that they take, it drops them: idle ones in that order, then those in use. Those in use go only when the file is saved, and its own first. None is dropped if the disk's free space shows that the file wouldn't fit anyway.
 - `get --keep` keeps one partial for each name, until the file is saved or a packet shows another length or checksum. It fails before it sends anything if it can't use the folder.
 - `get` looks at `--to` before it makes the `--keep` folder, so `--to` can be inside that only if it exists. The client's partials may take the last of its disk, and never expire.

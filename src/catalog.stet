@@ -11,6 +11,7 @@ pub shared port Partials = Catalog {
   keys,
   first_idle,
   next_for_room,
+  lacks_room_for,
   admit,
   note,
   forget,
@@ -102,6 +103,11 @@ pub fn Catalog.next_for_room(self, own: Key) -> Key? {
   if @first_idle() is some(key) { return key }
   if @entries.has(own) { return own }
   @entries.entry_list().min_by(entry => entry.value.worth())?.key
+}
+
+// Returns true if the user's partial can only be kept in place of another.
+pub fn Catalog.lacks_room_for(self, user: u64) -> Bool {
+  @users.get(user) is some(key) and not @entries.has(key) and @entries.size >= @limit
 }
 
 // With `:replacing`, the caller has to drop that partial's file.

@@ -67,6 +67,15 @@ fn drop(folder: io.Folder, key: Key) {
   partial.drop(folder, key)
 }
 
+// The owner may delete a partial at any time, and the catalog isn't told.
+fn forget_deleted(folder: io.Folder) fails io.Error {
+  as_cleanup(() => {
+    for key in Partials.keys() {
+      if folder.stat(key.file_name())?.kind is not some(:file) { Partials.forget(key) }
+    }
+  })
+}
+
 // However an upload's task ends, it stops using its partial.
 unique type User { id: u64 } cleanup Partials.leave(id)
 
@@ -104,6 +113,10 @@ pub fn Keeper.add(edit self, packet: Packet, meanwhile: fn()) {
   }
 
   if not @kept.needs(@folder, packet, meanwhile) { return }
+  if Partials.lacks_room_for(@user.id) {
+    forget_deleted(@folder) catch _ { return }  // That costs this packet, and no other partial.
+  }
+
   if not storage.has_room(@folder, partial.record_size) { return }
   match Partials.admit(@user.id, Clock.now()) {
     :refused => return
