@@ -27,6 +27,8 @@ fn with_link(link: Narrow, seed: Int, size: Size = 50_000, scene: fn()) {
 
 const put = "put a --from mine --server 127.0.0.1:9000"
 
+fn start_on_link(command: Str) -> HostProcess { start_command("{command} --server 127.0.0.1:9000") }
+
 fn expect_stored_within(limit: Duration, options: Str = "") {
   expect start_command("{put} {options}").wait_for_exit(limit) == 0
   expect read_file_bytes("files/a") == read_file_bytes("mine")
@@ -173,8 +175,6 @@ test "with room to spare, a put keeps its rate, even with 90% lost" {
 
 // ## Sharing the link
 
-fn start_on_link(command: Str) -> HostProcess { start_command("{command} --server 127.0.0.1:9000") }
-
 test "at 30 a second with 90% lost, a put that begins during another is stored too" {
   set_time_limit(120s)
   options = each("", "--rate 30")
@@ -230,6 +230,27 @@ test "a put at any rate makes no other command fail, whenever that begins" {
   })
 }
 
+// ## Long names
+
+fn longest_name() -> Text { "x".repeat(200) }
+
+test "at 4 a second, a put of 200,000 bytes with the longest name takes about a minute" {
+  set_time_limit(120s)
+  (options, limit) = each(("--rate 4", 90s), ("", 90s), ("--rate 2", 150s))
+  with_link(Narrow { rate: 4, room: each(:bytes(52_850), :datagrams(50)) }, 0, 200_000, () => {
+    expect start_on_link("put {longest_name()} --from mine {options}").wait_for_exit(limit) == 0
+    expect read_file_bytes("files/{longest_name()}") == file_of(200_000)
+  })
+}
+
+test "a put with the longest name is still refused after 2 minutes if no packet gets through" {
+  with_link(Narrow { rate: 4, room: :bytes(52_850), max_size: 599 }, 0, () => {
+    process = start_on_link("put {longest_name()} --from mine --rate 4")
+    expect process.wait_for_exit(120s) is none and process.wait_for_exit(15s) == 1
+    expect process.stderr().contains("no packet has reached the server for 2 minutes")
+  })
+}
+
 // ## Asking about a file
 
 const survey = "survey-2027-01-06-north-ridge-camera-04-morning.raw"
@@ -246,7 +267,7 @@ test "info takes one round trip, even on a narrow link" {
 }
 
 test "each of 20 runs of info in a row takes one round trip, on a link of 4 a second" {
-  name = each(Text(survey), "x".repeat(200))
+  name = each(Text(survey), longest_name())
   with_link(Narrow { rate: 4, room: :bytes(135_296), delay: 1s }, 0, () => {
     for _ in 0..20 { expect_info_within(2600ms, name) }
   })
@@ -268,6 +289,6 @@ test "whatever the name and the delay, two scripts of info leave nothing in a li
 }
 
 test "with 90% lost each way, info is answered in each of 20 runs" {
-  name = each(Text(survey), "x".repeat(200))
+  name = each(Text(survey), longest_name())
   with_link(Narrow { rate: 5000, loss: 0.9 }, each(0..20), () => expect_info_within(30s, name))
 }
