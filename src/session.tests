@@ -211,22 +211,26 @@ fn draw_link(edit rng: random.Rng) -> Narrow {
   Narrow { rate, loss, room: pick(edit rng, [Room.datagrams(50), :bytes(52_850)]) }
 }
 
-test "a put at any rate makes no other command fail, whenever that begins" {
+test "a put of any name and rate makes no other command fail, whenever that begins" {
   set_time_limit(120s)
   seed = each(0..30)
   var rng = random.new(seed)
   link = draw_link(edit rng)
   rate = link.rate * pick(edit rng, [1, 3, 10, 30])
   head_start = rng.below(10_000) * 1ms
-  other = pick(edit rng, ["put b --from files/song", "get song --to copy --rate 3", "info song"])
+  other =
+    pick(edit rng, ["put bNAME --from files/song", "get sNAME --to copy --rate 3", "info sNAME"])
+  name = "x".repeat(pick(edit rng, [0, 50, 199]))
   with_link(link, seed, 5000, () => {
     // This keeps the link busy for longer than the other command would wait.
     blocks = (45.0 * F64(link.rate) * (1.0 - link.loss)).to_int_clamped(0, 1000)
     write_file("mine", file_of(blocks * fountain.block_size))
-    first = start_on_link("put a --from mine --rate {rate}")
+    write_file("files/s{name}", file_of(5000))
+    first = start_on_link("put a{name} --from mine --rate {rate}")
     wait(head_start)
-    expect start_on_link(other).wait_for_exit(200s) == 0
-    expect first.wait_for_exit(200s) == 0 and read_file_bytes("files/a") == read_file_bytes("mine")
+    expect start_on_link(other.replace("NAME", name)).wait_for_exit(200s) == 0
+    expect first.wait_for_exit(200s) == 0
+    expect read_file_bytes("files/a{name}") == read_file_bytes("mine")
   })
 }
 
@@ -248,6 +252,28 @@ test "a put with the longest name is still refused after 2 minutes if no packet 
     process = start_on_link("put {longest_name()} --from mine --rate 4")
     expect process.wait_for_exit(120s) is none and process.wait_for_exit(15s) == 1
     expect process.stderr().contains("no packet has reached the server for 2 minutes")
+  })
+}
+
+test "whatever its name, a transfer's requests leave most of a narrow link for packets" {
+  set_time_limit(120s)
+  seed = each(0..20)
+  var rng = random.new(seed)
+  name = "x".repeat(pick(edit rng, [200, 1 + rng.below(200)]))
+  link = Narrow { rate: 4, room: pick(edit rng, [Room.datagrams(50), :bytes(52_850)]) }
+  rate = pick(edit rng, [1, 2, 3, 4, 8, 30])
+  is_beside_get = rng.chance(0.5)
+  with_link(link, seed, 100_000, () => {
+    // The name is the put's own, or that of a get which outlasts it.
+    if is_beside_get {
+      write_file("files/{name}", file_of(200_000))
+      _ = start_on_link("get {name} --to copy --rate 1")
+    }
+
+    process =
+      start_on_link("put {if is_beside_get { "a" } else { name }} --from mine --rate {rate}")
+    left = if is_beside_get { 2 } else { 3 }
+    expect process.wait_for_exit(time_to_send(100_000, min(rate, left)) * 5 / 4 + 5s) == 0
   })
 }
 
