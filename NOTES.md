@@ -16,7 +16,7 @@ Is a file whole while someone is still writing it by hand? The server can't tell
 10. However often my transfer is cut off, it finishes as soon as the kept packets and the new ones together determine every block.
 11. Whatever a partial holds, no wrong or unfinished file is saved, served or confirmed.
 12. Keeping or dropping a partial never changes or removes any other file.
-13. Within README.md's limits on the link, neither my rate nor my other command makes a good command fail, short of rare bad luck.
+13. Within README.md's limits on the link, neither my rate, nor my file's name, nor my other command makes a good command fail, short of rare bad luck.
 14. The length and checksum that `info` prints are those of one whole file that the server had under that name while the command ran.
 15. Asking changes no file and no partial, and ends no transfer.
 16. The client says that the server hasn't answered only after 30 seconds of asking and listening.
@@ -37,7 +37,8 @@ Is a file whole while someone is still writing it by hand? The server can't tell
 - Only the server's own user can read the files that it saves, and the same goes for a new file that the client saves. A crash during a save may leave a hidden file in the folder, which is never served.
 - The server logs each stored upload, with its count of extra packets.
 - `put` sends packets as soon as it has a ticket. It keeps to its rate while the server's counts show that at least one in 20 gets through, in either of the last two spans of a second or more. Otherwise it sends 20 for each that does, in bursts, and at least 160 a second if its rate allows. It also slows down if its first count is followed by too few to tell for 3 seconds.
-- `put` repeats its request 20 times a second, and also just ahead of some packets: each of a ticket's first 32, and then one in 8, until the server answers. After 5 seconds without an answer, it does so up to 8 times ahead of every packet.
+- `put` and `get` repeat their request 20 times a second. While the transfer is under way and the server has answered within 5 seconds, the repeats take at most 1,000 bytes a second, which is about 4 times for the longest name.
+- `put` also repeats its request just ahead of some packets: each of a ticket's first 32, and then one in 8, until the server answers. After 5 seconds without an answer, it does so every 15 ms, and up to 8 times ahead of every packet.
 - The client gives up after 30 seconds without an answer, as it will on a server that's too old to know a hello's nonce. Any stretch of over a tenth of a second in which it's busy or suspended doesn't count, here or while it waits its turn. If the server restarts within that time, the client carries on, and a download keeps its packets unless the file has changed.
 - `get` fails before it sends anything if `--to` is a folder or ends in a slash, or if its parent is missing or isn't a folder. Looking creates and changes nothing. Other failures to save may be found only at the end.
 - The client replaces the file at `--to`, but only with a whole, checked one. On Ctrl-C it tells the server to stop.

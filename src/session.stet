@@ -43,7 +43,8 @@ pub type Session {
   request: Request,
   nonce: Nonce,
   ticket: Ticket? = none,
-  next_repeat: MonotonicTime,
+  last_repeat: MonotonicTime? = none,
+  is_flowing: Bool = false,  // The server has begun this ticket's transfer, and it needs packets.
   silence: Silence,
   was_busy: Bool = false,
   escort: Escort,
@@ -56,14 +57,7 @@ fn Session.new(take socket: net.Socket, take request: Request) -> Session {
 
   nonce = draw_nonce()
   now = Clock.monotonic()
-  Session {
-    socket,
-    request,
-    nonce,
-    next_repeat: now,
-    silence: Silence.new(now),
-    escort: Escort.new(now),
-  }
+  Session { socket, request, nonce, silence: Silence.new(now), escort: Escort.new(now) }
 }
 
 fn draw_nonce() -> Nonce { Random.bytes(8).be64(0) else panic("there are 8 bytes") }
@@ -153,16 +147,17 @@ pub fn Session.receive(edit self, timeout: Duration = forever) -> Reply? fails F
     fail if @was_busy { :refused(:busy) } else { :no_answer }
   }
 
-  if now >= @next_repeat {
+  if @time_to_repeat(now) <= 0s {
     @send(@request)
-    @next_repeat = now + @interval()
+    @last_repeat = now
   }
 
-  (ticket, reply) = try @read(min(timeout, @next_repeat - now))
+  (ticket, reply) = try @read(min(timeout, @time_to_repeat(now)))
   if reply is :welcome(nonce) and nonce != @nonce { return none }
   if @ticket is none and reply is :welcome(_) {
     @ticket = ticket
-    @next_repeat = now
+    @last_repeat = none
+    @is_flowing = false
     @escort = Escort.new(now)
   }
 
@@ -171,14 +166,29 @@ pub fn Session.receive(edit self, timeout: Duration = forever) -> Reply? fails F
   reply
 }
 
+fn Session.time_to_repeat(self, now: MonotonicTime) -> Duration {
+  if @last_repeat is some(last) { last + @interval() - now } else { 0s }
+}
+
 // The time between repeats of the request.
 fn Session.interval(self) -> Duration {
-  ticket = @ticket else return round_trip_interval
-  if @request is not :question(_) { return repeat_interval }
-  if @silence.length >= long_silence { return round_trip_interval }
+  if @ticket is none { return round_trip_interval }
+  if @silence.length >= long_silence {
+    return if @request is :put(_) | :question(_) { round_trip_interval } else { repeat_interval }
+  }
 
-  // This takes half of the narrowest link.
-  1s * @request.encode(ticket).size / narrowest_link * 2
+  // A question may take half of the narrowest link, and a request that has packets beside it a
+  // quarter.
+  if @request is :question(_) { return time_on_narrowest_link(@request) * 2 }
+  if @is_flowing {
+    max(time_on_narrowest_link(@request) * 4, repeat_interval)
+  } else {
+    repeat_interval
+  }
+}
+
+fn time_on_narrowest_link(request: Request) -> Duration {
+  1s * request.encode(wire.no_ticket).size / narrowest_link
 }
 
 // Only a reply from a transfer that has begun puts off the timeout.
@@ -190,6 +200,7 @@ fn Session.note(edit self, reply: Reply) fails Failure {
     :expired | :stored(_) | :already_stored | :stopped => @ticket = none
     :packet(_, _) | :progress(_) => {
       @silence = Silence.new(Clock.monotonic())
+      @is_flowing = reply is not :progress(0)
       @escort.note_answer()
     }
   }
@@ -206,8 +217,8 @@ fn Session.read(self, timeout: Duration) -> (Ticket, Reply)? {
 
 fn Session.stop(edit self) {
   @request = :stop
-  @next_repeat = Clock.monotonic()
-  deadline = @next_repeat + max_stop_time
+  @last_repeat = none
+  deadline = Clock.monotonic() + max_stop_time
   while @ticket is not none and Clock.monotonic() < deadline {
     // A refusal also means that it has ended, and after any other failure there's no use going on.
     _ = @receive() catch _ { return }
