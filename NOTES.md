@@ -1,8 +1,5 @@
 # Notes
 
-## Open question
-Is a file whole while someone is still writing it by hand? The server can't tell that a writer has only paused. So for now, a file that holds still for one reading is described as it stands, as `get` would send it. While `cp` overwrites one, that may be empty or half written. Copying to a name with a leading dot and then renaming it avoids that.
-
 ## Rules that must always hold
 1. My upload finishes as soon as the packets that arrived determine every block, whatever their order, and never before.
 2. A duplicate or redundant packet never counts as progress, in any count that the server sends, whatever a partial holds.
@@ -17,7 +14,7 @@ Is a file whole while someone is still writing it by hand? The server can't tell
 11. Whatever a partial holds, no wrong or unfinished file is saved, served or confirmed.
 12. Keeping or dropping a partial never changes or removes any other file.
 13. Within README.md's limits on the link, neither my rate, nor my file's name, nor my other command makes a good command fail, short of rare bad luck.
-14. The length and checksum that `info` prints are those of one whole file that the server had under that name while the command ran.
+14. The length and checksum that `info` prints are those of one whole file that the server had under that name while the command ran. A file that holds still for one reading counts as whole.
 15. Asking changes no file and no partial, and ends no transfer.
 16. The client says that the server hasn't answered only after 30 seconds of asking and listening.
 17. The server drops a partial to keep to its limit only if the folder really holds that many.
@@ -49,7 +46,7 @@ Is a file whole while someone is still writing it by hand? The server can't tell
 - 1,024 questions can wait. Any more are dropped as if the link had lost them. A repeat of a waiting question takes no more room.
 - A repeat of one of the last 1,024 questions that were answered gets the same answer, without another reading. Each run of `info` is a new question.
 - If a file changes while it's being read, there's no answer until a repeat finds it still. So `info` gives up after 30 seconds on a file that never rests.
-- `info` repeats its question at 2,000 bytes a second, which is 7 to 32 times, and after 5 seconds every 15 ms. A server that's too old to know questions ignores them, so it gives up after 30 seconds.
+- `info` repeats its question at 2,000 bytes a second, which is 8 to 32 times by the name's length, and after 5 seconds every 15 ms. A server that's too old to know questions ignores them, so it gives up after 30 seconds.
 
 ### Partials
 - A *partial* is the useful packets of one name, length and checksum, in a hidden file that only its owner can read. It's made at the first useful packet, is never served, and never makes a name taken.

@@ -47,7 +47,9 @@ A transfer's client begins with a hello whose ticket is all zeros, and the welco
 
 Anyone can forge the server's address, so put a *nonce* in the hello: 8 bytes that nobody can predict. Keep it the same in each repeat, and ignore any welcome that doesn't have it, and any other reply that doesn't have your ticket. A hello with no body is still answered, for older clients, which can't tell a forged welcome.
 
-Any datagram may be lost, so a client repeats each request until it's answered. Once a transfer has ended, the server repeats its last reply to whatever else comes with that ticket, or says *expired* if that was long ago. A transfer whose client says nothing for 30 seconds ends with *expired*.
+Any datagram may be lost, so a client repeats each request until it's answered. Pace the repeats by their bytes, since a long name can make them fill a narrow link, and shut out packets or hold up the next command. Count toward giving up only the time in which you were asking and listening.
+
+Once a transfer has ended, the server repeats its last reply to whatever else comes with that ticket, or says *expired* if that was long ago. A transfer whose client says nothing for 30 seconds ends with *expired*.
 
 ## Downloading
 Send *get*, and repeat it several times a second to show that you're still there. The server sends packets at the rate in the first one, or at its own limit if that's lower. Each has a new seed, and the file's length and checksum. When you have enough, send *stop* until you get *stopped*.
@@ -55,16 +57,16 @@ Send *get*, and repeat it several times a second to show that you're still there
 ## Uploading
 Send *put*, keep repeating it, and send packets with any seeds. Those that arrive before the first *put* are ignored. Each *put* is answered with *progress*. So is every 16th packet, and any that comes 50 ms or more after the upload began and after the last one that was. The count goes down only for a packet that isn't an exclusive-or of earlier ones. It's never lower than the number really missing, and never goes up within one upload. At zero the server rebuilds the file and checks it, and you can stop sending packets. It says *stored* once the file is on its disk, or else *refused*.
 
-If you send faster than your link can carry, your packets keep its queue full, and a *put* that's repeated on a timer seldom gets in. So until you hear *progress*, and whenever you've heard none for some seconds, also send *put* just ahead of your packets.
+If you send faster than your link can carry, your packets keep its queue full, and a *put* that's repeated on a timer seldom gets in. So until you hear *progress*, and whenever you've heard none for some seconds, also send *put* just ahead of your packets. A full queue also shuts out other clients on your link, so if the counts show that few of your packets arrive, send fewer, in bursts with gaps between them.
 
 While the count is above zero, an upload that gets no packet for 2 minutes is refused with reason 9. That time runs from its beginning or its last packet, useful or not, and repeating *put* doesn't extend it.
 
 If the server has the same file under that name, it answers *put* with *already stored*. To give up on an upload, send *stop*, which has no effect once the count has reached zero.
 
 ## Asking about a file
-Send *question*, with no hello before it. In place of the ticket, put 16 bytes that nobody can predict, and ignore any reply that doesn't have them. The server's reply is *answer*, or *refused* with reason 1, 2, 3 or 8, as for a *get*. It's of the file as it was at some time after the question first arrived.
+Send *question*, with no hello before it. In place of the ticket, put 16 bytes that nobody can predict, and ignore any reply that doesn't have them. The server's reply is *answer*, or *refused* with reason 1, 2, 3 or 8, as for a *get*. It's of the file as it was at some time after the question first arrived. A file that holds still for one reading counts as whole.
 
-Repeat the question until you get a reply. Not every repeat gets its own, and there's none while the file keeps changing. A repeat may get the same reply as before, however old that is, so choose new bytes for each new question.
+Repeat the question until you get a reply, slowly at first, since your next question has to wait behind any repeats that are still on their way. Not every repeat gets its own, and there's none while the file keeps changing. A repeat may get the same reply as before, however old that is, so choose new bytes for each new question.
 
 A question isn't a transfer, so it's never refused with reason 6, and needs no *stop*. Its zeros make it longer than any reply, since the server can't tell that the sender's address is real.
 

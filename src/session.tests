@@ -207,7 +207,7 @@ fn pick<T: Copy>(edit rng: random.Rng, choices: [T]) -> T { choices[rng.below(ch
 
 // Draws a link from the edge of what README.md says that two commands can share.
 fn draw_link(edit rng: random.Rng) -> Narrow {
-  (rate, loss) = pick(edit rng, [(4, 0.0), (4, 0.5), (30, 0.5), (30, 0.9), (120, 0.9)])
+  (rate, loss) = pick(edit rng, [(4, 0.0), (4, 0.5), (8, 0.75), (30, 0.5), (30, 0.9), (120, 0.9)])
   Narrow { rate, loss, room: pick(edit rng, [Room.datagrams(50), :bytes(52_850)]) }
 }
 
