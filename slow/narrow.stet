@@ -9,7 +9,8 @@ import tasks
 import /test/built { run_client, with_server }
 import /test/narrow { Narrow }
 
-data Trial { link: Narrow, step: Text, limit: Duration, may_miss: Int = 0 }
+// Any `second` step begins 3 seconds after the first, on the same link.
+data Trial { link: Narrow, step: Text, second: Text? = none, limit: Duration, may_miss: Int = 0 }
 
 fn trials() -> List<Trial> {
   half = Narrow { rate: 120, loss: 0.5 }
@@ -29,20 +30,43 @@ fn trials() -> List<Trial> {
     Trial { link: Narrow { rate: 5000 }, step: "put NEW --from small", limit: 1500ms },
     Trial { link: worst, step: "put NEW --from files/large", limit: 150s, may_miss: 1 },
     Trial { link: worst, step: "get large --to NEW", limit: 150s, may_miss: 1 },
+    Trial {
+      link: worst,
+      step: "put NEW --from files/large",
+      second: "put NEW-2 --from small",
+      limit: 200s,
+      may_miss: 1,
+    },
+    Trial {
+      link: Narrow { rate: 4, room: :bytes(52_850) },
+      step: "put NEW{"x".repeat(190)} --from files/large --rate 4",
+      limit: 90s,
+    },
   ]
+}
+
+// Returns true if each step succeeded in time.
+fn Trial.run_steps(self, name: Str, port: net.Port) -> Bool {
+  var steps: List<(Duration, Text)> = [(0s, @step)]
+  if @second is some(step) { steps.push((3s, step)) }
+
+  tasks
+    .map(steps, ((delay, step)) => {
+      _ = tasks.sleep(delay)
+      (run_client(step.replace("NEW", name), port, @limit - delay).code() == 0) catch _ { false }
+    })
+    .all(has_passed => has_passed)
 }
 
 // Returns how long it took, or none if it failed.
 fn Trial.run(self, name: Str, link_port: net.Port, server_port: net.Port) -> Duration? {
   began = Clock.monotonic()
-  result = tasks.cancel_when(
-    () => run_client(@step.replace("NEW", name), link_port, @limit),
+  has_passed = tasks.cancel_when(
+    () => @run_steps(name, link_port),
     () => @link.run("127.0.0.1", link_port, server_port, Random.below(1 << 30)),
-  ) catch _ {
-    return none  // It timed out.
-  }
+  )
 
-  if result.code() == 0 { Clock.monotonic() - began } else { none }
+  if has_passed { Clock.monotonic() - began } else { none }
 }
 
 fn main() {
@@ -54,7 +78,10 @@ fn main() {
   with_server("500MB", (_, port) => {
     for at, trial in trials() {
       runs = List.filled_by(20, run => run)
-      at_once = if trial.step.contains("--rate") { 2 } else { 10 }
+
+      // All the runs come from one address, which has only 16 places.
+      most = if trial.second is none { 10 } else { 7 }
+      at_once = if trial.step.contains("--rate 10000") { 2 } else { most }
       times = tasks
         .map(runs, max_tasks: at_once, run => {
           trial.run("new-{at}-{run}", net.Port(Int(first_port) + run), port)
