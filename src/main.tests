@@ -2,8 +2,8 @@
 import crc
 import tasks
 import server/scenarios {
-  checkpoint, kill, main_host, power_loss, read_file, read_file_bytes, send_sigterm, set_disk_fault,
-  start, udp_connect_to, wait, write_file,
+  CommandResult, checkpoint, kill, main_host, power_loss, read_file, read_file_bytes, run_command,
+  send_sigterm, set_disk_fault, start, udp_connect_to, udp_listen_at, wait, write_file,
 }
 import ./decoder { Decoder, Report }
 import ./fountain { Manifest, Source }
@@ -604,6 +604,55 @@ test "whatever fails, a file is whole or absent, and a confirmed one outlasts a 
 
     power_loss()
     expect read_file("files/poem") == "roses"
+  })
+}
+
+// ## The command line
+
+test "a put of a file that can't be sent says why, and sends nothing" {
+  with_server(() => {
+    udp_listen_at("fake", 9001)
+    write_file("dir/f", "x")
+    write_file("large", List.filled((16 << 20) + 1, u8(0)))
+    for (from, why) in [
+      ("none", "no such file or folder"),
+      ("dir", "it's a folder"),
+      ("large", "it's too large"),
+    ] {
+      expect run_command("put a --from {from} --server 127.0.0.1:9001")
+        == CommandResult { exit_code: 1, stderr: "error: \"{from}\": {why}\n" }
+      expect exchange("fake", []).is_empty()
+    }
+  })
+}
+
+test "an empty file is reported as no blocks, and its download takes one packet" {
+  with_server(() => {
+    write_file("empty", "")
+    expect run_command("put empty --from empty --server 127.0.0.1:8090") == CommandResult {
+      stdout: "stored empty: 0 blocks (0 peeled, 0 by elimination), extra packets: 0\n",
+    }
+
+    expect run_command("get empty --to copy --server 127.0.0.1:8090") == CommandResult {
+      stdout: "received empty: 0 blocks (0 peeled, 0 by elimination), extra packets: 1\n",
+    }
+  })
+}
+
+test "a second server on the same port fails, and the first still answers" {
+  with_server(() => {
+    second = run_command(server_arguments.join(" "))
+    expect second.exit_code == 1 and second.stdout.is_empty()
+    expect second.stderr.ends_with("the address is already in use\n")
+    expect Caller.new("ann").ask(get_request("song")) is some(:packet(_, _))
+  })
+}
+
+test "a server whose root is a plain file fails" {
+  with_server(() => {
+    write_file("hello", "hello")
+    expect run_command("serve --listen 0.0.0.0:8091 --root hello")
+      == CommandResult { exit_code: 1, stderr: "error: \"hello\": it isn't a folder\n" }
   })
 }
 

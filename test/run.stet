@@ -85,6 +85,19 @@ fn check_refusals(port: net.Port) {
   }
 }
 
+fn check_piped_upload(port: net.Port) {
+  put = command("put piped --from /dev/stdin --server 127.0.0.1:{port}")
+  report = exec.run(put, timeout: 100s, input: "hello").unchecked_output
+  if report != "stored piped: 1 block (1 peeled, 0 by elimination), extra packets: 0\n" {
+    panic("a piped file wasn't stored as it should be: {report.utf8_lossy()}")
+  }
+
+  line = run_client("info piped", port).unchecked_output
+  if line != "5 2cf24dba5fb0a30e26e83b2ac5b9e29e1b161e5c1fa7425e73043362938b9824\n" {
+    panic("a piped file was described wrong")
+  }
+}
+
 fn check_piped_download(port: net.Port) {
   io.save("files/poem", "roses\n", durable: false)
   for to in ["/dev/stdout", "/dev/fd/1"] {
@@ -140,6 +153,7 @@ fn main() {
     check_only_owner_can_read("files/largest")
     check_largest_file_resumes(port)
     check_refusals(port)
+    check_piped_upload(port)
     check_piped_download(port)
     check_unusable_destinations(port)
     tasks.each_index(40, i => check_round_trip("file-{i}", 10_001 * i, 1000, port))
