@@ -325,6 +325,127 @@ test "the client ignores replies that carry another ticket, before and after its
   })
 }
 
+// ## When requests go
+
+data Heard { at: Duration, request: Request }
+
+// Plays a server for that long, and returns what it heard. `respond` chooses each reply.
+fn record(time: Duration, respond: fn(Request) -> Reply?) -> List<Heard> {
+  main_host().run_function(() => {
+    socket = net.listen_udp("127.0.0.1", 9001) catch e { panic("can't listen: {e}") }
+    began = Clock.monotonic()
+    var heard = List<Heard>()
+    while Clock.monotonic() - began < time {
+      var datagram = List<u8>()
+      time_left = began + time - Clock.monotonic()
+      :ok(_, client) =
+        tasks.limit_waits(time_left, () => Udp.receive(socket, edit datagram, 2000)) else break
+      (_, request) = wire.decode_request(datagram) else panic("a malformed request")
+      if respond(request) is some(reply) {
+        _ = Udp.reply(socket, client, reply.encode(fake_ticket))
+      }
+
+      heard.push(Heard { at: Clock.monotonic() - began, request })
+    }
+
+    heard
+  })
+}
+
+// Welcomes each hello, and gives that reply to each get or put.
+fn welcome_or(reply: Reply?, request: Request) -> Reply? {
+  match request {
+    :hello(nonce) => :welcome(nonce)
+    :get(_) | :put(_) => reply
+    :packet(_) | :stop | :question(_) => none
+  }
+}
+
+// Runs the command, and expects about that many of its requests from 1 to 4 seconds and from 6
+// to 9.
+fn expect_repeats(
+  command: Str,
+  name_size: Size,
+  counts: (Int, Int),
+  respond: fn(Request) -> Reply?,
+) {
+  with_server(() => {
+    write_file("mine", file_of(100_000))
+    _ = start_command("{command} {"x".repeat(name_size)} --server 127.0.0.1:9001")
+    requests = record(9s, respond).filter(heard => heard.request is not :packet(_))
+    for (from, expected) in [(1s, counts.0), (6s, counts.1)] {
+      count = requests.count(heard => from <= heard.at < from + 3s)
+      expect (count - expected).abs() <= max(expected / 10, 2)
+    }
+  })
+}
+
+const slow_put = "put --from mine --rate 1"
+const plain_get = "get --to copy"
+
+test "an unanswered hello goes every 15 ms" {
+  expect_repeats(each(slow_put, plain_get), each(1, 200), (200, 200), _ => none)
+}
+
+test "after the welcome, a request goes 20 times a second, and a put faster after 5 silent seconds" {
+  (command, counts) = each((plain_get, (60, 60)), (slow_put, (63, 222)))
+  expect_repeats(command, each(1, 200), counts, request => welcome_or(none, request))
+}
+
+test "while a download's packets come, a long get goes less often" {
+  (name_size, count) = each((1, 60), (200, 13))
+  source = Source.new(file_of(100_000))
+  packet = Reply.packet(source.manifest, source.packet(0))
+  expect_repeats(plain_get, name_size, (count, count), request => welcome_or(packet, request))
+}
+
+test "a long put goes less often while packets are missing, and not once none is" {
+  (name_size, missing, count) = each((1, 98, 48), (200, 98, 12), (200, 0, 60))
+  progress = Reply.progress(missing)
+  expect_repeats(slow_put, name_size, (count, count), request => welcome_or(progress, request))
+}
+
+test "an unanswered question goes at 2,000 bytes a second, and every 15 ms after 5 seconds" {
+  (name_size, counts) = each((1, (96, 200)), (200, (23, 200)))
+  expect_repeats("info", name_size, counts, _ => none)
+}
+
+test "an interrupted info ends at once, and sends no stop" {
+  with_server(() => {
+    process = start_command("info a --server 127.0.0.1:9001")
+    (heard, _) = tasks.all(
+      () => record(5s, _ => none),
+      () => {
+        wait(1s)
+        process.signal(:int)
+        expect process.wait_for_exit(10ms) == 130
+      },
+    )
+
+    expect process.stderr() == "error: interrupted\n"
+    expect not heard.is_empty() and heard.all(one => one.request is :question(_))
+  })
+}
+
+test "an interrupted put sends only stops, for 3 seconds if none is answered" {
+  with_server(() => {
+    process = start_command("put a --from mine --server 127.0.0.1:9001")
+    (heard, _) = tasks.all(
+      () => record(5s, request => welcome_or(none, request)),
+      () => {
+        wait(1s)
+        process.signal(:int)
+        expect process.wait_for_exit(2950ms) is none and process.wait_for_exit(150ms) == 130
+      },
+    )
+
+    expect process.stderr() == "error: interrupted\n"
+    expect heard.any(one => one.request is :packet(_))
+    later = heard.filter(one => one.at > 1010ms or one.request is :stop)
+    expect later.all(one => one.request is :stop) and 58 <= later.size <= 62
+  })
+}
+
 // ## Time that the client loses by itself
 
 fn suspend(process: HostProcess, time: Duration) {
@@ -369,6 +490,23 @@ test "however it's suspended, a client gives up after just 30 seconds of listeni
     expect process.wait_for_exit(31s) == 1
     expect process.stderr() == "error: the server hasn't answered for 30s\n"
     expect 30s <= (checkpoint().at - since.at) * 1ms - suspended < 31s
+  })
+}
+
+test "a client that's suspended while it waits its turn still waits for 30 seconds" {
+  with_server(() => {
+    since = checkpoint()
+    process = start_command("get a --to copy --server 127.0.0.1:9001")
+    _ = tasks.all(
+      () => record(72s, request => welcome_or(:refused(:busy), request)),
+      () => {
+        wait(10s)
+        suspend(process, 40s)
+        expect process.wait_for_exit(21s) == 1 and 70_000 <= checkpoint().at - since.at < 71_000
+      },
+    )
+
+    expect process.stderr() == "error: the server has too many transfers\n"
   })
 }
 

@@ -173,6 +173,34 @@ test "with room to spare, a put keeps its rate, even with 90% lost" {
   })
 }
 
+// ## Long delays
+
+const transfers: List<Text> = ["put copy --from mine", "get song --to files/copy"]
+
+test "a lone transfer works with a delay of 7 seconds each way" {
+  with_link(Narrow { rate: 5000, delay: 7s }, 0, () => {
+    expect start_on_link("{each(transfers)} --rate 100").wait_for_exit(60s) == 0
+    expect read_file_bytes("files/copy") == file_of(50_000)
+  })
+}
+
+test "a transfer gives up after 30 seconds with a delay of 8 seconds each way" {
+  with_link(Narrow { rate: 5000, delay: 8s }, 0, () => {
+    process = start_on_link("{each(transfers)} --rate 100")
+    expect process.wait_for_exit(29_900ms) is none and process.wait_for_exit(1s) == 1
+    expect process.stderr() == "error: the server hasn't answered for 30s\n"
+  })
+}
+
+test "info takes one round trip with a delay of 7 or 8 seconds each way" {
+  delay = each(7s, 8s)
+  with_link(Narrow { rate: 5000, delay }, 0, () => {
+    since = checkpoint()
+    expect_info_within(delay * 2 + 100ms)
+    expect (checkpoint().at - since.at) * 1ms >= delay * 2
+  })
+}
+
 // ## Sharing the link
 
 test "at 30 a second with 90% lost, a put that begins during another is stored too" {
