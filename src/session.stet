@@ -2,21 +2,11 @@
 import net
 import settings
 import tasks
-import ./escort { Escort }
 import ./fountain { Manifest, Packet }
+import ./schedule { Escort, Schedule }
 import ./silence { Silence }
 import ./wire { Nonce, Refusal, Reply, Request, Ticket }
 
-// A request that has to get through both ways is repeated fastest.
-const round_trip_interval = 15ms
-const repeat_interval = 50ms
-
-// The narrowest link that README.md names carries this many bytes a second. Repeats that come
-// faster pile up in its queue, and hold up whatever is sent next.
-const narrowest_link = 4000
-
-// Until then, the answer may just be on its way. After that, the link is taken to be lossy.
-const long_silence = 5s
 const max_silence = 30s
 
 // If no stop gets through in this time, the server's own timeout ends the transfer.
@@ -43,8 +33,7 @@ pub type Session {
   request: Request,
   nonce: Nonce,
   ticket: Ticket? = none,
-  last_repeat: MonotonicTime? = none,
-  is_flowing: Bool = false,  // The server has begun this ticket's transfer, and it needs packets.
+  schedule: Schedule,
   silence: Silence,
   was_busy: Bool = false,
   escort: Escort,
@@ -57,7 +46,14 @@ fn Session.new(take socket: net.Socket, take request: Request) -> Session {
 
   nonce = draw_nonce()
   now = Clock.monotonic()
-  Session { socket, request, nonce, silence: Silence.new(now), escort: Escort.new(now) }
+  Session {
+    socket,
+    request,
+    nonce,
+    schedule: Schedule.new(),
+    silence: Silence.new(now),
+    escort: Escort.new(now),
+  }
 }
 
 fn draw_nonce() -> Nonce { Random.bytes(8).be64(0) else panic("there are 8 bytes") }
@@ -98,7 +94,7 @@ pub fn ask(server: settings.Peer, name: Str) -> Manifest fails Failure {
 
 // Sends an upload's packet, and sees to it that packets don't shut out the request.
 pub fn Session.send_packet(edit self, take packet: Packet) {
-  for _ in 0..@escort.repeats_ahead(Clock.monotonic(), @silence.length) { @send(@request) }
+  for _ in 0..@escort.lead_packet(@schedule, @silence.length, Clock.monotonic()) { @send(@request) }
 
   @send(:packet(packet))
 }
@@ -149,15 +145,14 @@ pub fn Session.receive(edit self, timeout: Duration = forever) -> Reply? fails F
 
   if @time_to_repeat(now) <= 0s {
     @send(@request)
-    @last_repeat = now
+    @schedule.note_repeat(now)
   }
 
   (ticket, reply) = try @read(min(timeout, @time_to_repeat(now)))
   if reply is :welcome(nonce) and nonce != @nonce { return none }
   if @ticket is none and reply is :welcome(_) {
     @ticket = ticket
-    @last_repeat = none
-    @is_flowing = false
+    @schedule = Schedule.new()
     @escort = Escort.new(now)
   }
 
@@ -167,42 +162,22 @@ pub fn Session.receive(edit self, timeout: Duration = forever) -> Reply? fails F
 }
 
 fn Session.time_to_repeat(self, now: MonotonicTime) -> Duration {
-  if @last_repeat is some(last) { last + @interval() - now } else { 0s }
-}
-
-// The time between repeats of the request.
-fn Session.interval(self) -> Duration {
-  if @ticket is none { return round_trip_interval }
-  if @silence.length >= long_silence {
-    return if @request is :put(_) | :question(_) { round_trip_interval } else { repeat_interval }
+  if @ticket is none {
+    return @schedule.time_to_repeat(:hello(@nonce), @silence.length, now)
   }
 
-  // A question may take half of the narrowest link, and a request that has packets beside it a
-  // quarter.
-  if @request is :question(_) { return time_on_narrowest_link(@request) * 2 }
-  if @is_flowing {
-    max(time_on_narrowest_link(@request) * 4, repeat_interval)
-  } else {
-    repeat_interval
-  }
-}
-
-fn time_on_narrowest_link(request: Request) -> Duration {
-  1s * request.encode(wire.no_ticket).size / narrowest_link
+  @schedule.time_to_repeat(@request, @silence.length, now)
 }
 
 // Only a reply from a transfer that has begun puts off the timeout.
 fn Session.note(edit self, reply: Reply) fails Failure {
   @was_busy = reply is :refused(:busy)
+  @schedule.note_reply(reply)
   match reply {
     :welcome(_) | :refused(:busy) | :answer(_) => {}
     :refused(refusal) => fail :refused(refusal)
     :expired | :stored(_) | :already_stored | :stopped => @ticket = none
-    :packet(_, _) | :progress(_) => {
-      @silence = Silence.new(Clock.monotonic())
-      @is_flowing = reply is not :progress(0)
-      @escort.note_answer()
-    }
+    :packet(_, _) | :progress(_) => @silence = Silence.new(Clock.monotonic())
   }
 }
 
@@ -217,7 +192,7 @@ fn Session.read(self, timeout: Duration) -> (Ticket, Reply)? {
 
 fn Session.stop(edit self) {
   @request = :stop
-  @last_repeat = none
+  @schedule = Schedule.new()
   deadline = Clock.monotonic() + max_stop_time
   while @ticket is not none and Clock.monotonic() < deadline {
     // A refusal also means that it has ended, and after any other failure there's no use going on.
