@@ -1,12 +1,12 @@
 // The client's side of uploads and downloads.
 import settings
 import ./decoder { Decoder, Report, Summary }
+import ./feed { Feed }
 import ./fountain { Manifest, Packet, Source }
 import ./keep { Keep }
 import ./partial
 import ./session { Failure, Session }
 import ./spout { Spout }
-import ./throttle { Throttle }
 import ./verified { Verified }
 import ./wire { Download, Rate, Upload }
 
@@ -32,27 +32,18 @@ fn send_until_stored(edit line: Session, edit spout: Spout) -> Report? {
     last Session.receive returned some(:stored(_) | :already_stored)
   }
 
-  var is_wanted = false, throttle = Throttle.new(Clock.monotonic())
   loop {
-    timeout = if is_wanted { throttle.time_to_next(spout, Clock.monotonic()) } else { forever }
-    match line.receive(timeout) {
-      // Waiting for an answer to the put could take many round trips.
-      some(:welcome(_)) => {
-        is_wanted = true
-        throttle = Throttle.new(Clock.monotonic())
-      }
-      some(:progress(missing)) => {
-        is_wanted = missing > 0
-        throttle.note_progress(spout, missing, Clock.monotonic())
-      }
-      some(:expired | :stopped | :refused(_)) => is_wanted = false
-      some(:stored(report)) => return report
-      some(:already_stored) => return none
-      some(:packet(_, _) | :answer(_)) | none => {}
-    }
+    while not line.has_ticket() { _ = line.receive() }
 
-    if is_wanted {
-      for packet in throttle.pour(edit spout, Clock.monotonic()) { line.send_packet(packet) }
+    var feed = Feed.new(line.last_look())
+    while line.has_ticket() {
+      feed.send_due(line, edit spout)
+      match line.receive(feed.time_to_next(spout, Clock.monotonic())) {
+        some(:stored(report)) => return report
+        some(:already_stored) => return none
+        some(reply) => feed.note_reply(reply, spout, Clock.monotonic())
+        none => {}
+      }
     }
   }
 }

@@ -36,7 +36,6 @@ pub type Session {
   schedule: Schedule,
   silence: Silence,
   was_busy: Bool = false,
-  escort: Escort,
 }
   claim every method { @nonce == old @nonce }
 
@@ -45,14 +44,12 @@ fn Session.new(take socket: net.Socket, take request: Request) -> Session {
   claim result.ticket is none and last Random.bytes returned drawn and drawn.be64(0) == result.nonce
 
   nonce = draw_nonce()
-  now = Clock.monotonic()
   Session {
     socket,
     request,
     nonce,
     schedule: Schedule.new(),
-    silence: Silence.new(now),
-    escort: Escort.new(now),
+    silence: Silence.new(Clock.monotonic()),
   }
 }
 
@@ -92,9 +89,14 @@ pub fn ask(server: settings.Peer, name: Str) -> Manifest fails Failure {
   }
 }
 
+pub fn Session.has_ticket(self) -> Bool { @ticket is not none }
+
+// When it last began to listen for a reply.
+pub fn Session.last_look(self) -> MonotonicTime { @silence.last_look }
+
 // Sends an upload's packet, and sees to it that packets don't shut out the request.
-pub fn Session.send_packet(edit self, take packet: Packet) {
-  for _ in 0..@escort.lead_packet(@schedule, @silence.length, Clock.monotonic()) { @send(@request) }
+pub fn Session.send_packet(self, take packet: Packet, edit escort: Escort) {
+  for _ in 0..escort.lead_packet(@schedule, @silence.length, Clock.monotonic()) { @send(@request) }
 
   @send(:packet(packet))
 }
@@ -153,7 +155,6 @@ pub fn Session.receive(edit self, timeout: Duration = forever) -> Reply? fails F
   if @ticket is none and reply is :welcome(_) {
     @ticket = ticket
     @schedule = Schedule.new()
-    @escort = Escort.new(now)
   }
 
   if @ticket != ticket { return none }
@@ -194,7 +195,7 @@ fn Session.stop(edit self) {
   @request = :stop
   @schedule = Schedule.new()
   deadline = Clock.monotonic() + max_stop_time
-  while @ticket is not none and Clock.monotonic() < deadline {
+  while @has_ticket() and Clock.monotonic() < deadline {
     // A refusal also means that it has ended, and after any other failure there's no use going on.
     _ = @receive() catch _ { return }
   }

@@ -6,7 +6,7 @@ pub const max_wait = 50ms
 // After a longer gap between two looks, it must have been busy or suspended.
 const max_gap = max_wait * 2
 
-pub type Silence { pub readonly length: Duration, last_look: MonotonicTime }
+pub type Silence { pub readonly length: Duration, pub readonly last_look: MonotonicTime }
 
 pub fn Silence.new(now: MonotonicTime) -> Silence {
   claim result.length == 0s
