@@ -43,7 +43,7 @@ fn Session.new(take socket: net.Socket, take request: Request) -> Session {
   // It has no ticket yet, and all of its nonce is random.
   claim result.ticket is none and last Random.bytes returned drawn and drawn.be64(0) == result.nonce
 
-  nonce = draw_nonce()
+  nonce = draw_number()
   Session {
     socket,
     request,
@@ -53,7 +53,19 @@ fn Session.new(take socket: net.Socket, take request: Request) -> Session {
   }
 }
 
-fn draw_nonce() -> Nonce { Random.bytes(8).be64(0) else panic("there are 8 bytes") }
+// A question is no transfer, so it begins without a hello. It makes up its own ticket, which a
+// stranger can no more guess than one from the server.
+fn Session.for_question(take socket: net.Socket, name: Str) -> Session {
+  ticket = Ticket { number: draw_number(), seal: draw_number() }
+  Session { ..Session.new(socket, :question(name)), ticket }
+}
+
+fn draw_number() -> u64 { Random.bytes(8).be64(0) else panic("there are 8 bytes") }
+
+fn connect(server: settings.Peer) -> net.Socket fails Failure {
+  :ok(socket) = Udp.connect(server.host, server.port) else fail :unreachable
+  socket
+}
 
 // Runs `work` on a session that keeps making this request, and then stops the transfer if the
 // server hasn't ended it.
@@ -62,8 +74,7 @@ pub fn run<T: Owned>(
   take request: Request,
   work: fn(edit Session) -> T fails Failure,
 ) -> T fails Failure {
-  :ok(socket) = Udp.connect(server.host, server.port) else fail :unreachable
-  var session = Session.new(socket, request)
+  var session = Session.new(connect(server), request)
   answer = work(edit session) catch e {
     if e is :interrupted { as_cleanup(() => session.stop()) }
     fail e
@@ -73,17 +84,14 @@ pub fn run<T: Owned>(
   answer
 }
 
-// Asks about a file. That's no transfer, so there's no hello and no stop. It makes up its own
-// ticket, which a stranger can no more guess than one from the server.
+// Asks about a file. There's no transfer to stop afterward.
 pub fn ask(server: settings.Peer, name: Str) -> Manifest fails Failure {
   // It returns only an answer that the session heeded.
   claim if succeeds {
     last Session.receive returned some(:answer(manifest)) and manifest == result
   }
 
-  :ok(socket) = Udp.connect(server.host, server.port) else fail :unreachable
-  var session = Session.new(socket, :question(name))
-  session.ticket = Ticket { number: session.nonce, seal: draw_nonce() }
+  var session = Session.for_question(connect(server), name)
   loop {
     if session.receive() is some(:answer(manifest)) { return manifest }
   }
@@ -118,9 +126,9 @@ fn Session.send(self, request: Request) {
 pub fn Session.receive(edit self, timeout: Duration = forever) -> Reply? fails Failure {
   // It heeds only a reply that carries its own ticket, or a welcome while it has none. A welcome
   // has to repeat its nonce.
-  claim before Session.note(_, reply) {
+  claim before Session.note(_, noted, reply) {
     last Session.read returned some((ticket, sent))
-      and sent == reply
+      and (ticket, sent) == (noted, reply)
       and (old @ticket == ticket or (old @ticket is none and reply is :welcome(_)))
       and (if reply is :welcome(nonce) { nonce == old @nonce })
   }
@@ -140,26 +148,26 @@ pub fn Session.receive(edit self, timeout: Duration = forever) -> Reply? fails F
 
   if tasks.is_canceled() { fail :interrupted }
   now = Clock.monotonic()
+  @count_silence(now)
+  @repeat_if_due(now)
+  (ticket, reply) = try @read(min(timeout, @time_to_repeat(now)))
+  if not @heeds(ticket, reply) { return none }
+  @note(ticket, reply)
+  reply
+}
+
+// Counts the time since the last look, and gives up if the silence has lasted too long.
+fn Session.count_silence(edit self, now: MonotonicTime) fails Failure {
   @silence.note_look(now)
   if @silence.length >= max_silence {
     fail if @was_busy { :refused(:busy) } else { :no_answer }
   }
+}
 
-  if @time_to_repeat(now) <= 0s {
-    @send(@request)
-    @schedule.note_repeat(now)
-  }
-
-  (ticket, reply) = try @read(min(timeout, @time_to_repeat(now)))
-  if reply is :welcome(nonce) and nonce != @nonce { return none }
-  if @ticket is none and reply is :welcome(_) {
-    @ticket = ticket
-    @schedule = Schedule.new()
-  }
-
-  if @ticket != ticket { return none }
-  @note(reply)
-  reply
+fn Session.repeat_if_due(edit self, now: MonotonicTime) {
+  if @time_to_repeat(now) > 0s { return }
+  @send(@request)
+  @schedule.note_repeat(now)
 }
 
 fn Session.time_to_repeat(self, now: MonotonicTime) -> Duration {
@@ -170,16 +178,30 @@ fn Session.time_to_repeat(self, now: MonotonicTime) -> Duration {
   @schedule.time_to_repeat(@request, @silence.length, now)
 }
 
+fn Session.heeds(self, ticket: Ticket, reply: Reply) -> Bool {
+  if reply is :welcome(nonce) {
+    nonce == @nonce and (@ticket is none or @ticket == ticket)
+  } else {
+    @ticket == ticket
+  }
+}
+
 // Only a reply from a transfer that has begun puts off the timeout.
-fn Session.note(edit self, reply: Reply) fails Failure {
+fn Session.note(edit self, ticket: Ticket, reply: Reply) fails Failure {
   @was_busy = reply is :refused(:busy)
   @schedule.note_reply(reply)
   match reply {
-    :welcome(_) | :refused(:busy) | :answer(_) => {}
+    :welcome(_) => if @ticket is none { @take_ticket(ticket) }
+    :refused(:busy) | :answer(_) => {}
     :refused(refusal) => fail :refused(refusal)
     :expired | :stored(_) | :already_stored | :stopped => @ticket = none
     :packet(_, _) | :progress(_) => @silence = Silence.new(Clock.monotonic())
   }
+}
+
+fn Session.take_ticket(edit self, ticket: Ticket) {
+  @ticket = ticket
+  @schedule = Schedule.new()
 }
 
 fn Session.read(self, timeout: Duration) -> (Ticket, Reply)? {
