@@ -5,11 +5,16 @@ import ./wire { Rate }
 
 pub type Spout { source: Source, next_seed: u64, pace: BucketLimit, allowance: Bucket }
 
+// A *tick* is 5 ms. No timer keeps up with a shorter one, and a tick's packets are few enough for a
+// receiver's socket to hold.
+const ticks_per_second = 200
+
+pub fn packets_per_tick(rate: Int) -> Int { rate.ceil_div(ticks_per_second) }
+
 // It starts at a random seed, so that a receiver can add these packets to an earlier spout's.
 pub fn Spout.new(take source: Source, rate: Rate) -> Spout {
-  // A burst is about 5 ms of packets, which is few enough for a receiver's socket to hold.
-  // The bucket has room for one more, so that what falls due while a timer is late isn't lost.
-  pace = BucketLimit { n: rate, per: 1s, burst: rate.ceil_div(200) + 1 }
+  // The bucket has room for one extra, so that what falls due while a timer is late isn't lost.
+  pace = BucketLimit { n: rate, per: 1s, burst: packets_per_tick(rate) + 1 }
   now = Clock.monotonic()
   var allowance = Bucket.full(pace, now)
   _ = allowance.try_take(pace, now)

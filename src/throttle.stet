@@ -4,7 +4,7 @@
 // through, packets go more slowly, and in bursts. Between those, requests find room in the queue,
 // and what's already there keeps the link busy.
 import ./fountain { BlockCount, Packet }
-import ./spout { Spout }
+import ./spout { Spout, packets_per_tick }
 
 // Each packet that gets through *warrants* sending this many. That's twice what it takes on a link
 // that loses 90%, so loss alone doesn't slow an upload.
@@ -65,9 +65,8 @@ pub fn Throttle.pour(edit self, edit spout: Spout, now: MonotonicTime) -> List<P
   pace = @pace(spout, now) else return spout.pour(now)
   if now < @next_burst { return [] }
 
-  // No timer keeps up with more than 200 bursts a second. The size is drawn, or one upload's bursts
-  // could always come just after another's.
-  usual = max(min(pace / min_bursts_per_second, burst_size), pace.ceil_div(200))
+  // The size is drawn, or one upload's bursts could always come just after another's.
+  usual = max(min(pace / min_bursts_per_second, burst_size), packets_per_tick(pace))
   spread = usual / 2
   size = usual - spread + Random.below(2 * spread + 1)
   @next_burst = now + 1s * size / pace
