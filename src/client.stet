@@ -12,8 +12,7 @@ import ./wire { Download, Rate, Upload }
 
 // Returns none if the server already had the file.
 pub fn upload(server: settings.Peer, name: Str, take source: Source, rate: Rate) -> Report? {
-  manifest = source.manifest
-  offer = Upload { name, length: u32(manifest.length), checksum: manifest.checksum }
+  offer = Upload.new(name, source.manifest)
   var spout = Spout.new(source, rate)
 
   // A packet that the server kept from an earlier upload may be to blame, and is gone now.

@@ -7,8 +7,8 @@ import server/scenarios {
 }
 import ./decoder { Decoder, Report }
 import ./fountain { Manifest, Source }
-import ./scenes { Caller, exchange, file_of, packet_of, server_arguments }
-import ./wire { Download, Reply, Request, Ticket, Upload }
+import ./scenes { Caller, exchange, file_of, get_request, packet_of, put_request, server_arguments }
+import ./wire { Reply, Request, Ticket, Upload }
 
 with scenarios
 
@@ -27,8 +27,6 @@ fn with_server(scene: fn()) {
     scene,
   )
 }
-
-fn get_request(name: Str, rate: Rate = 1) -> Request { :get(Download { name, rate }) }
 
 // ## Tickets
 
@@ -208,10 +206,6 @@ test "one address gets 16 transfers at once, even if its clients ask together" {
 }
 
 // ## Uploads
-
-fn put_request(name: Str, manifest: Manifest) -> Request {
-  :put(Upload { name, length: u32(manifest.length), checksum: manifest.checksum })
-}
 
 // Sends the packets with seeds from 0 up, and returns the first reply that isn't about progress.
 // Returns none if the server stops answering.

@@ -3,11 +3,13 @@ import server/scenarios {
   checkpoint, host, main_host, read_file_bytes, send_sigterm, set_disk_fault, udp_connect_to, wait,
   write_file,
 }
-import ./fountain { Manifest, Source }
+import ./fountain { Source }
 import ./main
 import ./rank { Rank }
-import ./scenes { Caller, exchange, file_of, partials_on, server_arguments }
-import ./wire { Download, Reply, Request, Upload }
+import ./scenes {
+  Caller, exchange, file_of, get_request, partials_on, put_request, server_arguments,
+}
+import ./wire { Reply, Request }
 
 with scenarios
 
@@ -33,11 +35,6 @@ fn asker(port_name: Str, number: Int = 1) -> Caller {
 }
 
 fn answer_for(contents: [u8]) -> Reply { :answer(Source.new(copy contents).manifest) }
-
-fn put_of(name: Str, source: Source) -> Request {
-  Manifest { length, checksum } = source.manifest
-  :put(Upload { name, length: u32(length), checksum })
-}
 
 test "a question gets one reply, which is shorter than itself, and so does each repeat" {
   with_server(() => {
@@ -70,7 +67,7 @@ test "a question is refused as a get is" {
       "poem",
       "a".repeat(201),
     )
-    refusal = Caller.new("bob").ask(:get(Download { name, rate: 1 }))
+    refusal = Caller.new("bob").ask(get_request(name))
     expect refusal is some(:refused(_)) and asker("ann").ask(:question(name)) == refusal
   })
 }
@@ -105,7 +102,7 @@ test "a question neither uses up a ticket nor reaches its transfer" {
   with_server(() => {
     ann = Caller.new("ann")
     expect ann.ask(:question("a")) == answer_for("hello")
-    expect ann.ask(put_of("poem", Source.new(file_of(2000)))) == :progress(2)
+    expect ann.ask(put_request("poem", Source.new(file_of(2000)).manifest)) == :progress(2)
     expect ann.ask(:question("b")) == answer_for("roses")
     expect ann.ask(:stop) == :stopped and ann.ask(:question("c")) == :refused(:not_found)
   })
@@ -114,7 +111,7 @@ test "a question neither uses up a ticket nor reaches its transfer" {
 test "a file that's being uploaded is missing, and asking leaves its upload and partial alone" {
   with_server(() => {
     source = Source.new(file_of(50_000))
-    put = put_of("film", source)
+    put = put_request("film", source.manifest)
     ann = Caller.new("ann")
     expect ann.ask(put) == :progress(49)
 
@@ -142,7 +139,7 @@ test "while a file is being saved, it's missing until it's whole" {
   with_server(() => {
     source = Source.new(file_of(1000))
     ann = Caller.new("ann")
-    expect ann.ask(put_of("film", source)) == :progress(1)
+    expect ann.ask(put_request("film", source.manifest)) == :progress(1)
     set_disk_fault(:slow(1s))
     _ = ann.ask(:packet(source.packet(0)))
 

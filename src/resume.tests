@@ -9,8 +9,10 @@ import ./decoder { Report }
 import ./fountain { Source }
 import ./main
 import ./model { Model }
-import ./scenes { Caller, file_of, partials_on, server_arguments, spoiled }
-import ./wire { Download, Reply, Request, Upload }
+import ./scenes {
+  Caller, file_of, get_request, partials_on, put_request, server_arguments, spoiled,
+}
+import ./wire { Reply, Request }
 
 with scenarios
 
@@ -36,9 +38,7 @@ fn partials() -> List<Text> { partials_on(main_host()) }
 data Sender { caller: Caller, put: Request, source: Source }
 
 fn Sender.new(name: Str, take source: Source = film(), port_name: Str = "ann") -> Sender {
-  Manifest { length, checksum } = source.manifest
-  put = Request.put(Upload { name, length: u32(length), checksum })
-  Sender { caller: Caller.new(port_name), put, source }
+  Sender { caller: Caller.new(port_name), put: put_request(name, source.manifest), source }
 }
 
 fn Sender.progress(self) -> Int {
@@ -83,7 +83,7 @@ test "an upload begins where the last one was cut off, even after a restart" {
     expect first.progress() == 3 and partials().is_empty()
     first.send([2, 2, 5])
     expect first.progress() == 1
-    expect Caller.new("eve").ask(:get(Download { name: "a", rate: 1 })) == :refused(:not_found)
+    expect Caller.new("eve").ask(get_request("a")) == :refused(:not_found)
 
     match each(Cut.all) {
       :stop => first.stop()
@@ -425,7 +425,7 @@ test "a partial is never served, and can't be uploaded" {
   with_server(() => {
     expect send_some("a", [2, 5]) == 3
     name = partials()[0].trim_prefix("files/")
-    for request in [Request.get(Download { name, rate: 1 }), Sender.new(name).put] {
+    for request in [get_request(name), Sender.new(name).put] {
       expect Caller.new("eve").ask(request) == :refused(:bad_name)
     }
   })

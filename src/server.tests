@@ -3,8 +3,7 @@ import tasks
 import server/scenarios { TestHost, host, main_host }
 import ./fountain { Source }
 import ./main
-import ./scenes { file_of, server_arguments }
-import ./wire { Download, Upload }
+import ./scenes { file_of, get_request, put_request, server_arguments }
 
 with scenarios
 
@@ -16,8 +15,6 @@ fn with_server(scene: fn()) {
     scene,
   )
 }
-
-fn get_song() -> Request { :get(Download { name: "song", rate: 1 }) }
 
 // A UDP port on another machine, which the test drives one datagram at a time.
 type Remote { machine: TestHost, socket: net.Socket }
@@ -56,8 +53,8 @@ test "a ticket from another address or port can't aim a download at anyone, or s
     eve = Remote.new("eve", 5000)
     victim = if each(true, false) { Remote.new("victim", 5000) } else { Remote.new("eve", 5001) }
     ticket = eve.ticket()
-    expect victim.ask(ticket, get_song()) == (ticket, :expired) and victim.listen() is none
-    expect eve.ask(ticket, get_song()) is some((_, :packet(_, _)))
+    expect victim.ask(ticket, get_request("song")) == (ticket, :expired) and victim.listen() is none
+    expect eve.ask(ticket, get_request("song")) is some((_, :packet(_, _)))
 
     expect victim.ask(ticket, :stop) == (ticket, :expired) and victim.listen() is none
     expect eve.listen() is some((_, :packet(_, _))) and eve.listen() is some((_, :packet(_, _)))
@@ -67,7 +64,7 @@ test "a ticket from another address or port can't aim a download at anyone, or s
 // Asks for the song from 17 ports of one machine at once. Returns the ports and how many got it.
 fn crowd(name: Str) -> (List<Remote>, Int) {
   remotes = List.filled_by(17, i => Remote.new(name, net.Port(5000 + i)))
-  replies = tasks.map(remotes, remote => remote.ask(remote.ticket(), get_song()))
+  replies = tasks.map(remotes, remote => remote.ask(remote.ticket(), get_request("song")))
   expect replies.all(reply => reply is some((_, :packet(_, _) | :refused(:busy))))
   served = replies.count(reply => reply is some((_, :packet(_, _))))
   (remotes, served)
@@ -87,8 +84,8 @@ test "info is answered while uploads hold all 64 places, and they all go on to b
     uploads = tasks.map_index(64, i => {
       remote = Remote.new(["ann", "bob", "cat", "dan"][i % 4], net.Port(5000 + i))
       ticket = remote.ticket()
-      put = Upload { name: "file-{i}", length: 5, checksum: source.manifest.checksum }
-      expect remote.ask(ticket, :put(put)) == (ticket, :progress(1))
+      put = put_request("file-{i}", source.manifest)
+      expect remote.ask(ticket, put) == (ticket, :progress(1))
       (remote, ticket)
     })
 

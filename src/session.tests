@@ -6,11 +6,10 @@ import server/scenarios {
   start_command, wait,
 }
 import /test/narrow { Narrow, Room }
-import ./fountain { Manifest, Source }
+import ./fountain { Source }
 import ./main
 import ./rank { Rank }
-import ./scenes { Caller, file_of, partials_on, server_arguments }
-import ./wire { Upload }
+import ./scenes { Caller, file_of, partials_on, put_request, server_arguments }
 
 with scenarios
 
@@ -37,9 +36,8 @@ fn expect_stored_within(limit: Duration, options: Str = "") {
 // Leaves a partial of `a` with that many packets.
 fn leave_partial(count: Int) {
   source = Source.new(read_file_bytes("mine") else panic("no file"))
-  Manifest { length, checksum } = source.manifest
   ann = Caller.new("ann")
-  _ = ann.ask(:put(Upload { name: "a", length: u32(length), checksum }))
+  _ = ann.ask(put_request("a", source.manifest))
 
   var sent = Rank.new(source.manifest.block_count()), seed: u64 = 0
   while sent.block_count - sent.missing < count {

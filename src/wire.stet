@@ -29,6 +29,10 @@ pub type Rate = Int where 1 <= it <= 65_535
 pub data Download { name: Text, rate: Rate }
 pub data Upload { name: Text, length: u32, checksum: [u8; 32] }
 
+pub fn Upload.new(name: Str, manifest: Manifest) -> Upload {
+  Upload { name, length: u32(manifest.length), checksum: manifest.checksum }
+}
+
 pub type Request =
   | hello(Nonce?)
   | get(Download)

@@ -2,7 +2,7 @@
 import exec
 import net
 import tasks
-import /src/fountain { Manifest, Source }
+import /src/fountain { Source }
 import /src/rank { Rank }
 import /src/wire { Reply, Request, Ticket, Upload }
 
@@ -38,8 +38,7 @@ pub fn Sender.new(name: Str, source: Source, port: net.Port) -> Sender {
   :ok(socket) = Udp.connect("127.0.0.1", port) else panic("no socket")
   _ = Udp.write(socket, Request.hello(none).encode(wire.no_ticket))
   (ticket, :welcome(_)) = receive(socket, 10s) else panic("no welcome")
-  Manifest { length, checksum } = source.manifest
-  Sender { socket, ticket, put: :put(Upload { name, length: u32(length), checksum }), source }
+  Sender { socket, ticket, put: :put(Upload.new(name, source.manifest)), source }
 }
 
 fn receive(socket: net.Socket, limit: Duration) -> (Ticket, Reply)? {
