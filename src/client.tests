@@ -9,8 +9,9 @@ import server/scenarios {
   read_file_bytes, run_command, send_sigterm, start, start_command, udp_listen_at, wait, write_file,
 }
 import /test/relay
+import /test/samples { file_of, hello_line, packet_of, survey, text_source }
 import ./main
-import ./scenes { Caller, exchange, file_of, packet_of, server_arguments }
+import ./scenes { exchange, server_arguments }
 import ./wire { Nonce, Refusal, Reply, Request, Ticket }
 
 with scenarios
@@ -262,8 +263,8 @@ test "the client says stop once it has enough, and saves nothing that doesn't ma
     process = start_command("get song --to copy --server 127.0.0.1:9001")
     expect next_request() is :get(_)
 
-    forged = Source.new(copy "tulip".bytes).packet(0)
-    reply = Reply.packet(Source.new(copy "roses".bytes).manifest, forged)
+    forged = text_source("tulip").packet(0)
+    reply = Reply.packet(text_source("roses").manifest, forged)
     _ = exchange("fake", reply.encode(fake_ticket), 1ms)
     expect becomes_true(1s, () => next_request() is :stop)
 
@@ -286,7 +287,7 @@ test "a client that's interrupted says stop" {
 
 // These are late replies to an earlier transfer from the same port, or forgeries.
 fn send_stray_replies() {
-  tulip = Source.new(copy "tulip".bytes)
+  tulip = text_source("tulip")
   replies: List<Reply> = [
     :packet(tulip.manifest, tulip.packet(0)),
     :stored(Report { blocks: 30, extra: 0, eliminated: 0 }),
@@ -589,7 +590,7 @@ test "a download that's refused leaves the disk as it was" {
 const forged_ticket = Ticket { number: 9, seal: 9 }
 
 fn only_packet_of(text: Str) -> Reply {
-  source = Source.new(copy text.bytes)
+  source = text_source(text)
   :packet(source.manifest, source.packet(0))
 }
 
@@ -689,9 +690,6 @@ test "whatever a stranger sends, the client ends as the server says" (forgeries:
 
 // ## Asking about a file
 
-const survey = "survey-2027-01-06-north-ridge-camera-04-morning.raw"
-const hello_line = "5 2cf24dba5fb0a30e26e83b2ac5b9e29e1b161e5c1fa7425e73043362938b9824\n"
-
 fn info(name: Str = survey) -> CommandResult { run_command("info {name} {direct}") }
 
 test "info describes a file that was stored, and then the one that's written over it" {
@@ -781,7 +779,7 @@ test "info sends nothing but its question, and heeds only a reply that has all o
     }
 
     wait(300ms)  // Its repeats pile up, and any stop would come behind them.
-    _ = exchange("fake", Reply.answer(Source.new(copy "hello".bytes).manifest).encode(nonce), 1ms)
+    _ = exchange("fake", Reply.answer(text_source("hello").manifest).encode(nonce), 1ms)
     expect process.wait_for_exit(10ms) == 0 and process.stdout() == hello_line
     while wire.decode_request(exchange("fake", [], 1s)) is some(sent) {
       expect sent == (nonce, :question("a"))

@@ -1,11 +1,6 @@
-import random
+import /test/samples { file_of, text_source }
 import ./fountain { Source }
 import ./model { Model }
-
-fn file_of(length: Size) -> List<u8> {
-  var rng = random.new(length)
-  rng.bytes(length)
-}
 
 // Adds the packets with seeds from 0 up, until there are enough.
 fn decoder_for(manifest: Manifest, make_packet: fn(u64) -> Packet) -> Decoder {
@@ -72,8 +67,8 @@ test "a file isn't released under a wrong length, even if the rest is zeros" {
 }
 
 test "a file isn't released if only its start matches the manifest" {
-  source = Source.new(copy "abcdef".bytes)
-  manifest = Source.new(copy "abc".bytes).manifest
+  source = text_source("abcdef")
+  manifest = text_source("abc").manifest
   expect decoder_for(manifest, seed => source.packet(seed)).rebuild() is none
 }
 

@@ -1,5 +1,6 @@
 import codec
 import random
+import /test/samples { text_source }
 
 // These answers come from running the Python in PROTOCOL.md.
 test "seeds choose the blocks that the protocol says" {
@@ -34,7 +35,7 @@ test "a payload is the exclusive-or of its blocks, with zeros past the file's en
 }
 
 test "a manifest has the file's length and its SHA-256" {
-  manifest = Source.new(copy "abc".bytes).manifest
+  manifest = text_source("abc").manifest
   expect manifest.length == 3 and manifest.block_count() == 1
   expect codec.hex(manifest.checksum).starts_with("ba7816bf8f01cfea414140de5dae2223")
 }

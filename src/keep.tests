@@ -4,15 +4,13 @@ import server/scenarios {
   CommandResult, HostProcess, TestHost, becomes_true, checkpoint, host, main_host, udp_listen_at,
   wait, write_file,
 }
+import /test/samples { file_of, film, spoiled }
 import ./fountain { Source }
 import ./main
-import ./scenes { exchange, file_of, partials_on, server_arguments, spoiled }
+import ./scenes { exchange, partials_on, server_arguments }
 import ./wire { Reply, Request, Ticket }
 
 with scenarios
-
-// Seed 4 chooses its block 0, seed 0 block 1, and seed 6 block 2.
-fn source() -> Source { Source.new(file_of(3000)) }
 
 fn laptop() -> TestHost { host("laptop") }
 
@@ -57,7 +55,7 @@ fn start_get(options: Str = usual) -> HostProcess {
 }
 
 fn send(seeds: [u64]) {
-  for seed in seeds { say(:packet(source().manifest, source().packet(seed))) }
+  for seed in seeds { say(:packet(film().manifest, film().packet(seed))) }
 
   wait(100ms)
 }
@@ -65,7 +63,7 @@ fn send(seeds: [u64]) {
 // Leaves a partial with these packets.
 fn interrupted_get(packets: [Packet], options: Str = usual) {
   process = start_get(options)
-  for packet in packets { say(:packet(source().manifest, packet)) }
+  for packet in packets { say(:packet(film().manifest, packet)) }
 
   wait(100ms)
   process.signal(:int)
@@ -155,7 +153,7 @@ test "a whole partial outlasts a failed save, and isn't saved until the server h
 
 test "the packets of a file that has changed are dropped, and those of other names stay" {
   with_server(() => {
-    interrupted_get([source().packet(4)])
+    interrupted_get([film().packet(4)])
     kept = partials_on(laptop())
     changed = each(file_of(3001), file_of(3000).reversed())
     for path in ["files/a", "files/b"] { write_file(path, changed) }
@@ -172,7 +170,7 @@ test "the packets of a file that has changed are dropped, and those of other nam
 test "without --keep, nothing is kept" {
   with_server(() => {
     changes = laptop().edit_disk(disk => disk.changes_tried)
-    interrupted_get([source().packet(4)], "--to o")
+    interrupted_get([film().packet(4)], "--to o")
     expect laptop().edit_disk(disk => disk.changes_tried) == changes
   })
 }
@@ -191,7 +189,7 @@ test "a folder that can't be used is named before anything is sent" {
 
 test "one run saves the file after its partial is cut short or changed" {
   with_server(() => {
-    interrupted_get([source().packet(4), source().packet(0)])
+    interrupted_get([film().packet(4), film().packet(0)])
     [path] = partials_on(laptop()) else panic("no partial")
     var bytes = laptop().read_file_bytes(path) else panic("no partial")
     at = each(0, 8, partial.record_size, bytes.size - 1)
@@ -203,7 +201,7 @@ test "one run saves the file after its partial is cut short or changed" {
 
 test "a download whose kept packets were wrong begins again by itself" {
   with_server(() => {
-    interrupted_get([spoiled(source().packet(4))])
+    interrupted_get([spoiled(film().packet(4))])
     result = get_from_real_server()
     expect_saved(result)
     expect not result.stdout.contains("kept")
@@ -213,12 +211,12 @@ test "a download whose kept packets were wrong begins again by itself" {
 test "a mismatch drops the partial, and is tried again only once, and only after kept packets" {
   with_server(() => {
     has_kept = each(true, false)
-    if has_kept { interrupted_get([source().packet(4)]) }
+    if has_kept { interrupted_get([film().packet(4)]) }
     process = start_get()
     for attempt in 0..=Int(has_kept) {
       if attempt > 0 { welcome_next_hello() }
       send([4, 0])
-      say(:packet(source().manifest, spoiled(source().packet(6))))
+      say(:packet(film().manifest, spoiled(film().packet(6))))
     }
 
     expect process.wait_for_exit(5s) == 1 and process.stderr().contains("doesn't match")
@@ -240,7 +238,7 @@ test "a download goes on if its partial can't be written" {
 
 test "a download whose partial takes 45 seconds to load is saved" {
   with_server(() => {
-    interrupted_get([source().packet(4)])
+    interrupted_get([film().packet(4)])
     laptop().set_disk_fault(:stalled(partials_on(laptop())[0]))
     process = laptop().start_command(get_command(8090, "{usual} --rate 10"))
     expect process.wait_for_exit(45s) is none
@@ -252,7 +250,7 @@ test "a download whose partial takes 45 seconds to load is saved" {
 
 test "a file that's saved over its own partial isn't dropped with it" {
   with_server(() => {
-    path = "k/{Key.new(:get, "a", source().manifest).file_name()}"
+    path = "k/{Key.new(:get, "a", film().manifest).file_name()}"
     laptop().write_file("k/a", "keep")
     expect get_from_real_server("--to {path} --keep k").exit_code == 0
     expect laptop().read_file_bytes(path) == file_of(3000)

@@ -5,9 +5,10 @@ import server/scenarios {
   CommandResult, checkpoint, kill, main_host, power_loss, read_file, read_file_bytes, run_command,
   send_sigterm, set_disk_fault, start, udp_connect_to, udp_listen_at, wait, write_file,
 }
+import /test/samples { file_of, get_request, packet_of, put_request, text_source }
 import ./decoder { Decoder, Report }
 import ./fountain { Manifest, Source }
-import ./scenes { Caller, exchange, file_of, get_request, packet_of, put_request, server_arguments }
+import ./scenes { Caller, exchange, server_arguments }
 import ./wire { Reply, Request, Ticket, Upload }
 
 with scenarios
@@ -224,8 +225,6 @@ fn upload(caller: Caller, name: Str, source: Source, declared: Manifest? = none)
 
   reply
 }
-
-fn text_source(text: Str) -> Source { Source.new(copy text.bytes) }
 
 test "repeats aren't progress, and the packet that determines the file finishes it" {
   with_server(() => {

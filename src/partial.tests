@@ -1,19 +1,15 @@
 import system { FakeDisk }
-import ./fountain { Source }
-import ./scenes { file_of }
+import /test/samples { film }
 
 with Fs, Disk, FileInfo, FileControl = FakeDisk.new()
 
-// Seed 4 chooses its block 0, seed 0 block 1, and seed 6 block 2.
-fn source() -> Source { Source.new(file_of(3000)) }
-
-fn key_of(name: Str) -> Key { Key.new(:put, name, source().manifest) }
+fn key_of(name: Str) -> Key { Key.new(:put, name, film().manifest) }
 
 fn path_of(name: Str) -> Text { "k/{key_of(name).file_name()}" }
 
 fn keep(folder: io.Folder, name: Str, seeds: [u64]) {
   var kept = Partial.new(key_of(name))
-  for seed in seeds { _ = kept.add(folder, source().packet(seed)) }
+  for seed in seeds { _ = kept.add(folder, film().packet(seed)) }
 }
 
 fn load(folder: io.Folder, name: Str) -> Decoder {
@@ -64,11 +60,11 @@ test "a packet that can't be written is the only one lost" {
   folder = io.Folder.open_or_create("k")
   var kept = Partial.new(key_of("a"))
   Fs.free_bytes = record_size + 100
-  expect kept.add(folder, source().packet(4)) == 1
-  expect kept.add(folder, source().packet(0)) is none
+  expect kept.add(folder, film().packet(4)) == 1
+  expect kept.add(folder, film().packet(0)) is none
 
   Fs.free_bytes = record_size
-  expect kept.add(folder, source().packet(6)) == 2
+  expect kept.add(folder, film().packet(6)) == 2
   expect load(folder, "a").kept == 2
 }
 
@@ -76,11 +72,11 @@ test "a partial that's dropped while it's open frees its room, and the next pack
   folder = io.Folder.open_or_create("k")
   free = Fs.free_bytes
   var kept = Partial.new(key_of("a"))
-  expect kept.add(folder, source().packet(4)) == 1
+  expect kept.add(folder, film().packet(4)) == 1
 
   drop(folder, key_of("a"))
   expect Fs.free_bytes == free and folder.list_names().is_empty()
-  expect kept.add(folder, source().packet(0)) == 1
+  expect kept.add(folder, film().packet(0)) == 1
   expect load(folder, "a").kept == 1
 }
 

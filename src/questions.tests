@@ -3,12 +3,11 @@ import server/scenarios {
   checkpoint, host, main_host, read_file_bytes, send_sigterm, set_disk_fault, udp_connect_to, wait,
   write_file,
 }
+import /test/samples { file_of, get_request, put_request }
 import ./fountain { Source }
 import ./main
 import ./rank { Rank }
-import ./scenes {
-  Caller, exchange, file_of, get_request, partials_on, put_request, server_arguments,
-}
+import ./scenes { Caller, exchange, partials_on, server_arguments }
 import ./wire { Reply, Request }
 
 with scenarios

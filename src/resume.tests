@@ -5,20 +5,15 @@ import server/scenarios {
   DiskFault, checkpoint, day, host, kill, main_host, power_loss, read_file, read_file_bytes,
   remove_file, run_command, send_sigterm, set_disk_fault, start, wait, write_file,
 }
+import /test/samples { file_of, film, get_request, put_request, spoiled }
 import ./decoder { Report }
 import ./fountain { Source }
 import ./main
 import ./model { Model }
-import ./scenes {
-  Caller, file_of, get_request, partials_on, put_request, server_arguments, spoiled,
-}
+import ./scenes { Caller, partials_on, server_arguments }
 import ./wire { Reply, Request }
 
 with scenarios
-
-// Seed 4 chooses its block 0, seed 0 block 1, and seed 6 block 2. Seed 2 chooses blocks 0 and 1,
-// seed 5 blocks 1 and 2, seed 3 blocks 0 and 2, and seed 1 all three.
-fn film() -> Source { Source.new(file_of(3000)) }
 
 fn other_film() -> Source { Source.new(file_of(3000).reversed()) }
 

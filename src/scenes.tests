@@ -1,32 +1,8 @@
 // Helpers for the tests that run the real main on a simulated network, disk and clock.
-import random
 import server/scenarios { TestHost, udp_connect_to, write_bytes }
-import ./fountain { Manifest, Packet, Source }
-import ./wire { Download, Rate, Reply, Request, Ticket, Upload }
+import ./wire { Reply, Request, Ticket }
 
 pub const server_arguments: List<Text> = ["serve", "--listen", "0.0.0.0:8090", "--root", "files"]
-
-pub fn file_of(length: Size) -> List<u8> {
-  var rng = random.new(length)
-  rng.bytes(length)
-}
-
-// Finds a packet that mixes just these blocks.
-pub fn packet_of(source: Source, blocks: [Size]) -> Packet {
-  var seed: u64 = 0
-  while fountain.blocks_of(seed, source.manifest.block_count()).sorted() != blocks { seed += 1 }
-
-  source.packet(seed)
-}
-
-pub fn spoiled(take packet: Packet) -> Packet {
-  packet.payload[0] ^= 1
-  packet
-}
-
-pub fn get_request(name: Str, rate: Rate = 1) -> Request { :get(Download { name, rate }) }
-
-pub fn put_request(name: Str, manifest: Manifest) -> Request { :put(Upload.new(name, manifest)) }
 
 // Returns the paths of all the partials on a machine's disk.
 pub fn partials_on(machine: TestHost) -> List<Text> {

@@ -1,9 +1,9 @@
 // These tests call the real server from several simulated machines, each with its own address.
 import tasks
 import server/scenarios { TestHost, host, main_host }
-import ./fountain { Source }
+import /test/samples { file_of, get_request, hello_line, put_request, text_source }
 import ./main
-import ./scenes { file_of, get_request, put_request, server_arguments }
+import ./scenes { server_arguments }
 
 with scenarios
 
@@ -80,7 +80,7 @@ test "each address gets its own 16 places, until the server has 64 transfers" {
 
 test "info is answered while uploads hold all 64 places, and they all go on to be stored" {
   with_server(() => {
-    source = Source.new(copy "hello".bytes)
+    source = text_source("hello")
     uploads = tasks.map_index(64, i => {
       remote = Remote.new(["ann", "bob", "cat", "dan"][i % 4], net.Port(5000 + i))
       ticket = remote.ticket()
@@ -93,8 +93,7 @@ test "info is answered while uploads hold all 64 places, and they all go on to b
     main_host().write_file("files/a", "hello")
     process = host("ann").start_command("info a --server {main_host().address()}:8090")
     expect process.wait_for_exit(1s) == 0
-    expect process.stdout()
-      == "5 2cf24dba5fb0a30e26e83b2ac5b9e29e1b161e5c1fa7425e73043362938b9824\n"
+    expect process.stdout() == hello_line
 
     for (remote, ticket) in uploads {
       expect remote.ask(ticket, :packet(source.packet(0))) == (ticket, :progress(0))

@@ -6,10 +6,11 @@ import server/scenarios {
   start_command, wait,
 }
 import /test/narrow { Narrow, Room }
+import /test/samples { file_of, hello_line, put_request, survey }
 import ./fountain { Source }
 import ./main
 import ./rank { Rank }
-import ./scenes { Caller, file_of, partials_on, put_request, server_arguments }
+import ./scenes { Caller, partials_on, server_arguments }
 
 with scenarios
 
@@ -305,13 +306,11 @@ test "whatever its name, a transfer's requests leave most of a narrow link for p
 
 // ## Asking about a file
 
-const survey = "survey-2027-01-06-north-ridge-camera-04-morning.raw"
-
 fn expect_info_within(limit: Duration, name: Str = survey) {
   write_file("files/{name}", "hello")
   process = start_command("info {name} --server 127.0.0.1:9000")
   expect process.wait_for_exit(limit) == 0
-  expect process.stdout() == "5 2cf24dba5fb0a30e26e83b2ac5b9e29e1b161e5c1fa7425e73043362938b9824\n"
+  expect process.stdout() == hello_line
 }
 
 test "info takes one round trip, even on a narrow link" {

@@ -1,14 +1,10 @@
 import random
+import /test/samples { file_of }
 import ./model { Model }
-
-fn file_of(block_count: Size) -> List<u8> {
-  var rng = random.new(block_count)
-  rng.bytes(block_count * block_size)
-}
 
 // Solves equations that mix these blocks, and returns how many blocks needed elimination.
 fn check_solves(mixes: [List<Size>]) -> Size {
-  file = file_of(mixes.size)
+  file = file_of(mixes.size * block_size)
   equations = mixes.map(blocks => {
     var payload = List.filled(block_size, u8(0))
     for block in blocks {

@@ -1,7 +1,7 @@
 import file_details
 import system { FakeDisk }
+import /test/samples { file_of }
 import ./fountain { Source }
-import ./scenes { file_of }
 
 with Fs, Disk, FileInfo, FileControl = FakeDisk.new()
 

@@ -4,16 +4,15 @@
 import exec
 import io
 import net
-import random
 import settings
 import tasks
 import /src/wire { Request }
 import ./built { command, run_client, with_server }
 import ./relay
+import ./samples { file_of, hello_line }
 
 fn check_round_trip(name: Str, size: Size, rate: Int, port: net.Port) {
-  var rng = random.new(size)
-  contents = rng.bytes(size)
+  contents = file_of(size)
   io.save("sent/{name}", contents, durable: false)
   for step in ["put {name} --from sent/{name}", "get {name} --to received/{name}"] {
     if run_client("{step} --rate {rate}", port).code() != 0 { panic("{step} failed") }
@@ -92,8 +91,7 @@ fn check_piped_upload(port: net.Port) {
     panic("a piped file wasn't stored as it should be: {report.utf8_lossy()}")
   }
 
-  line = run_client("info piped", port).unchecked_output
-  if line != "5 2cf24dba5fb0a30e26e83b2ac5b9e29e1b161e5c1fa7425e73043362938b9824\n" {
+  if run_client("info piped", port).unchecked_output != hello_line {
     panic("a piped file was described wrong")
   }
 }
