@@ -9,9 +9,8 @@ import server/scenarios {
   read_file_bytes, run_command, send_sigterm, start, start_command, udp_listen_at, wait, write_file,
 }
 import /test/relay
-import /test/samples { file_of, hello_line, packet_of, survey, text_source }
-import ./main
-import ./scenes { exchange, server_arguments }
+import /test/samples { file_of, hello_line, packet_of, song, survey, text_source }
+import ./scenes { exchange, server_arguments, with_server }
 import ./wire { Nonce, Refusal, Reply, Request, Ticket }
 
 with scenarios
@@ -19,20 +18,13 @@ with scenarios
 const direct = "--server 127.0.0.1:8090"
 const relayed = "--server 127.0.0.1:9000"
 
-fn song() -> List<u8> { file_of(30_000) }
-
-fn with_server(loss: F64 = 0.0, max_size: Size = 2000, scene: fn()) {
-  scenarios.run(
-    main.main,
-    settings: server_arguments.map(word => word[..]),
-    files: [("files/song", song()), ("mine", song()), ("empty", "")],
-    beside: () => relay.run(9000, 8090, loss, max_size),
-    scene,
-  )
+// The relay at `relayed` loses that share of the datagrams, and any that's larger than `max_size`.
+fn with_relay(loss: F64 = 0.0, max_size: Size = 2000, scene: fn()) {
+  with_server(beside: () => relay.run(9000, 8090, loss, max_size), scene)
 }
 
 test "a file goes up and comes down again, over a link that loses most datagrams" {
-  with_server(loss: each(0.0, 0.5, 0.9), () => {
+  with_relay(loss: each(0.0, 0.5, 0.9), () => {
     sent = run_command("put tune --from mine {relayed}")
     expect sent.exit_code == 0 and sent.stdout.starts_with("stored tune: 30 blocks (")
     expect read_file_bytes("files/tune") == song()
@@ -69,7 +61,7 @@ test "the client says what the server answered" {
 }
 
 test "the client gives up on a silent server after 30 seconds" {
-  with_server(loss: 1.0, () => {
+  with_relay(loss: 1.0, () => {
     since = checkpoint()
     result = run_command("get song --to copy {relayed}")
     expect result.exit_code == 1 and result.stderr.contains("hasn't answered")
@@ -78,7 +70,7 @@ test "the client gives up on a silent server after 30 seconds" {
 }
 
 test "an upload ends after 2 minutes on a link that drops large datagrams, and says why" {
-  with_server(max_size: 599, () => {
+  with_relay(max_size: 599, () => {
     write_file("mine", file_of(100_000))
     since = checkpoint()
     process = start_command("put film --from mine --rate 20 {relayed}")
@@ -90,7 +82,7 @@ test "an upload ends after 2 minutes on a link that drops large datagrams, and s
 }
 
 test "a download ends after 30 seconds on a link that drops large datagrams" {
-  with_server(max_size: 599, () => {
+  with_relay(max_size: 599, () => {
     expect start_command("get song --to copy --rate 20 {relayed}").wait_for_exit(31s) == 1
   })
 }
@@ -513,7 +505,7 @@ test "a client that's suspended while it waits its turn still waits for 30 secon
 
 test "however it's suspended, a transfer finishes" {
   set_time_limit(120s)
-  with_server(loss: 0.5, () => {
+  with_relay(loss: 0.5, () => {
     work = each("put copy --from mine", "get song --to files/copy")
     process = start_command("{work} --rate 3 {relayed}")
     _ = suspend_at_random(process, each(0..8))

@@ -6,24 +6,19 @@ import server/scenarios {
 }
 import /test/samples { file_of, film, spoiled }
 import ./fountain { Source }
-import ./main
-import ./scenes { exchange, partials_on, server_arguments }
+import ./scenes { exchange, partials_on, with_server }
 import ./wire { Reply, Request, Ticket }
 
 with scenarios
 
 fn laptop() -> TestHost { host("laptop") }
 
-fn with_server(scene: fn()) {
-  scenarios.run(
-    main.main,
-    settings: server_arguments.map(word => word[..]),
-    files: [("files/a", file_of(3000))],
-    () => {
-      udp_listen_at("fake", 9001)
-      scene()
-    },
-  )
+// The real server has the film as `a`.
+fn with_both_servers(scene: fn()) {
+  with_server(files: [("files/a", file_of(3000))], () => {
+    udp_listen_at("fake", 9001)
+    scene()
+  })
 }
 
 fn get_command(port: Int, options: Str) -> Text {
@@ -89,7 +84,7 @@ fn send_until(missing: Int, large: Source, edit mirror: Decoder, edit seed: u64)
 
 test "a download that was cut off after 2,600 of 2,930 useful packets needs only 330 more" {
   set_time_limit(120s)
-  with_server(() => {
+  with_both_servers(() => {
     large = Source.new(file_of(3_000_000))
     for path in ["o", "k/a"] { laptop().write_file(path, "keep") }
 
@@ -109,7 +104,7 @@ test "a download that was cut off after 2,600 of 2,930 useful packets needs only
 type Cut = ctrl_c | sigterm | crash | silence | refusal | power_loss
 
 test "however a download is cut off, and however often, its packets add up" {
-  with_server(() => {
+  with_both_servers(() => {
     cut = each(Cut.all)
     for seed in [4, 0] {
       process = start_get()
@@ -135,7 +130,7 @@ test "however a download is cut off, and however often, its packets add up" {
 }
 
 test "a whole partial outlasts a failed save, and isn't saved until the server has answered" {
-  with_server(() => {
+  with_both_servers(() => {
     first = start_get()
     laptop().edit_disk(disk => { disk.denied = ["o"] })
     send([4, 0, 6])
@@ -152,7 +147,7 @@ test "a whole partial outlasts a failed save, and isn't saved until the server h
 }
 
 test "the packets of a file that has changed are dropped, and those of other names stay" {
-  with_server(() => {
+  with_both_servers(() => {
     interrupted_get([film().packet(4)])
     kept = partials_on(laptop())
     changed = each(file_of(3001), file_of(3000).reversed())
@@ -168,7 +163,7 @@ test "the packets of a file that has changed are dropped, and those of other nam
 }
 
 test "without --keep, nothing is kept" {
-  with_server(() => {
+  with_both_servers(() => {
     changes = laptop().edit_disk(disk => disk.changes_tried)
     interrupted_get([film().packet(4)], "--to o")
     expect laptop().edit_disk(disk => disk.changes_tried) == changes
@@ -176,7 +171,7 @@ test "without --keep, nothing is kept" {
 }
 
 test "a folder that can't be used is named before anything is sent" {
-  with_server(() => {
+  with_both_servers(() => {
     laptop().write_file("f", "keep")
     laptop().run_function(() => file_details.make_folder("locked", 0o500) catch e { panic("{e}") })
     folder = each("f", "f/k", "locked", "o")
@@ -188,7 +183,7 @@ test "a folder that can't be used is named before anything is sent" {
 }
 
 test "one run saves the file after its partial is cut short or changed" {
-  with_server(() => {
+  with_both_servers(() => {
     interrupted_get([film().packet(4), film().packet(0)])
     [path] = partials_on(laptop()) else panic("no partial")
     var bytes = laptop().read_file_bytes(path) else panic("no partial")
@@ -200,7 +195,7 @@ test "one run saves the file after its partial is cut short or changed" {
 }
 
 test "a download whose kept packets were wrong begins again by itself" {
-  with_server(() => {
+  with_both_servers(() => {
     interrupted_get([spoiled(film().packet(4))])
     result = get_from_real_server()
     expect_saved(result)
@@ -209,7 +204,7 @@ test "a download whose kept packets were wrong begins again by itself" {
 }
 
 test "a mismatch drops the partial, and is tried again only once, and only after kept packets" {
-  with_server(() => {
+  with_both_servers(() => {
     has_kept = each(true, false)
     if has_kept { interrupted_get([film().packet(4)]) }
     process = start_get()
@@ -225,7 +220,7 @@ test "a mismatch drops the partial, and is tried again only once, and only after
 }
 
 test "a download goes on if its partial can't be written" {
-  with_server(() => {
+  with_both_servers(() => {
     process = start_get()
     laptop().set_disk_fault(each(:full, :error))
     send([4, 0])
@@ -237,7 +232,7 @@ test "a download goes on if its partial can't be written" {
 }
 
 test "a download whose partial takes 45 seconds to load is saved" {
-  with_server(() => {
+  with_both_servers(() => {
     interrupted_get([film().packet(4)])
     laptop().set_disk_fault(:stalled(partials_on(laptop())[0]))
     process = laptop().start_command(get_command(8090, "{usual} --rate 10"))
@@ -249,7 +244,7 @@ test "a download whose partial takes 45 seconds to load is saved" {
 }
 
 test "a file that's saved over its own partial isn't dropped with it" {
-  with_server(() => {
+  with_both_servers(() => {
     path = "k/{Key.new(:get, "a", film().manifest).file_name()}"
     laptop().write_file("k/a", "keep")
     expect get_from_real_server("--to {path} --keep k").exit_code == 0

@@ -3,31 +3,16 @@ import crc
 import tasks
 import server/scenarios {
   CommandResult, checkpoint, kill, main_host, power_loss, read_file, read_file_bytes, run_command,
-  send_sigterm, set_disk_fault, start, udp_connect_to, udp_listen_at, wait, write_file,
+  send_sigterm, set_disk_fault, start, start_command, udp_connect_to, udp_listen_at, wait,
+  write_file,
 }
-import /test/samples { file_of, get_request, packet_of, put_request, text_source }
+import /test/samples { file_of, get_request, packet_of, put_request, song, text_source }
 import ./decoder { Decoder, Report }
 import ./fountain { Manifest, Source }
-import ./scenes { Caller, exchange, server_arguments }
+import ./scenes { Caller, exchange, server_arguments, with_server }
 import ./wire { Reply, Request, Ticket, Upload }
 
 with scenarios
-
-fn song() -> List<u8> { file_of(5000) }
-
-fn with_server(scene: fn()) {
-  scenarios.run(
-    main,
-    settings: server_arguments.map(word => word[..]),
-    files: [
-      ("files/song", song()),
-      ("files/.hidden", "x"),
-      ("files/album/a", "x"),
-      ("secret", "x"),
-    ],
-    scene,
-  )
-}
 
 // ## Tickets
 
@@ -104,6 +89,7 @@ test "a ticket is void after a minute, or after a restart" {
 
 test "a download's packets are all fresh, and every third is enough to rebuild the file" {
   with_server(() => {
+    write_file("files/song", file_of(5000))
     ann = Caller.new("ann")
     :packet(manifest, first) = ann.ask(get_request("song", rate: 5)) else panic("no packet")
     write_file("files/song", "The operator replaces the file meanwhile.")
@@ -115,7 +101,7 @@ test "a download's packets are all fresh, and every third is enough to rebuild t
       if seeds.size % 3 == 0 { _ = decoder.add(packet) }
     }
 
-    expect decoder.rebuild() is some((file, _)) and file.contents == song()
+    expect decoder.rebuild() is some((file, _)) and file.contents == file_of(5000)
   })
 }
 
@@ -334,7 +320,7 @@ test "a file that doesn't match its length or checksum isn't released" {
 test "an upload never replaces a file, or leaves the folder" {
   with_server(() => {
     expect upload(Caller.new("ann"), "song", Source.new(song())) == :already_stored
-    for other in [file_of(4999), file_of(5001), song().reversed()] {
+    for other in [file_of(song().size - 1), file_of(song().size + 1), song().reversed()] {
       expect upload(Caller.new("ann"), "song", Source.new(other)) == :refused(:name_taken)
     }
 
@@ -375,7 +361,7 @@ test "each name is saved and served exactly as it was given, whatever other name
 test "a file isn't already stored under another length, or if it can't be made durable" {
   with_server(() => {
     source = Source.new(song())
-    longer = Manifest { ..source.manifest, length: 5001 }
+    longer = Manifest { ..source.manifest, length: song().size + 1 }
     expect upload(Caller.new("ann"), "song", source, longer) == :refused(:name_taken)
 
     set_disk_fault(:error)
@@ -621,7 +607,6 @@ test "a put of a file that can't be sent says why, and sends nothing" {
 
 test "an empty file is reported as no blocks, and its download takes one packet" {
   with_server(() => {
-    write_file("empty", "")
     expect run_command("put empty --from empty --server 127.0.0.1:8090") == CommandResult {
       stdout: "stored empty: 0 blocks (0 peeled, 0 by elimination), extra packets: 0\n",
     }
@@ -638,6 +623,14 @@ test "a second server on the same port fails, and the first still answers" {
     expect second.exit_code == 1 and second.stdout.is_empty()
     expect second.stderr.ends_with("the address is already in use\n")
     expect Caller.new("ann").ask(get_request("song")) is some(:packet(_, _))
+  })
+}
+
+test "a server makes its folder if that's missing" {
+  with_server(() => {
+    _ = start_command("serve --listen 0.0.0.0:8091 --root new")
+    expect run_command("put song --from mine --server 127.0.0.1:8091").exit_code == 0
+    expect read_file_bytes("new/song") == song()
   })
 }
 

@@ -5,26 +5,14 @@ import server/scenarios {
 }
 import /test/samples { file_of, get_request, put_request }
 import ./fountain { Source }
-import ./main
 import ./rank { Rank }
-import ./scenes { Caller, exchange, partials_on, server_arguments }
+import ./scenes { Caller, exchange, partials_on, with_server }
 import ./wire { Reply, Request }
 
 with scenarios
 
-fn with_server(scene: fn()) {
-  scenarios.run(
-    main.main,
-    settings: server_arguments.map(word => word[..]),
-    files: [
-      ("files/a", "hello"),
-      ("files/b", "roses"),
-      ("files/.hidden", "x"),
-      ("files/album/a", "x"),
-      ("secret", "x"),
-    ],
-    scene,
-  )
+fn with_a_and_b(scene: fn()) {
+  with_server(files: [("files/a", "hello"), ("files/b", "roses")], scene)
 }
 
 // A client that has said no hello. Each number is another nonce.
@@ -36,7 +24,7 @@ fn asker(port_name: Str, number: Int = 1) -> Caller {
 fn answer_for(contents: [u8]) -> Reply { :answer(Source.new(copy contents).manifest) }
 
 test "a question gets one reply, which is shorter than itself, and so does each repeat" {
-  with_server(() => {
+  with_a_and_b(() => {
     ann = asker("ann")
     (name, expected) = each(
       ("a", answer_for("hello")),
@@ -54,7 +42,7 @@ test "a question gets one reply, which is shorter than itself, and so does each 
 }
 
 test "a question is refused as a get is" {
-  with_server(() => {
+  with_a_and_b(() => {
     name = each(
       "../secret",
       "/secret",
@@ -72,7 +60,7 @@ test "a question is refused as a get is" {
 }
 
 test "only a repeat gets an old answer, even if the file's size and time haven't changed" {
-  with_server(() => {
+  with_a_and_b(() => {
     ann = asker("ann")
     expect ann.ask(:question("a")) == answer_for("hello")
     main_host().edit_disk(disk => { disk.files["files/a"] = copy "hellp".bytes })
@@ -85,7 +73,7 @@ test "only a repeat gets an old answer, even if the file's size and time haven't
 }
 
 test "clients that ask at once each get the answer about their own file" {
-  with_server(() => {
+  with_a_and_b(() => {
     askers = List.filled_by(6, i => asker("client-{i}", i))
     files: List<(Text, Text)> = [("a", "hello"), ("b", "roses")]
     main_host().pause(1s)
@@ -98,7 +86,7 @@ test "clients that ask at once each get the answer about their own file" {
 }
 
 test "a question neither uses up a ticket nor reaches its transfer" {
-  with_server(() => {
+  with_a_and_b(() => {
     ann = Caller.new("ann")
     expect ann.ask(:question("a")) == answer_for("hello")
     expect ann.ask(put_request("poem", Source.new(file_of(2000)).manifest)) == :progress(2)
@@ -108,7 +96,7 @@ test "a question neither uses up a ticket nor reaches its transfer" {
 }
 
 test "a file that's being uploaded is missing, and asking leaves its upload and partial alone" {
-  with_server(() => {
+  with_a_and_b(() => {
     source = Source.new(file_of(50_000))
     put = put_request("film", source.manifest)
     ann = Caller.new("ann")
@@ -135,7 +123,7 @@ test "a file that's being uploaded is missing, and asking leaves its upload and 
 }
 
 test "while a file is being saved, it's missing until it's whole" {
-  with_server(() => {
+  with_a_and_b(() => {
     source = Source.new(file_of(1000))
     ann = Caller.new("ann")
     expect ann.ask(put_request("film", source.manifest)) == :progress(1)
@@ -153,7 +141,7 @@ test "while a file is being saved, it's missing until it's whole" {
 }
 
 test "asking changes nothing on the disk" {
-  with_server(() => {
+  with_a_and_b(() => {
     changes = main_host().edit_disk(disk => disk.changes_tried)
     expect asker("ann").ask(:question(each("a", "c", "album"))) is not none
     send_sigterm()
@@ -174,7 +162,7 @@ fn some_peer() -> net.Peer {
 
 // Passes `check` that many different questions, about the files a and b in turn.
 fn with_questions(count: Size, check: fn([Question])) {
-  with_server(() => {
+  with_a_and_b(() => {
     peer = main_host().run_function(some_peer)
     check(List.filled_by(count, i => Question {
       nonce: Ticket { number: u64(i), seal: 0 },

@@ -2,30 +2,19 @@
 import random
 import tasks
 import server/scenarios {
-  DiskFault, checkpoint, day, host, kill, main_host, power_loss, read_file, read_file_bytes,
-  remove_file, run_command, send_sigterm, set_disk_fault, start, wait, write_file,
+  CommandResult, DiskFault, checkpoint, day, host, kill, main_host, power_loss, read_file,
+  read_file_bytes, remove_file, run_command, send_sigterm, set_disk_fault, start, wait, write_file,
 }
 import /test/samples { file_of, film, get_request, put_request, spoiled }
 import ./decoder { Report }
 import ./fountain { Source }
-import ./main
 import ./model { Model }
-import ./scenes { Caller, partials_on, server_arguments }
+import ./scenes { Caller, partials_on, server_arguments, with_server }
 import ./wire { Reply, Request }
 
 with scenarios
 
 fn other_film() -> Source { Source.new(file_of(3000).reversed()) }
-
-fn with_server(options: [Text] = [], scene: fn()) {
-  arguments = server_arguments + options
-  scenarios.run(
-    main.main,
-    settings: arguments.map(word => word[..]),
-    files: [("mine", file_of(3000))],
-    scene,
-  )
-}
 
 fn partials() -> List<Text> { partials_on(main_host()) }
 
@@ -65,8 +54,13 @@ fn send_some(name: Str, seeds: [u64], source: Source = film()) -> Int {
 
 fn begins_at(name: Str, source: Source = film()) -> Int { send_some(name, [], source) }
 
+fn put_film() -> CommandResult {
+  write_file("film", file_of(3000))
+  run_command("put a --from film --server 127.0.0.1:8090")
+}
+
 fn expect_one_put_stores() {
-  expect run_command("put a --from mine --server 127.0.0.1:8090").exit_code == 0
+  expect put_film().exit_code == 0
   expect read_file_bytes("files/a") == file_of(3000) and partials().is_empty()
 }
 
@@ -411,7 +405,7 @@ test "if every partial is in use, a new upload runs without one" {
     expect ann.progress() == 3
     ann.send([4])
     expect send_some("a", [2, 5]) == 3 and begins_at("a") == 3
-    expect run_command("put a --from mine --server 127.0.0.1:8090").exit_code == 0
+    expect put_film().exit_code == 0
     expect begins_at("b") == 2
   })
 }

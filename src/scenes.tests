@@ -1,8 +1,41 @@
 // Helpers for the tests that run the real main on a simulated network, disk and clock.
 import server/scenarios { TestHost, udp_connect_to, write_bytes }
+import /test/samples { song }
+import ./main
 import ./wire { Reply, Request, Ticket }
 
 pub const server_arguments: List<Text> = ["serve", "--listen", "0.0.0.0:8090", "--root", "files"]
+
+// Runs the scene while the real server listens on port 8090. It has the song, and so does the
+// client, as `mine`. Any `files` are written over those, and `beside` runs meanwhile.
+pub fn with_server(
+  options: [Text] = [],
+  files: [(Str, [u8])] = [],
+  beside: concurrent fn() = nothing_beside,
+  scene: fn(),
+) {
+  contents = song()
+  usual: List<(Str, [u8])> = [
+    ("files/song", contents),
+    ("mine", contents),
+    ("empty", ""),
+    // None of these may be served.
+    ("files/.hidden", "x"),
+    ("files/album/a", "x"),
+    ("secret", "x"),
+  ]
+
+  arguments = server_arguments + options
+  scenarios.run(
+    main.main,
+    settings: arguments.map(word => word[..]),
+    files: usual + files,
+    beside: beside,
+    scene,
+  )
+}
+
+pub fn nothing_beside() {}
 
 // Returns the paths of all the partials on a machine's disk.
 pub fn partials_on(machine: TestHost) -> List<Text> {

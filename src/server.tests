@@ -1,20 +1,10 @@
 // These tests call the real server from several simulated machines, each with its own address.
 import tasks
 import server/scenarios { TestHost, host, main_host }
-import /test/samples { file_of, get_request, hello_line, put_request, text_source }
-import ./main
-import ./scenes { server_arguments }
+import /test/samples { get_request, hello_line, put_request, text_source }
+import ./scenes { with_server }
 
 with scenarios
-
-fn with_server(scene: fn()) {
-  scenarios.run(
-    main.main,
-    settings: server_arguments.map(word => word[..]),
-    files: [("files/song", file_of(5000))],
-    scene,
-  )
-}
 
 // A UDP port on another machine, which the test drives one datagram at a time.
 type Remote { machine: TestHost, socket: net.Socket }

@@ -8,21 +8,16 @@ import server/scenarios {
 import /test/narrow { Narrow, Room }
 import /test/samples { file_of, hello_line, put_request, survey }
 import ./fountain { Source }
-import ./main
 import ./rank { Rank }
-import ./scenes { Caller, partials_on, server_arguments }
+import ./scenes { Caller, partials_on, server_arguments, with_server }
 
 with scenarios
 
 // The client has a file of that size called `mine`, and the server has it as `song`.
 fn with_link(link: Narrow, seed: Int, size: Size = 50_000, scene: fn()) {
-  scenarios.run(
-    main.main,
-    settings: server_arguments.map(word => word[..]),
-    files: [("mine", file_of(size)), ("files/song", file_of(size))],
-    beside: () => link.run("0.0.0.0", 9000, 8090, seed),
-    scene,
-  )
+  contents = file_of(size)
+  files: List<(Str, [u8])> = [("mine", contents), ("files/song", contents)]
+  with_server(files: files, beside: () => link.run("0.0.0.0", 9000, 8090, seed), scene)
 }
 
 const put = "put a --from mine --server 127.0.0.1:9000"

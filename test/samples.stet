@@ -11,6 +11,9 @@ pub fn file_of(length: Size) -> List<u8> {
 
 pub fn text_source(text: Str) -> Source { Source.new(copy text.bytes) }
 
+// It has 30 blocks.
+pub fn song() -> List<u8> { file_of(30_000) }
+
 // Seed 4 chooses its block 0, seed 0 block 1, and seed 6 block 2. Seed 2 chooses blocks 0 and 1,
 // seed 5 blocks 1 and 2, seed 3 blocks 0 and 2, and seed 1 all three.
 pub fn film() -> Source { Source.new(file_of(3000)) }
