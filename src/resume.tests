@@ -5,11 +5,14 @@ import server/scenarios {
   CommandResult, DiskFault, checkpoint, day, host, kill, main_host, power_loss, read_file,
   read_file_bytes, remove_file, run_command, send_sigterm, set_disk_fault, start, wait, write_file,
 }
-import /test/samples { file_of, film, get_request, put_request, spoiled }
+import /test/samples { file_of, film, get_request, spoiled }
 import ./decoder { Report }
 import ./fountain { Source }
 import ./model { Model }
-import ./scenes { Caller, partials_on, server_arguments, with_server }
+import ./scenes {
+  Caller, Sender, free_space, leave_partial, partials_on, reserved_space, server_arguments,
+  with_server,
+}
 import ./wire { Reply, Request }
 
 with scenarios
@@ -17,31 +20,6 @@ with scenarios
 fn other_film() -> Source { Source.new(file_of(3000).reversed()) }
 
 fn partials() -> List<Text> { partials_on(main_host()) }
-
-// An upload that the test drives one datagram at a time.
-data Sender { caller: Caller, put: Request, source: Source }
-
-fn Sender.new(name: Str, take source: Source = film(), port_name: Str = "ann") -> Sender {
-  Sender { caller: Caller.new(port_name), put: put_request(name, source.manifest), source }
-}
-
-fn Sender.progress(self) -> Int {
-  :progress(missing) = @caller.ask(@put) else panic("no progress")
-  missing
-}
-
-fn Sender.send(self, seeds: [u64]) {
-  for seed in seeds { _ = @caller.ask(:packet(@source.packet(seed))) }
-}
-
-fn Sender.stop(self) { expect @caller.ask(:stop) == :stopped }
-
-fn Sender.ending(self) -> Reply? {
-  loop {
-    reply = @caller.listen()
-    if reply is not some(:progress(_)) { return reply }
-  }
-}
 
 // Begins an upload, sends these packets and stops. Returns the count that it began at.
 fn send_some(name: Str, seeds: [u64], source: Source = film()) -> Int {
@@ -424,13 +402,6 @@ test "a partial is never served, and can't be uploaded" {
 
 fn hundred_blocks() -> Source { Source.new(file_of(100 * 1024)) }
 
-// Sends that many useful packets of a new upload, and stops.
-fn leave_partial(name: Str, packets: Int) {
-  sender = Sender.new(name, hundred_blocks())
-  sender.send_until(100 - packets)
-  sender.stop()
-}
-
 fn path_of(name: Str, source: Source) -> Text {
   "files/{Key.new(:put, name, source.manifest).file_name()}"
 }
@@ -440,14 +411,14 @@ test "partials that were deleted don't count toward the limit" {
   limit = each(2, 64)
   options: List<Text> = if limit == 64 { [] } else { ["--partials", "{limit}"] }
   with_server(options, () => {
-    for i in 0..limit { leave_partial("x{i}", 60) }
+    for i in 0..limit { leave_partial("x{i}", hundred_blocks(), 60) }
     for path in partials() { remove_file(path) }
 
-    leave_partial("a", 40)
-    leave_partial("b", 5)
+    leave_partial("a", hundred_blocks(), 40)
+    leave_partial("b", hundred_blocks(), 5)
     expect partials().size == 2 and begins_at("a", hundred_blocks()) == 60
 
-    leave_partial("c", 1)
+    leave_partial("c", hundred_blocks(), 1)
     left = if limit == 2 { "a c" } else { "a b c" }
     expect Set.of(partials()) == Set.of(left.words().map(name => path_of(name, hundred_blocks())))
   })
@@ -497,28 +468,14 @@ test "whatever is deleted, a partial is dropped or refused only if the folder is
 
 // ## Room
 
-const reserve = 64 << 20
-
 fn set_free(bytes: Int) {
   main_host().edit_disk(disk => { disk.free_bytes = bytes })
-}
-
-fn free() -> Int { main_host().edit_disk(disk => disk.free_bytes) }
-
-// Sends packets until only that many are missing, and watches the disk meanwhile.
-fn Sender.send_until(self, missing: Int) {
-  var seed: u64 = 0
-  while @caller.ask(@put) is some(:progress(count)) and count > missing {
-    _ = @caller.ask(:packet(@source.packet(seed)), 5ms)
-    expect free() >= reserve
-    seed += 1
-  }
 }
 
 test "a file of 1 MiB is stored with 65.5 MiB free, even after another left 900 packets" {
   set_time_limit(120s)
   with_server(() => {
-    set_free(reserve + (3 << 19))
+    set_free(reserved_space + (3 << 19))
     other = Sender.new("b", Source.new(file_of(1 << 20).reversed()), "bob")
     other.send_until(1024 - 900)
     if each(true, false) { other.stop() }
@@ -526,7 +483,7 @@ test "a file of 1 MiB is stored with 65.5 MiB free, even after another left 900 
     ann = Sender.new("a", Source.new(file_of(1 << 20)))
     ann.send_until(0)
     wait(1s)
-    expect read_file_bytes("files/a") == file_of(1 << 20) and free() >= reserve
+    expect read_file_bytes("files/a") == file_of(1 << 20) and free_space() >= reserved_space
   })
 }
 
@@ -534,9 +491,9 @@ test "a partial stops short of the last 64 MiB" {
   with_server(() => {
     ann = Sender.new("a")
     expect ann.progress() == 3
-    set_free(reserve + 2 * partial.record_size - 1)
+    set_free(reserved_space + 2 * partial.record_size - 1)
     ann.send([4, 0])
-    expect ann.progress() == 1 and free() == reserve + partial.record_size - 1
+    expect ann.progress() == 1 and free_space() == reserved_space + partial.record_size - 1
   })
 }
 
@@ -549,12 +506,12 @@ test "only as many partials as a file needs make room for it, and idle ones firs
 
     // There's no room for a partial of Ann's, and the file lacks that many packets' room.
     (lacking, left) = each((2, [3, 3, 2]), (3, [3, 3, 2]), (4, [3, 3, 3]), (20, [2, 1, 2]))
-    set_free(reserve + 3000 - lacking * partial.record_size)
+    set_free(reserved_space + 3000 - lacking * partial.record_size)
     ann.send([4, 0, 6])
     ending = ann.ending()
     expect if lacking > 4 { ending == :refused(:disk_full) } else { ending is some(:stored(_)) }
 
-    set_free(2 * reserve)
+    set_free(2 * reserved_space)
     expect [begins_at("small"), begins_at("large"), begins_at("used")] == left
   })
 }
@@ -563,10 +520,10 @@ test "an upload that begins makes room from idle partials in order, and keeps it
   with_server(() => {
     expect [send_some("small", [4]), send_some("large", [4, 0]), send_some("a", [4])] == [3, 3, 3]
     (lacking, left) = each((0, [2, 1]), (1, [3, 1]), (2, [3, 3]), (4, [3, 3]))
-    set_free(reserve + 3000 - lacking * partial.record_size)
+    set_free(reserved_space + 3000 - lacking * partial.record_size)
     expect begins_at("a") == 2 and begins_at("a") == 2
 
-    set_free(2 * reserve)
+    set_free(2 * reserved_space)
     expect [begins_at("small"), begins_at("large")] == left
   })
 }
@@ -574,7 +531,7 @@ test "an upload that begins makes room from idle partials in order, and keeps it
 test "no partial is dropped for an upload that wouldn't fit anyway" {
   with_server(() => {
     expect send_some("b", [4, 0]) == 3
-    set_free(reserve)
+    set_free(reserved_space)
     ann = Sender.new("a", Source.new(file_of(10_000)))
     expect ann.caller.ask(ann.put) == :refused(:disk_full) and partials().size == 1
   })

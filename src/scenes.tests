@@ -1,6 +1,7 @@
 // Helpers for the tests that run the real main on a simulated network, disk and clock.
-import server/scenarios { TestHost, udp_connect_to, write_bytes }
-import /test/samples { song }
+import server/scenarios { TestHost, main_host, udp_connect_to, write_bytes }
+import /test/samples { film, put_request, song }
+import ./fountain { Source }
 import ./main
 import ./wire { Reply, Request, Ticket }
 
@@ -42,6 +43,11 @@ pub fn partials_on(machine: TestHost) -> List<Text> {
   machine.edit_disk(disk => disk.files.keys().filter(path => path.contains(".partial-")))
 }
 
+// The server has to leave this much of its disk free.
+pub const reserved_space = 64 << 20
+
+pub fn free_space() -> Int { main_host().edit_disk(disk => disk.free_bytes) }
+
 // Sends a datagram, unless it's empty, and returns the next to arrive. That's empty if none does.
 pub fn exchange(port_name: Str, datagram: [u8], limit: Duration = 200ms) -> List<u8> {
   write_bytes(port_name, datagram, limit).bytes()
@@ -68,4 +74,46 @@ fn Caller.read(self, datagram: [u8]) -> Reply? {
   (ticket, reply) = wire.decode_reply(datagram) else panic("a malformed reply")
   expect ticket == @ticket
   reply
+}
+
+// An upload that the test drives one datagram at a time.
+pub data Sender { caller: Caller, put: Request, source: Source }
+
+pub fn Sender.new(name: Str, take source: Source = film(), port_name: Str = "ann") -> Sender {
+  Sender { caller: Caller.new(port_name), put: put_request(name, source.manifest), source }
+}
+
+pub fn Sender.progress(self) -> Int {
+  :progress(missing) = @caller.ask(@put) else panic("no progress")
+  missing
+}
+
+pub fn Sender.send(self, seeds: [u64]) {
+  for seed in seeds { _ = @caller.ask(:packet(@source.packet(seed))) }
+}
+
+pub fn Sender.stop(self) { expect @caller.ask(:stop) == :stopped }
+
+pub fn Sender.ending(self) -> Reply? {
+  loop {
+    reply = @caller.listen()
+    if reply is not some(:progress(_)) { return reply }
+  }
+}
+
+// Sends packets until only that many are missing, and watches the disk meanwhile.
+pub fn Sender.send_until(self, missing: Int) {
+  var seed: u64 = 0
+  while @caller.ask(@put) is some(:progress(count)) and count > missing {
+    _ = @caller.ask(:packet(@source.packet(seed)), 5ms)
+    expect free_space() >= reserved_space
+    seed += 1
+  }
+}
+
+// Sends that many useful packets of a new upload, and stops.
+pub fn leave_partial(name: Str, source: Source, packets: Int) {
+  sender = Sender.new(name, source)
+  sender.send_until(source.manifest.block_count() - packets)
+  sender.stop()
 }

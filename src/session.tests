@@ -6,10 +6,9 @@ import server/scenarios {
   start_command, wait,
 }
 import /test/narrow { Narrow, Room }
-import /test/samples { file_of, hello_line, put_request, survey }
+import /test/samples { file_of, hello_line, survey }
 import ./fountain { Source }
-import ./rank { Rank }
-import ./scenes { Caller, partials_on, server_arguments, with_server }
+import ./scenes { leave_partial, partials_on, server_arguments, with_server }
 
 with scenarios
 
@@ -29,22 +28,6 @@ fn expect_stored_within(limit: Duration, options: Str = "") {
   expect read_file_bytes("files/a") == read_file_bytes("mine")
 }
 
-// Leaves a partial of `a` with that many packets.
-fn leave_partial(count: Int) {
-  source = Source.new(read_file_bytes("mine") else panic("no file"))
-  ann = Caller.new("ann")
-  _ = ann.ask(put_request("a", source.manifest))
-
-  var sent = Rank.new(source.manifest.block_count()), seed: u64 = 0
-  while sent.block_count - sent.missing < count {
-    _ = ann.ask(:packet(source.packet(seed)))
-    _ = sent.add(fountain.blocks_of(seed, sent.block_count))
-    seed += 1
-  }
-
-  expect ann.ask(:stop) == :stopped
-}
-
 test "at 120 a second with half lost, a put at the default rate takes under 15 seconds" {
   link = Narrow { rate: 120, loss: 0.5, room: each(:datagrams(50), :bytes(52_850)) }
   with_link(link, each(0..20), () => expect_stored_within(15s))
@@ -62,7 +45,7 @@ test "at 30 a second with half lost, a put takes under 20 seconds" {
 
 test "at 30 a second with half lost, a put that resumes takes under 20 seconds" {
   with_link(Narrow { rate: 30, loss: 0.5 }, each(0..20), () => {
-    leave_partial(20)
+    leave_partial("a", Source.new(file_of(50_000)), 20)
     since = checkpoint()
     expect_stored_within(20s)
     expect since.was_logged("kept packets: 20")
@@ -123,7 +106,7 @@ test "on any narrow link, too high a rate makes a put neither fail nor take much
 
   size = each(1000, 20_000)
   with_link(link, 0, size, () => {
-    if size > 1000 and each(true, false) { leave_partial(10) }
+    if size > 1000 and each(true, false) { leave_partial("a", Source.new(file_of(size)), 10) }
 
     // The right rate leaves room for the repeated puts. An upload may also have to wait once for a
     // full queue to empty, and for answers that are lost.
