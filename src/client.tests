@@ -1,16 +1,16 @@
 // These tests run the real client against the real server, on a simulated machine.
 import io
-import net
 import random
 import system
 import tasks
 import server/scenarios {
   CommandResult, HostProcess, TestHost, becomes_true, checkpoint, host, kill, main_host,
-  read_file_bytes, run_command, send_sigterm, start, start_command, udp_listen_at, wait, write_file,
+  read_file_bytes, run_command, send_sigterm, start, start_command, wait, write_file,
 }
 import /test/relay
 import /test/samples { file_of, hello_line, packet_of, song, survey, text_source }
-import ./scenes { exchange, server_arguments, with_server }
+import ./pretend
+import ./scenes { server_arguments, with_server }
 import ./wire { Nonce, Refusal, Reply, Request, Ticket }
 
 with scenarios
@@ -150,46 +150,17 @@ test "a download outlasts a restart of the server, even if the file has changed"
   })
 }
 
-// Plays the server, until the client sends something other than a hello.
-fn next_request() -> Request {
-  loop {
-    (_, request) = wire.decode_request(exchange("fake", [], 1s)) else panic("no request")
-    :hello(nonce) = request else return request
-    _ = exchange("fake", Reply.welcome(nonce).encode(fake_ticket), 1ms)
-  }
-}
-
-// Expects a hello, and returns its nonce.
-fn next_hello() -> Nonce {
-  (ticket, :hello(some(nonce))) =
-    wire.decode_request(exchange("fake", [], 1s)) else panic("no hello with a nonce")
-  expect ticket == wire.no_ticket
-  nonce
-}
-
-const fake_ticket = Ticket { number: 1, seal: 2 }
-
-// Sends the reply to the client, and returns what it sends next.
-fn answer(reply: Reply) -> Request {
-  (_, request) =
-    wire.decode_request(exchange("fake", reply.encode(fake_ticket), 1s)) else panic("no request")
-  request
-}
-
 test "a download keeps its packets when it has to begin again" {
   with_server(() => {
-    udp_listen_at("fake", 9001)
+    pretend.listen()
     process = start_command("get song --to copy --server 127.0.0.1:9001")
     source = Source.new(file_of(2000))
     for block in 0..2 {
-      expect next_request() is :get(_)
-      _ = answer(:packet(source.manifest, packet_of(source, [block])))
-      _ = exchange("fake", Reply.expired.encode(fake_ticket), 1ms)
+      expect pretend.next_request() is :get(_)
+      _ = pretend.answer(:packet(source.manifest, packet_of(source, [block])))
+      pretend.say(:expired)
       if block == 0 {
-        expect becomes_true(
-          1s,
-          () => wire.decode_request(exchange("fake", [], 1s)) is some((_, :hello(_))),
-        )
+        expect becomes_true(1s, () => pretend.hear() is some((_, :hello(_))))
       }
     }
 
@@ -199,20 +170,20 @@ test "a download keeps its packets when it has to begin again" {
 
 test "an upload sends no more packets once none is missing, and waits to hear that it's stored" {
   with_server(() => {
-    udp_listen_at("fake", 9001)
+    pretend.listen()
     since = checkpoint()
     process = start_command("put song --from mine --rate 20 --server 127.0.0.1:9001")
-    expect becomes_true(1s, () => next_request() is :packet(_))
+    expect becomes_true(1s, () => pretend.next_request() is :packet(_))
 
     // The packets that it has had time to send by now may still be waiting to be read.
-    _ = answer(:progress(0))
+    _ = pretend.answer(:progress(0))
     sent = 1 + (checkpoint().at - since.at) * 20 / 1000
-    later = List.filled_by(100, _ => answer(:progress(0)))
+    later = List.filled_by(100, _ => pretend.answer(:progress(0)))
     expect later.count(request => request is :packet(_)) < sent
     expect process.exit_code() is none
 
     stored = Reply.stored(Report { blocks: 30, extra: 7, eliminated: 2 })
-    _ = exchange("fake", stored.encode(fake_ticket), 1ms)
+    pretend.say(stored)
     expect process.wait_for_exit(1s) == 0
     expect process.stdout()
       == "stored song: 30 blocks (28 peeled, 2 by elimination), extra packets: 7\n"
@@ -221,14 +192,14 @@ test "an upload sends no more packets once none is missing, and waits to hear th
 
 test "an upload begins again after a mismatch, but only once" {
   with_server(() => {
-    udp_listen_at("fake", 9001)
+    pretend.listen()
     process = start_command("put song --from mine --rate 1 --server 127.0.0.1:9001")
     (refusal, tries) = each((Refusal.mismatch, 2), (Refusal.failed, 1))
-    var nonces = Set<Nonce?>(), sent = exchange("fake", [], 1s)
-    while wire.decode_request(sent) is some((_, request)) {
+    var nonces = Set<Nonce?>(), sent = pretend.hear()
+    while sent is some((_, request)) {
       if request is :hello(nonce) { nonces.add(nonce) }
       reply: Reply = if request is :hello(nonce) { :welcome(nonce) } else { :refused(refusal) }
-      sent = exchange("fake", reply.encode(fake_ticket), 1s)
+      sent = pretend.exchange(reply)
     }
 
     expect nonces.size == tries and process.exit_code() == 1
@@ -238,11 +209,11 @@ test "an upload begins again after a mismatch, but only once" {
 
 test "the client waits its turn for 30 seconds, and then says why it gave up" {
   with_server(() => {
-    udp_listen_at("fake", 9001)
+    pretend.listen()
     since = checkpoint()
     process = start_command("get song --to copy --server 127.0.0.1:9001")
-    expect next_request() is :get(_)
-    while checkpoint().at - since.at < 29_000 { expect answer(:refused(:busy)) is :get(_) }
+    expect pretend.next_request() is :get(_)
+    while checkpoint().at - since.at < 29_000 { expect pretend.answer(:refused(:busy)) is :get(_) }
 
     expect process.exit_code() is none
     expect process.wait_for_exit(2s) == 1 and process.stderr().contains("too many transfers")
@@ -251,14 +222,14 @@ test "the client waits its turn for 30 seconds, and then says why it gave up" {
 
 test "the client says stop once it has enough, and saves nothing that doesn't match" {
   with_server(() => {
-    udp_listen_at("fake", 9001)
+    pretend.listen()
     process = start_command("get song --to copy --server 127.0.0.1:9001")
-    expect next_request() is :get(_)
+    expect pretend.next_request() is :get(_)
 
     forged = text_source("tulip").packet(0)
     reply = Reply.packet(text_source("roses").manifest, forged)
-    _ = exchange("fake", reply.encode(fake_ticket), 1ms)
-    expect becomes_true(1s, () => next_request() is :stop)
+    pretend.say(reply)
+    expect becomes_true(1s, () => pretend.next_request() is :stop)
 
     expect process.wait_for_exit(5s) == 1 and process.stderr().contains("doesn't match")
     expect read_file_bytes("copy") is none
@@ -267,12 +238,12 @@ test "the client says stop once it has enough, and saves nothing that doesn't ma
 
 test "a client that's interrupted says stop" {
   with_server(() => {
-    udp_listen_at("fake", 9001)
+    pretend.listen()
     process = start_command("get song --to copy --server 127.0.0.1:9001")
-    expect next_request() is :get(_)
+    expect pretend.next_request() is :get(_)
 
     process.signal(:int)
-    expect becomes_true(1s, () => next_request() is :stop)
+    expect becomes_true(1s, () => pretend.next_request() is :stop)
     expect process.wait_for_exit(5s) == 130
   })
 }
@@ -289,70 +260,39 @@ fn send_stray_replies() {
     :stopped,
   ]
 
-  for ticket in [Ticket { ..fake_ticket, number: 9 }, Ticket { ..fake_ticket, seal: 9 }] {
-    for reply in replies { _ = exchange("fake", reply.encode(ticket), 1ms) }
+  for ticket in [
+    Ticket { ..pretend.own_ticket, number: 9 },
+    Ticket { ..pretend.own_ticket, seal: 9 },
+  ] {
+    for reply in replies { pretend.say(reply, ticket) }
   }
 }
 
 test "the client ignores replies that carry another ticket, before and after its welcome" {
   with_server(() => {
-    udp_listen_at("fake", 9001)
+    pretend.listen()
     work = each("get song --to copy", "put song --from mine --rate 1")
     process = start_command("{work} --server 127.0.0.1:9001")
-    nonce = next_hello()
+    nonce = pretend.next_hello()
     send_stray_replies()
 
-    _ = next_request()
+    _ = pretend.next_request()
     send_stray_replies()
-    _ = exchange("fake", Reply.welcome(nonce).encode(Ticket { number: 9, seal: 9 }), 1ms)
+    pretend.say(:welcome(nonce), Ticket { number: 9, seal: 9 })
     wait(1s)
     expect process.exit_code() is none and read_file_bytes("copy") is none
 
-    _ = exchange("fake", Reply.refused(:failed).encode(fake_ticket), 1ms)
+    pretend.say(:refused(:failed))
     expect process.wait_for_exit(1s) == 1 and process.stderr().contains("the server failed")
 
     // It kept to its own ticket throughout.
-    while wire.decode_request(exchange("fake", [], 1s)) is some((ticket, request)) {
-      expect ticket == fake_ticket and request is not :stop
+    while pretend.hear() is some((ticket, request)) {
+      expect ticket == pretend.own_ticket and request is not :stop
     }
   })
 }
 
 // ## When requests go
-
-data Heard { at: Duration, request: Request }
-
-// Plays a server for that long, and returns what it heard. `respond` chooses each reply.
-fn record(time: Duration, respond: fn(Request) -> Reply?) -> List<Heard> {
-  main_host().run_function(() => {
-    socket = net.listen_udp("127.0.0.1", 9001) catch e { panic("can't listen: {e}") }
-    began = Clock.monotonic()
-    var heard = List<Heard>()
-    while Clock.monotonic() - began < time {
-      var datagram = List<u8>()
-      time_left = began + time - Clock.monotonic()
-      :ok(_, client) =
-        tasks.limit_waits(time_left, () => Udp.receive(socket, edit datagram, 2000)) else break
-      (_, request) = wire.decode_request(datagram) else panic("a malformed request")
-      if respond(request) is some(reply) {
-        _ = Udp.reply(socket, client, reply.encode(fake_ticket))
-      }
-
-      heard.push(Heard { at: Clock.monotonic() - began, request })
-    }
-
-    heard
-  })
-}
-
-// Welcomes each hello, and gives that reply to each get or put.
-fn welcome_or(reply: Reply?, request: Request) -> Reply? {
-  match request {
-    :hello(nonce) => :welcome(nonce)
-    :get(_) | :put(_) => reply
-    :packet(_) | :stop | :question(_) => none
-  }
-}
 
 // Runs the command, and expects about that many of its requests from 1 to 4 seconds and from 6
 // to 9.
@@ -365,7 +305,7 @@ fn expect_repeats(
   with_server(() => {
     write_file("mine", file_of(100_000))
     _ = start_command("{command} {"x".repeat(name_size)} --server 127.0.0.1:9001")
-    requests = record(9s, respond).filter(heard => heard.request is not :packet(_))
+    requests = pretend.record(9s, respond).filter(heard => heard.request is not :packet(_))
     for (from, expected) in [(1s, counts.0), (6s, counts.1)] {
       count = requests.count(heard => from <= heard.at < from + 3s)
       expect (count - expected).abs() <= max(expected / 10, 2)
@@ -382,20 +322,30 @@ test "an unanswered hello goes every 15 ms" {
 
 test "after the welcome, a request goes 20 times a second, and a put faster after 5 silent seconds" {
   (command, counts) = each((plain_get, (60, 60)), (slow_put, (63, 222)))
-  expect_repeats(command, each(1, 200), counts, request => welcome_or(none, request))
+  expect_repeats(command, each(1, 200), counts, request => pretend.welcome_or(none, request))
 }
 
 test "while a download's packets come, a long get goes less often" {
   (name_size, count) = each((1, 60), (200, 13))
   source = Source.new(file_of(100_000))
   packet = Reply.packet(source.manifest, source.packet(0))
-  expect_repeats(plain_get, name_size, (count, count), request => welcome_or(packet, request))
+  expect_repeats(
+    plain_get,
+    name_size,
+    (count, count),
+    request => pretend.welcome_or(packet, request),
+  )
 }
 
 test "a long put goes less often while packets are missing, and not once none is" {
   (name_size, missing, count) = each((1, 98, 48), (200, 98, 12), (200, 0, 60))
   progress = Reply.progress(missing)
-  expect_repeats(slow_put, name_size, (count, count), request => welcome_or(progress, request))
+  expect_repeats(
+    slow_put,
+    name_size,
+    (count, count),
+    request => pretend.welcome_or(progress, request),
+  )
 }
 
 test "an unanswered question goes at 2,000 bytes a second, and every 15 ms after 5 seconds" {
@@ -407,7 +357,7 @@ test "an interrupted info ends at once, and sends no stop" {
   with_server(() => {
     process = start_command("info a --server 127.0.0.1:9001")
     (heard, _) = tasks.all(
-      () => record(5s, _ => none),
+      () => pretend.record(5s, _ => none),
       () => {
         wait(1s)
         process.signal(:int)
@@ -424,7 +374,7 @@ test "an interrupted put sends only stops, for 3 seconds if none is answered" {
   with_server(() => {
     process = start_command("put a --from mine --server 127.0.0.1:9001")
     (heard, _) = tasks.all(
-      () => record(5s, request => welcome_or(none, request)),
+      () => pretend.record(5s, request => pretend.welcome_or(none, request)),
       () => {
         wait(1s)
         process.signal(:int)
@@ -491,7 +441,7 @@ test "a client that's suspended while it waits its turn still waits for 30 secon
     since = checkpoint()
     process = start_command("get a --to copy --server 127.0.0.1:9001")
     _ = tasks.all(
-      () => record(72s, request => welcome_or(:refused(:busy), request)),
+      () => pretend.record(72s, request => pretend.welcome_or(:refused(:busy), request)),
       () => {
         wait(10s)
         suspend(process, 40s)
@@ -527,7 +477,7 @@ fn count_changes(machine: TestHost) -> Int { machine.edit_disk(disk => disk.chan
 
 test "a download that has nowhere to go fails at once, and sends and changes nothing" {
   with_server(() => {
-    udp_listen_at("fake", 9001)
+    pretend.listen()
     laptop = furnished_laptop()
     changes = count_changes(laptop)
     (to, problem) = each(
@@ -539,13 +489,13 @@ test "a download that has nowhere to go fails at once, and sends and changes not
     process = laptop.start_command("get a --to {to} --server {main_host().address()}:9001")
     expect process.wait_for_exit(100ms) == 1
     expect process.stderr().contains(to) and process.stderr().contains(problem)
-    expect exchange("fake", []).is_empty() and count_changes(laptop) == changes
+    expect pretend.hears_nothing() and count_changes(laptop) == changes
   })
 }
 
 test "whatever the path, a download begins exactly when it could be saved there" {
   with_server(() => {
-    udp_listen_at("fake", 9001)
+    pretend.listen()
     laptop = furnished_laptop()
     changes = count_changes(laptop)
     to = each("", "dir/", "f/", "none/", "dir/../", "none/../", "dir/f/", "dir/none/")
@@ -553,7 +503,7 @@ test "whatever the path, a download begins exactly when it could be saved there"
       + each("", "/")
 
     process = laptop.start_command("get a --to {to} --server {main_host().address()}:9001")
-    has_begun = not exchange("fake", []).is_empty()
+    has_begun = not pretend.hears_nothing()
     expect count_changes(laptop) == changes
     expect has_begun or (process.exit_code() == 1 and process.stderr().contains(to))
     expect has_begun == laptop.run_function(() => can_save(to))
@@ -588,8 +538,7 @@ fn only_packet_of(text: Str) -> Reply {
 
 // Sends the reply to the client, or just listens, and expects to hear nothing but hellos.
 fn forge(reply: Reply?, ticket: Ticket = forged_ticket) {
-  sent = exchange("fake", reply?.encode(ticket) else [], 20ms)
-  expect sent.is_empty() or wire.decode_request(sent) is some((_, :hello(_)))
+  expect pretend.exchange(reply, ticket, 20ms) is none | some((_, :hello(_)))
 }
 
 // Sends a welcome with no nonce and one that's a bit off, and follows each with the reply.
@@ -603,23 +552,23 @@ fn forge_welcomes(nonce: Nonce, reply: Reply) {
 
 test "a forged welcome can't make a download save another file" {
   with_server(() => {
-    udp_listen_at("fake", 9001)
+    pretend.listen()
     process = start_command("get a --to copy --server 127.0.0.1:9001")
-    forge_welcomes(next_hello(), only_packet_of("forged"))
+    forge_welcomes(pretend.next_hello(), only_packet_of("forged"))
     for _ in 0..20 { forge(none) }
 
-    expect next_request() is :get(_)
-    _ = exchange("fake", only_packet_of("real").encode(fake_ticket), 1ms)
+    expect pretend.next_request() is :get(_)
+    pretend.say(only_packet_of("real"))
     expect process.wait_for_exit(5s) == 0 and read_file_bytes("copy") == "real".bytes
   })
 }
 
 test "a forged welcome can't make an upload report a success, or put off giving up" {
   with_server(() => {
-    udp_listen_at("fake", 9001)
+    pretend.listen()
     since = checkpoint()
     process = start_command("put a --from mine --server 127.0.0.1:9001")
-    nonce = next_hello()
+    nonce = pretend.next_hello()
     while process.wait_for_exit(1s) is none and checkpoint().at - since.at < 40_000 {
       forge_welcomes(nonce, :already_stored)
     }
@@ -632,12 +581,12 @@ test "a forged welcome can't make an upload report a success, or put off giving 
 
 test "each run has its own nonce" {
   with_server(() => {
-    udp_listen_at("fake", 9001)
+    pretend.listen()
     nonces = List.filled_by(3, _ => {
       process = start_command("put a --from mine --server 127.0.0.1:9001")
-      nonce = next_hello()
+      nonce = pretend.next_hello()
       process.signal(:kill)
-      while not exchange("fake", []).is_empty() {}
+      pretend.skip_waiting()
       nonce
     })
 
@@ -647,14 +596,12 @@ test "each run has its own nonce" {
 
 test "a late welcome to an earlier hello still counts" {
   with_server(() => {
-    udp_listen_at("fake", 9001)
+    pretend.listen()
     process = start_command("put a --from mine --server 127.0.0.1:9001")
-    first = next_hello()
-    for _ in 0..100 { _ = next_hello() }
+    first = pretend.next_hello()
+    for _ in 0..100 { _ = pretend.next_hello() }
 
-    for reply in [Reply.welcome(first), :already_stored] {
-      _ = exchange("fake", reply.encode(fake_ticket), 1ms)
-    }
+    for reply in [Reply.welcome(first), :already_stored] { pretend.say(reply) }
 
     expect process.wait_for_exit(1s) == 0
   })
@@ -665,16 +612,16 @@ data Forgery { reply: Reply, has_ticket: Bool }
 
 test "whatever a stranger sends, the client ends as the server says" (forgeries: List<Forgery>) {
   with_server(() => {
-    udp_listen_at("fake", 9001)
+    pretend.listen()
     work = each("get song --to copy", "put song --from mine --rate 1")
     process = start_command("{work} --server 127.0.0.1:9001")
-    _ = next_hello()
+    _ = pretend.next_hello()
     for Forgery { reply, has_ticket } in forgeries {
       forge(reply, if has_ticket { forged_ticket } else { wire.no_ticket })
     }
 
-    _ = next_request()
-    _ = exchange("fake", Reply.refused(:failed).encode(fake_ticket), 1ms)
+    _ = pretend.next_request()
+    pretend.say(:refused(:failed))
     expect process.wait_for_exit(1s) == 1 and process.stderr().contains("the server failed")
     expect process.stdout().is_empty() and read_file_bytes("copy") is none
   })
@@ -743,14 +690,14 @@ test "info gives up on a missing server after 30 seconds" {
 
 // Expects a question, and returns what it has in place of a ticket.
 fn next_question() -> Ticket {
-  (nonce, :question(name)) = wire.decode_request(exchange("fake", [], 1s)) else panic("no question")
+  (nonce, :question(name)) = pretend.hear() else panic("no question")
   expect name == "a"
   nonce
 }
 
 test "info sends nothing but its question, and heeds only a reply that has all of its nonce" {
   with_server(() => {
-    udp_listen_at("fake", 9001)
+    pretend.listen()
     process = start_command("info a --server 127.0.0.1:9001")
     nonce = next_question()
     forged: List<Reply> = [
@@ -765,36 +712,22 @@ test "info sends nothing but its question, and heeds only a reply that has all o
       Ticket { ..nonce, number: nonce.number ^ 1 },
       Ticket { ..nonce, seal: nonce.seal ^ 1 },
     ] {
-      for reply in forged { _ = exchange("fake", reply.encode(ticket), 1ms) }
+      for reply in forged { pretend.say(reply, ticket) }
 
       expect next_question() == nonce
     }
 
     wait(300ms)  // Its repeats pile up, and any stop would come behind them.
-    _ = exchange("fake", Reply.answer(text_source("hello").manifest).encode(nonce), 1ms)
+    pretend.say(:answer(text_source("hello").manifest), nonce)
     expect process.wait_for_exit(10ms) == 0 and process.stdout() == hello_line
-    while wire.decode_request(exchange("fake", [], 1s)) is some(sent) {
-      expect sent == (nonce, :question("a"))
-    }
+    while pretend.hear() is some(sent) { expect sent == (nonce, :question("a")) }
   })
-}
-
-// Plays a server that never answers, and returns when each request came, until they stop.
-fn times_of_requests() -> List<Duration> {
-  socket = net.listen_udp("127.0.0.1", 9001) catch e { panic("can't listen: {e}") }
-  began = Clock.monotonic()
-  var times = List<Duration>(), datagram = List<u8>()
-  while tasks.limit_waits(1s, () => Udp.receive(socket, edit datagram, 2000)) is :ok(_, _) {
-    times.push(Clock.monotonic() - began)
-  }
-
-  times
 }
 
 test "an unanswered info is never more than 5 seconds behind a question every 15 ms" {
   with_server(() => {
     _ = start_command("info {"x".repeat(each(1, 200))} --server 127.0.0.1:9001")
-    times = main_host().run_function(times_of_requests)
+    times = pretend.record(31s, _ => none).map(heard => heard.at)
     expect times.size >= 25s / 15ms
     for at, time in times { expect time <= 5s + 15ms * at }
   })
@@ -802,12 +735,12 @@ test "an unanswered info is never more than 5 seconds behind a question every 15
 
 test "each run of info has its own nonce" {
   with_server(() => {
-    udp_listen_at("fake", 9001)
+    pretend.listen()
     halves = List.filled_by(3, _ => {
       process = start_command("info a --server 127.0.0.1:9001")
       nonce = next_question()
       process.signal(:kill)
-      while not exchange("fake", []).is_empty() {}
+      pretend.skip_waiting()
       [nonce.number, nonce.seal]
     })
 

@@ -1,13 +1,12 @@
 // These tests run `get --keep` on a laptop. The test plays the server, unless it says otherwise.
 import file_details
 import server/scenarios {
-  CommandResult, HostProcess, TestHost, becomes_true, checkpoint, host, main_host, udp_listen_at,
-  wait, write_file,
+  CommandResult, HostProcess, TestHost, becomes_true, checkpoint, host, main_host, wait, write_file,
 }
 import /test/samples { file_of, film, spoiled }
 import ./fountain { Source }
-import ./scenes { exchange, partials_on, with_server }
-import ./wire { Reply, Request, Ticket }
+import ./pretend
+import ./scenes { partials_on, with_server }
 
 with scenarios
 
@@ -16,7 +15,7 @@ fn laptop() -> TestHost { host("laptop") }
 // The real server has the film as `a`.
 fn with_both_servers(scene: fn()) {
   with_server(files: [("files/a", file_of(3000))], () => {
-    udp_listen_at("fake", 9001)
+    pretend.listen()
     scene()
   })
 }
@@ -31,26 +30,15 @@ fn get_from_real_server(options: Str = usual) -> CommandResult {
   laptop().run_command(get_command(8090, options))
 }
 
-const ticket = Ticket { number: 1, seal: 2 }
-
-fn say(reply: Reply) { _ = exchange("fake", reply.encode(ticket), 1ms) }
-
-fn welcome_next_hello() {
-  loop {
-    (_, request) = wire.decode_request(exchange("fake", [], 5s)) else panic("no hello")
-    if request is :hello(nonce) { return say(:welcome(nonce)) }
-  }
-}
-
 fn start_get(options: Str = usual) -> HostProcess {
-  while not exchange("fake", []).is_empty() {}
+  pretend.skip_waiting()
   process = laptop().start_command(get_command(9001, options))
-  welcome_next_hello()
+  pretend.welcome_next_hello()
   process
 }
 
 fn send(seeds: [u64]) {
-  for seed in seeds { say(:packet(film().manifest, film().packet(seed))) }
+  for seed in seeds { pretend.say(:packet(film().manifest, film().packet(seed))) }
 
   wait(100ms)
 }
@@ -58,7 +46,7 @@ fn send(seeds: [u64]) {
 // Leaves a partial with these packets.
 fn interrupted_get(packets: [Packet], options: Str = usual) {
   process = start_get(options)
-  for packet in packets { say(:packet(film().manifest, packet)) }
+  for packet in packets { pretend.say(:packet(film().manifest, packet)) }
 
   wait(100ms)
   process.signal(:int)
@@ -74,7 +62,7 @@ fn expect_saved(result: CommandResult) {
 fn send_until(missing: Int, large: Source, edit mirror: Decoder, edit seed: u64) -> Int {
   var extra = 0
   while mirror.missing() > missing {
-    say(:packet(large.manifest, large.packet(seed)))
+    pretend.say(:packet(large.manifest, large.packet(seed)))
     if not mirror.add(large.packet(seed)) { extra += 1 }
     seed += 1
   }
@@ -114,7 +102,7 @@ test "however a download is cut off, and however often, its packets add up" {
         :sigterm => process.signal(:term)
         :crash => process.signal(:kill)
         :silence => {}
-        :refusal => say(:refused(:failed))
+        :refusal => pretend.say(:refused(:failed))
         :power_loss => wait(4900ms)
       }
 
@@ -178,7 +166,7 @@ test "a folder that can't be used is named before anything is sent" {
     process = laptop().start_command(get_command(9001, "--to o --keep {folder}"))
     problem = if folder == "o" { "can't save to o" } else { "can't keep packets in \"{folder}\"" }
     expect process.wait_for_exit(1s) == 1 and process.stderr().contains(problem)
-    expect exchange("fake", []).is_empty() and laptop().read_file("f") == "keep"
+    expect pretend.hears_nothing() and laptop().read_file("f") == "keep"
   })
 }
 
@@ -209,9 +197,9 @@ test "a mismatch drops the partial, and is tried again only once, and only after
     if has_kept { interrupted_get([film().packet(4)]) }
     process = start_get()
     for attempt in 0..=Int(has_kept) {
-      if attempt > 0 { welcome_next_hello() }
+      if attempt > 0 { pretend.welcome_next_hello() }
       send([4, 0])
-      say(:packet(film().manifest, spoiled(film().packet(6))))
+      pretend.say(:packet(film().manifest, spoiled(film().packet(6))))
     }
 
     expect process.wait_for_exit(5s) == 1 and process.stderr().contains("doesn't match")

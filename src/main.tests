@@ -3,12 +3,12 @@ import crc
 import tasks
 import server/scenarios {
   CommandResult, checkpoint, kill, main_host, power_loss, read_file, read_file_bytes, run_command,
-  send_sigterm, set_disk_fault, start, start_command, udp_connect_to, udp_listen_at, wait,
-  write_file,
+  send_sigterm, set_disk_fault, start, start_command, udp_connect_to, wait, write_file,
 }
 import /test/samples { file_of, get_request, packet_of, put_request, song, text_source }
 import ./decoder { Decoder, Report }
 import ./fountain { Manifest, Source }
+import ./pretend
 import ./scenes { Caller, exchange, server_arguments, with_server }
 import ./wire { Reply, Request, Ticket, Upload }
 
@@ -590,7 +590,7 @@ test "whatever fails, a file is whole or absent, and a confirmed one outlasts a 
 
 test "a put of a file that can't be sent says why, and sends nothing" {
   with_server(() => {
-    udp_listen_at("fake", 9001)
+    pretend.listen()
     write_file("dir/f", "x")
     write_file("large", List.filled((16 << 20) + 1, u8(0)))
     for (from, why) in [
@@ -600,7 +600,7 @@ test "a put of a file that can't be sent says why, and sends nothing" {
     ] {
       expect run_command("put a --from {from} --server 127.0.0.1:9001")
         == CommandResult { exit_code: 1, stderr: "error: \"{from}\": {why}\n" }
-      expect exchange("fake", []).is_empty()
+      expect pretend.hears_nothing()
     }
   })
 }
