@@ -5,7 +5,7 @@ import system
 import tasks
 import server/scenarios {
   CommandResult, HostProcess, TestHost, becomes_true, checkpoint, host, kill, main_host,
-  read_file_bytes, run_command, send_sigterm, start, start_command, wait, write_file,
+  read_file_bytes, run_command, start, start_command, wait, write_file,
 }
 import /test/relay
 import /test/samples { file_of, hello_line, packet_of, song, survey, text_source }

@@ -1,8 +1,6 @@
 // These tests run `get --keep` on a laptop. The test plays the server, unless it says otherwise.
 import file_details
-import server/scenarios {
-  CommandResult, HostProcess, TestHost, becomes_true, checkpoint, host, main_host, wait, write_file,
-}
+import server/scenarios { CommandResult, HostProcess, TestHost, host, main_host, wait, write_file }
 import /test/samples { file_of, film, spoiled }
 import ./fountain { Source }
 import ./pretend

@@ -1,7 +1,6 @@
 // These tests put questions to the real server, on a simulated network, disk and clock.
 import server/scenarios {
-  checkpoint, host, main_host, read_file_bytes, send_sigterm, set_disk_fault, udp_connect_to, wait,
-  write_file,
+  main_host, read_file_bytes, send_sigterm, set_disk_fault, udp_connect_to, wait,
 }
 import /test/samples { file_of, get_request, put_request }
 import ./fountain { Source }

@@ -13,7 +13,6 @@ import ./scenes {
   Caller, Sender, free_space, leave_partial, partials_on, reserved_space, server_arguments,
   with_server,
 }
-import ./wire { Reply, Request }
 
 with scenarios
 
@@ -137,7 +136,7 @@ test "uploads that run together count only their own new packets, and the partia
 type Slot = Int where 0 <= it < 3
 type Step = send(Slot, seed: u8) | stop(Slot) | restart | crash
 
-// An upload, and what the ticket says that it has counted.
+// An upload, and a model of the packets that it should have counted.
 type Modeled { sender: Sender, counted: Model }
 
 test "however uploads overlap and are cut off, each counts the kept packets and its own" (

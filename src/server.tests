@@ -1,8 +1,10 @@
-// These tests call the real server from several simulated machines, each with its own address.
+// These tests are of whom the real server answers, and how many transfers it takes on.
+import crc
 import tasks
-import server/scenarios { TestHost, host, main_host }
+import server/scenarios { TestHost, host, kill, main_host, start, udp_connect_to, wait }
 import /test/samples { get_request, hello_line, put_request, text_source }
-import ./scenes { with_server }
+import ./scenes { Caller, exchange, server_arguments, with_server }
+import ./wire { Reply, Request, Ticket }
 
 with scenarios
 
@@ -37,6 +39,77 @@ fn Remote.ticket(self) -> Ticket {
   ticket
 }
 
+// ## Tickets
+
+test "clients that say hello at once each get their own ticket" {
+  with_server(() => {
+    numbers = tasks.map_index(3, i => Caller.new("client-{i}").ticket.number)
+    expect Set.of(numbers).size == 3
+  })
+}
+
+fn hello_with(body: [u8]) -> List<u8> {
+  content = concat(["FTN1H", List.filled(16, u8(0)), body])
+  concat([content, crc.crc32(0, content).be_bytes()])
+}
+
+test "a hello with 8 bytes or none gets one welcome that repeats them, and no other size does" {
+  with_server(() => {
+    udp_connect_to("ann", 8090)
+    size = each(0..=17)
+    body = List.filled_by(size, i => u8(i + 1))
+    welcome = exchange("ann", hello_with(body))
+    if size is 0 | 8 {
+      expect welcome.size == 25 + size and welcome[21..21 + size] == body
+      expect exchange("ann", []).is_empty()
+
+      (ticket, :welcome(_)) = wire.decode_reply(welcome) else panic("no welcome")
+      expect Caller { name: "ann", ticket }.ask(get_request("song")) is some(:packet(_, _))
+    } else {
+      expect welcome.is_empty()
+    }
+  })
+}
+
+test "a datagram that isn't a request gets no reply" {
+  with_server(() => {
+    ann = Caller.new("ann")
+    expect exchange("ann", "GET / HTTP/1.1\r\n\r\n").is_empty()
+    expect exchange("ann", [0]).is_empty()
+    expect exchange("ann", Reply.welcome(none).encode(ann.ticket)).is_empty()
+  })
+}
+
+test "a forged or borrowed ticket gets one reply, which is no longer than the request" {
+  with_server(() => {
+    ann = Caller.new("ann")
+    own = Caller.new("eve").ticket
+    for ticket in [ann.ticket, wire.no_ticket, Ticket { ..own, number: ann.ticket.number }] {
+      eve = Caller { name: "eve", ticket }
+      expect eve.ask(get_request("song")) == :expired and eve.listen() is none
+      expect eve.ask(:stop) == :expired
+    }
+
+    shortest = Request.stop.encode(own).size
+    expect Reply.expired.encode(own).size <= shortest
+      and Reply.welcome(none).encode(own).size <= shortest
+    expect ann.ask(get_request("song")) is some(:packet(_, _))
+  })
+}
+
+test "a ticket is void after a minute, or after a restart" {
+  with_server(() => {
+    ann = Caller.new("ann")
+    wait(61s)
+    expect ann.ask(get_request("song")) == :expired
+
+    bob = Caller.new("bob")
+    kill()
+    start(server_arguments)
+    expect bob.ask(get_request("song")) == :expired
+  })
+}
+
 // The victim sends these itself, which is what the server sees when Eve forges its address.
 test "a ticket from another address or port can't aim a download at anyone, or stop one" {
   with_server(() => {
@@ -48,6 +121,17 @@ test "a ticket from another address or port can't aim a download at anyone, or s
 
     expect victim.ask(ticket, :stop) == (ticket, :expired) and victim.listen() is none
     expect eve.listen() is some((_, :packet(_, _))) and eve.listen() is some((_, :packet(_, _)))
+  })
+}
+
+// ## Places
+
+test "one address gets 16 transfers at once, even if its clients ask together" {
+  with_server(() => {
+    callers = List.filled_by(18, i => Caller.new("client-{i}"))
+    replies = tasks.map(callers, caller => caller.ask(get_request("song")))
+    expect replies.count(reply => reply is some(:packet(_, _))) == 16
+    expect replies.count(reply => reply == :refused(:busy)) == 2
   })
 }
 

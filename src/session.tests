@@ -2,8 +2,8 @@
 // runs the costly ones more often, and on real sockets.
 import random
 import server/scenarios {
-  HostProcess, becomes_true, checkpoint, host, kill, main_host, read_file_bytes, write_file, start,
-  start_command, wait,
+  HostProcess, becomes_true, checkpoint, host, kill, main_host, read_file_bytes, start,
+  start_command, wait, write_file,
 }
 import /test/narrow { Narrow, Room }
 import /test/samples { file_of, hello_line, survey }
