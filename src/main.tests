@@ -4,7 +4,7 @@ import server/scenarios {
 }
 import /test/samples { get_request, song }
 import ./pretend
-import ./scenes { Caller, server_arguments, with_server }
+import ./scenes { Caller, direct, server_arguments, with_server }
 
 with scenarios
 
@@ -27,11 +27,11 @@ test "a put of a file that can't be sent says why, and sends nothing" {
 
 test "an empty file is reported as no blocks, and its download takes one packet" {
   with_server(() => {
-    expect run_command("put empty --from empty --server 127.0.0.1:8090") == CommandResult {
+    expect run_command("put empty --from empty {direct}") == CommandResult {
       stdout: "stored empty: 0 blocks (0 peeled, 0 by elimination), extra packets: 0\n",
     }
 
-    expect run_command("get empty --to copy --server 127.0.0.1:8090") == CommandResult {
+    expect run_command("get empty --to copy {direct}") == CommandResult {
       stdout: "received empty: 0 blocks (0 peeled, 0 by elimination), extra packets: 1\n",
     }
   })

@@ -10,7 +10,7 @@ import ./decoder { Report }
 import ./fountain { Source }
 import ./model { Model }
 import ./scenes {
-  Caller, Sender, free_space, leave_partial, partials_on, reserved_space, server_arguments,
+  Caller, Sender, direct, free_space, leave_partial, partials_on, reserved_space, server_arguments,
   with_server,
 }
 
@@ -33,7 +33,7 @@ fn begins_at(name: Str, source: Source = film()) -> Int { send_some(name, [], so
 
 fn put_film() -> CommandResult {
   write_file("film", file_of(3000))
-  run_command("put a --from film --server 127.0.0.1:8090")
+  run_command("put a --from film {direct}")
 }
 
 fn expect_one_put_stores() {

@@ -1,5 +1,6 @@
 // Helpers for the tests that run the real main on a simulated network, disk and clock.
 import server/scenarios { TestHost, main_host, udp_connect_to, write_bytes }
+import /test/relay
 import /test/samples { film, put_request, song }
 import ./fountain { Source }
 import ./main
@@ -37,6 +38,14 @@ pub fn with_server(
 }
 
 pub fn nothing_beside() {}
+
+pub const direct = "--server 127.0.0.1:8090"
+pub const relayed = "--server 127.0.0.1:9000"
+
+// The relay at `relayed` loses that share of the datagrams, and any that's larger than `max_size`.
+pub fn with_relay(loss: F64 = 0.0, max_size: Size = 2000, scene: fn()) {
+  with_server(beside: () => relay.run(9000, 8090, loss, max_size), scene)
+}
 
 // Returns the paths of all the partials on a machine's disk.
 pub fn partials_on(machine: TestHost) -> List<Text> {
