@@ -65,7 +65,7 @@ pub fn Keep.load(self, edit kept: Partial) -> Decoder {
 }
 
 pub fn Keep.add(self, edit kept: Partial, packet: Packet) {
-  if @folder is some(folder) and kept.needs(folder, packet, () => {}) {
+  if @folder is some(folder) and kept.count_in(folder, packet, () => {}) is :new {
     _ = kept.add(folder, packet)
   }
 }

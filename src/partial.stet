@@ -83,11 +83,27 @@ fn decode(key: Key, record: [u8]) -> Packet? {
 
 // ## One transfer's use of a partial
 
+// What a transfer knows of a partial's file. It's only ever reset as a whole.
+type Seen {
+  records: Size = 0,    // How many it has read or written.
+  joint: Rank? = none,  // The rank of those, once another transfer has written any.
+}
+
+// Adds the packet to the joint rank, if there is one. Returns false if that shows it's redundant.
+fn Seen.add_to_rank(edit self, packet: Packet) -> Bool {
+  edit joint = @joint else return true
+  joint.add(fountain.blocks_of(packet.seed, joint.block_count))
+}
+
+// A file with fewer records than were seen has been cut short, so it may hold other ones now.
+fn Seen.forget_if_cut(edit self, records: Size) {
+  if records < @records { self = Seen {} }
+}
+
 pub type Partial {
   pub readonly key: Key,
   file: io.File? = none,
-  seen: Size = 0,       // How many records it has read or written.
-  joint: Rank? = none,  // The rank of those, once another transfer has written any.
+  seen: Seen = Seen {},
   has_complained: Bool = false,
 }
 
@@ -117,8 +133,8 @@ fn Partial.read(edit self, folder: io.Folder, meanwhile: fn()) -> List<Packet> {
   var packets = List<Packet>()
   {
     file = folder.open(@key.file_name())
-    while tasks.yield_now() and file.read_exact(@seen * record_size, record_size) is some(record) {
-      @seen += 1
+    while tasks.yield_now() and read_record(file, @seen.records) is some(record) {
+      @seen.records += 1
       if decode(@key, record) is some(packet) { packets.push(packet) }
       meanwhile()
     }
@@ -129,35 +145,36 @@ fn Partial.read(edit self, folder: io.Folder, meanwhile: fn()) -> List<Packet> {
   packets
 }
 
-// Takes a packet that was useful to this transfer, and says whether to add it. It needn't be, if
-// what others have added since makes it redundant. Finding out can take as long as a load.
-pub fn Partial.needs(edit self, folder: io.Folder, packet: Packet, meanwhile: fn()) -> Bool {
+pub type Verdict = new | redundant
+
+// Counts a packet that was useful to this transfer among the partial's, ahead of writing it. It's
+// redundant if what others have written since makes it so. Finding out can take as long as a load,
+// and if that fails or is canceled, the packet is taken to be new.
+pub fn Partial.count_in(edit self, folder: io.Folder, packet: Packet, meanwhile: fn()) -> Verdict {
   is_up_to_date = @catch_up(folder, meanwhile) catch _ { false }
-  if not is_up_to_date { return true }
-  edit joint = @joint else return true
-  joint.add(fountain.blocks_of(packet.seed, joint.block_count))
+  if not is_up_to_date or @seen.add_to_rank(packet) { :new } else { :redundant }
 }
 
-// Returns false if the task is canceled first.
+// Reads what other transfers have written. Returns false if the task is canceled first.
 fn Partial.catch_up(edit self, folder: io.Folder, meanwhile: fn()) -> Bool fails io.Error {
-  while @open(folder, create: false) > @seen {
-    if @joint is none {
-      @joint = Rank.new(@key.manifest.block_count())
-      @seen = 0
+  loop {
+    @start_over_if_dropped()
+    file = open_once(edit @file, folder, @key, create: false)
+    records = count_records(file)
+    @seen.forget_if_cut(records)
+    if records == @seen.records { return true }
+
+    // Until now it had no need of a rank, so that begins from the first record.
+    if @seen.joint is none {
+      @seen = Seen { joint: Rank.new(@key.manifest.block_count()) }
     }
 
-    file = @file else panic("it was just opened")
-    record = file.read_exact(@seen * record_size, record_size) else return false
-    @seen += 1
-    if decode(@key, record) is some(packet) and edit @joint is some(joint) {
-      _ = joint.add(fountain.blocks_of(packet.seed, joint.block_count))
-    }
-
+    record = read_record(file, @seen.records) else return false
+    @seen.records += 1
+    if decode(@key, record) is some(packet) { _ = @seen.add_to_rank(packet) }
     if not tasks.yield_now() { return false }
     meanwhile()
   }
-
-  true
 }
 
 // Writes a useful packet at once, so that it outlasts the process. Returns how many the partial now
@@ -170,28 +187,35 @@ pub fn Partial.add(edit self, folder: io.Folder, packet: Packet) -> Size? {
 }
 
 fn Partial.append(edit self, folder: io.Folder, record: [u8]) -> Size fails io.Error {
-  count = @open(folder, create: true)
-  file = @file else panic("it was just opened")
-  file.write_at(count * record_size, record)  // A record that was cut short is written over.
-  if @seen == count { @seen += 1 }
-  count + 1
+  @start_over_if_dropped()
+  file = open_once(edit @file, folder, @key, create: true)
+  records = count_records(file)
+  @seen.forget_if_cut(records)
+  file.write_at(records * record_size, record)  // A record that was cut short is written over.
+  if @seen.records == records { @seen.records += 1 }
+  records + 1
 }
 
-// Opens the file if need be, and returns how many whole records it has.
-fn Partial.open(edit self, folder: io.Folder, create: Bool) -> Size fails io.Error {
-  // If it has been dropped meanwhile, what's known of it doesn't hold for the next one.
+// What's known of a file that has been dropped doesn't hold for the next one.
+fn Partial.start_over_if_dropped(edit self) fails io.Error {
   if @file is some(file) and file_details.metadata_of(file).links == 0 { self = Partial.new(@key) }
-  if @file is none {
-    @file = folder.open_to_write(@key.file_name(), create, mode: 0o600, durable: false)
+}
+
+// Returns the file in `slot`, and first opens it to be written if there's none.
+fn open_once(edit slot: io.File?, folder: io.Folder, key: Key, create: Bool) -> edit io.File
+    fails io.Error {
+  if slot is none {
+    slot = folder.open_to_write(key.file_name(), create, mode: 0o600, durable: false)
   }
 
-  count = size_if_unshared(@file else panic("it was just opened")) / record_size
-  if count < @seen {
-    @seen = 0
-    @joint = none
-  }
+  slot else panic("it was just opened")
+}
 
-  count
+// Only whole ones count.
+fn count_records(file: io.File) -> Size fails io.Error { size_if_unshared(file) / record_size }
+
+fn read_record(file: io.File, index: Size) -> List<u8>? fails io.Error {
+  file.read_exact(index * record_size, record_size)
 }
 
 // A change to a file that has a second name would be a change to that other file too.
@@ -229,10 +253,14 @@ fn empty(file: io.File) {
   if size_if_unshared(file) > 0 { file.resize(0) }
 }
 
+// Syncing the empty name syncs the folder's own list of files.
+const folder_itself = ""
+
 // Makes these partials outlast a power loss, along with which ones the folder has.
 pub fn sync(folder: io.Folder, keys: [Key]) {
   if keys.is_empty() { return }
-  _ = as_cleanup(() => tasks.map(keys.map(key => key.file_name()) + [""], name => {
+  names = keys.map(key => key.file_name()) + [folder_itself]
+  _ = as_cleanup(() => tasks.map(names, name => {
     folder.sync(name) catch e {
       if e.reason is not :missing { Log.line("can't sync a partial: {e}") }
     }

@@ -80,6 +80,16 @@ test "a partial that's dropped while it's open frees its room, and the next pack
   expect load(folder, "a").kept == 1
 }
 
+test "another transfer's packet makes one redundant, until the partial is cut short or dropped" {
+  folder = io.Folder.open_or_create("k")
+  keep(folder, "a", [4])
+  var late = Partial.new(key_of("a"))
+  expect late.count_in(folder, film().packet(4), () => {}) == :redundant
+
+  if each(true, false) { Fs.files[path_of("a")] = [] } else { drop(folder, key_of("a")) }
+  expect late.count_in(folder, film().packet(4), () => {}) == :new
+}
+
 test "a link in a partial's place doesn't lead a change to another file" {
   folder = io.Folder.open_or_create("k")
   folder.save("diary", "dear")

@@ -112,7 +112,7 @@ pub fn Keeper.add(edit self, packet: Packet, meanwhile: fn()) {
     last storage.has_room(_, length, freed) returned true and length == bytes.size and freed == 0
   }
 
-  if not @kept.needs(@folder, packet, meanwhile) { return }
+  if @kept.count_in(@folder, packet, meanwhile) is :redundant { return }
   if Partials.lacks_room_for(@user.id) {
     forget_deleted(@folder) catch _ { return }  // That costs this packet, and no other partial.
   }
