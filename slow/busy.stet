@@ -17,8 +17,8 @@ fn main() {
     var rng = random.new(at)
     io.save("files/m{at}", rng.bytes(16 << 20), durable: false)
     source = Source.new(io.read("files/m{at}"))
-    var kept = Partial.new(Key.new(:get, "m{at}", source.manifest))
-    for seed in 0..15_400 { _ = kept.add(folder, source.packet(u64(seed))) }
+    var partial = Partial.new(Key.new(:get, "m{at}", source.manifest))
+    for seed in 0..15_400 { _ = partial.add(folder, source.packet(u64(seed))) }
   }
 
   with_server("1000MB", (_, port) => {

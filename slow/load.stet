@@ -26,8 +26,8 @@ fn main() {
 
   // Of these packets, 70 are redundant.
   folder = io.Folder.open_or_create("files")
-  var kept = Partial.new(Key.new(:put, "a", source.manifest))
-  for seed in 0..16_384 { _ = kept.add(folder, source.packet(u64(seed))) }
+  var partial = Partial.new(Key.new(:put, "a", source.manifest))
+  for seed in 0..16_384 { _ = partial.add(folder, source.packet(u64(seed))) }
 
   with_server("500MB", (server, port) => {
     listener = Sender.new("a", source, port)

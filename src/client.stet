@@ -3,8 +3,8 @@ import settings
 import ./decoder { Decoder, Report, Summary }
 import ./feed { Feed }
 import ./fountain { Manifest, Packet, Source }
-import ./keep { Keep }
-import ./partial
+import ./keep { ClientKeeper }
+import ./partial { Partial }
 import ./session { Failure, Session }
 import ./spout { Spout }
 import ./verified { Verified }
@@ -47,11 +47,16 @@ fn send_until_stored(edit line: Session, edit spout: Spout) -> Report? {
   }
 }
 
-pub fn download(server: settings.Peer, name: Str, rate: Rate, keep: Keep) -> (Verified, Summary) {
+pub fn download(
+  server: settings.Peer,
+  name: Str,
+  rate: Rate,
+  keeper: ClientKeeper,
+) -> (Verified, Summary) {
   var may_resume = true
   loop {
     decoder = session.run(server, :get(Download { name, rate }), (edit line) => {
-      collect_packets(edit line, keep, may_resume)
+      collect_packets(edit line, keeper, may_resume)
     })
 
     if decoder.rebuild() is some((file, report)) {
@@ -59,19 +64,19 @@ pub fn download(server: settings.Peer, name: Str, rate: Rate, keep: Keep) -> (Ve
     }
 
     // If a kept packet may be to blame, it tries again with none, even if they can't be dropped.
-    keep.drop(decoder.manifest)
+    keeper.drop(decoder.manifest)
     if decoder.kept == 0 { fail Failure.refused(:mismatch) }
     may_resume = false
   }
 }
 
 // Packets from before a restart of the server still count, unless the file has changed.
-fn collect_packets(edit line: Session, keep: Keep, may_resume: Bool) -> Decoder {
+fn collect_packets(edit line: Session, keeper: ClientKeeper, may_resume: Bool) -> Decoder {
   // Each packet was kept or came through the session, as the length and checksum always did.
   claim before Decoder.add(decoder, packet) {
     last Session.receive returned some(:packet(manifest, sent))
       and manifest == decoder.manifest
-      and (sent == packet or (last partial.Partial.read returned earlier and earlier.has(packet)))
+      and (sent == packet or (last Partial.read returned earlier and earlier.has(packet)))
   }
 
   claim if succeeds {
@@ -83,13 +88,13 @@ fn collect_packets(edit line: Session, keep: Keep, may_resume: Bool) -> Decoder 
     invariant last Session.receive returned some(:packet(manifest, packet))
       and arrival == Arrival { manifest, packet }
 
-    var kept = keep.choose(arrival.manifest)
-    var decoder = if may_resume { keep.load(edit kept) } else { Decoder.new(arrival.manifest) }
+    var partial = keeper.choose(arrival.manifest)
+    var decoder = if may_resume { keeper.load(edit partial) } else { Decoder.new(arrival.manifest) }
     while arrival.manifest == decoder.manifest {
       invariant last Session.receive returned some(:packet(manifest, packet))
         and arrival == Arrival { manifest, packet }
 
-      if decoder.add(arrival.packet) { keep.add(edit kept, arrival.packet) }
+      if decoder.add(arrival.packet) { keeper.add(edit partial, arrival.packet) }
       if decoder.missing() == 0 { return decoder }
       arrival = next_packet(edit line)
     }

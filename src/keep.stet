@@ -6,10 +6,10 @@ import ./decoder { Decoder }
 import ./fountain { Manifest, Packet }
 import ./partial { Key, Partial }
 
-// Where the downloads of one name are kept. Without a folder, nothing is.
-pub type Keep { name: Text, folder: io.Folder? }
+// Keeps the packets of the client's downloads of one name. Without a folder, it keeps nothing.
+pub type ClientKeeper { name: Text, folder: io.Folder? }
 
-pub fn Keep.nowhere(name: Str) -> Keep { Keep { name, folder: none } }
+pub fn ClientKeeper.nowhere(name: Str) -> ClientKeeper { ClientKeeper { name, folder: none } }
 
 pub type Unusable { path: Text, reason: FsError }
 
@@ -20,7 +20,7 @@ pub Unusable is Shown {
 }
 
 // Makes the folder if it's missing. One that passes may still fail later, as on a full disk.
-pub fn Keep.open(name: Str, path: Path, as_typed: Str) -> Keep {
+pub fn ClientKeeper.open(name: Str, path: Path, as_typed: Str) -> ClientKeeper {
   folder = io.Folder.open_or_create(path) catch e {
     fail Unusable { path: as_typed, reason: e.reason }
   }
@@ -31,12 +31,12 @@ pub fn Keep.open(name: Str, path: Path, as_typed: Str) -> Keep {
     }
   }
 
-  Keep { name, folder }
+  ClientKeeper { name, folder }
 }
 
-fn Keep.key_of(self, manifest: Manifest) -> Key { Key.new(:get, @name, manifest) }
+fn ClientKeeper.key_of(self, manifest: Manifest) -> Key { Key.new(:get, @name, manifest) }
 
-fn Keep.keys(self) -> List<Key> {
+fn ClientKeeper.keys(self) -> List<Key> {
   folder = @folder else return []
   file_names = folder.list_names() catch _ { return [] }  // That costs only packets.
   name_hash = partial.hash_name(@name)
@@ -44,7 +44,7 @@ fn Keep.keys(self) -> List<Key> {
 }
 
 // Returns the partial for this version of the file, and drops those of any other.
-pub fn Keep.choose(self, manifest: Manifest) -> Partial {
+pub fn ClientKeeper.choose(self, manifest: Manifest) -> Partial {
   claim result.key.manifest == manifest
 
   for key in @keys() {
@@ -54,40 +54,40 @@ pub fn Keep.choose(self, manifest: Manifest) -> Partial {
   Partial.new(@key_of(manifest))
 }
 
-pub fn Keep.load(self, edit kept: Partial) -> Decoder {
-  claim result.manifest == kept.key.manifest and kept.key == old kept.key
+pub fn ClientKeeper.load(self, edit partial: Partial) -> Decoder {
+  claim result.manifest == partial.key.manifest and partial.key == old partial.key
 
   if @folder is some(folder) {
-    kept.load(folder, _ => {})
+    partial.load(folder, _ => {})
   } else {
-    Decoder.new(kept.key.manifest)
+    Decoder.new(partial.key.manifest)
   }
 }
 
-pub fn Keep.add(self, edit kept: Partial, packet: Packet) {
-  if @folder is some(folder) and kept.count_in(folder, packet, () => {}) is :new {
-    _ = kept.add(folder, packet)
+pub fn ClientKeeper.add(self, edit partial: Partial, packet: Packet) {
+  if @folder is some(folder) and partial.count_in(folder, packet, () => {}) is :new {
+    _ = partial.add(folder, packet)
   }
 }
 
-pub fn Keep.drop(self, manifest: Manifest) {
+pub fn ClientKeeper.drop(self, manifest: Manifest) {
   folder = @folder else return
   partial.drop(folder, @key_of(manifest))
   partial.sync(folder, [@key_of(manifest)])
 }
 
 // Drops the partial of a file that has been saved, unless it was saved over that very partial.
-pub fn Keep.finish(self, manifest: Manifest, saved_to: Path) {
+pub fn ClientKeeper.finish(self, manifest: Manifest, saved_to: Path) {
   folder = @folder else return
-  is_replaced = (folder.stat(@key_of(manifest).file_name()) is some(kept)
+  is_replaced = (folder.stat(@key_of(manifest).file_name()) is some(own)
       and io.stat(saved_to) is some(saved)
-      and kept.is_same_file(saved)) catch _ {
+      and own.is_same_file(saved)) catch _ {
     false
   }
 
   if not is_replaced { @drop(manifest) }
 }
 
-pub fn Keep.with_syncs<T: Owned, E>(self, work: fn() -> T fails E) -> T fails E {
+pub fn ClientKeeper.with_syncs<T: Owned, E>(self, work: fn() -> T fails E) -> T fails E {
   if @folder is some(folder) { partial.with_syncs(folder, () => @keys(), work) } else { work() }
 }

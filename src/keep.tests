@@ -135,12 +135,12 @@ test "a whole partial outlasts a failed save, and isn't saved until the server h
 test "the packets of a file that has changed are dropped, and those of other names stay" {
   with_both_servers(() => {
     interrupted_get([film().packet(4)])
-    kept = partials_on(laptop())
+    before = partials_on(laptop())
     changed = each(file_of(3001), file_of(3000).reversed())
     for path in ["files/a", "files/b"] { write_file(path, changed) }
 
     other = laptop().run_command("get b {usual} --server {main_host().address()}:8090")
-    expect other.exit_code == 0 and kept.size == 1 and partials_on(laptop()) == kept
+    expect other.exit_code == 0 and before.size == 1 and partials_on(laptop()) == before
 
     result = get_from_real_server()
     expect result.exit_code == 0 and not result.stdout.contains("kept")

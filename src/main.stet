@@ -11,7 +11,7 @@ import tasks
 import ./client
 import ./destination
 import ./fountain { Source }
-import ./keep { Keep }
+import ./keep { ClientKeeper }
 import ./partial
 import ./server { Server }
 import ./session
@@ -105,11 +105,11 @@ fn get(name: Name, options: GetOptions) {
 
   to = options.to.path()
   destination.check(to, options.to.text())
-  keep = open_keep(name, options)
-  report = keep.with_syncs(() => {
-    (file, summary) = client.download(options.server, name, options.rate, keep)
+  keeper = open_keeper(name, options)
+  report = keeper.with_syncs(() => {
+    (file, summary) = client.download(options.server, name, options.rate, keeper)
     save_download(to, file)
-    keep.finish(file.manifest, to)
+    keeper.finish(file.manifest, to)
     summary
   })
 
@@ -120,11 +120,11 @@ fn get(name: Name, options: GetOptions) {
   }
 }
 
-fn open_keep(name: Name, options: GetOptions) -> Keep {
-  folder = options.keep else return Keep.nowhere(name)
-  keep = Keep.open(name, folder.path(), folder.text())
+fn open_keeper(name: Name, options: GetOptions) -> ClientKeeper {
+  folder = options.keep else return ClientKeeper.nowhere(name)
+  keeper = ClientKeeper.open(name, folder.path(), folder.text())
   destination.check(options.to.path(), options.to.text())  // It may just have become a folder.
-  keep
+  keeper
 }
 
 fn save_download(path: Path, file: Verified) {

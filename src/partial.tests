@@ -8,13 +8,13 @@ fn key_of(name: Str) -> Key { Key.new(:put, name, film().manifest) }
 fn path_of(name: Str) -> Text { "k/{key_of(name).file_name()}" }
 
 fn keep(folder: io.Folder, name: Str, seeds: [u64]) {
-  var kept = Partial.new(key_of(name))
-  for seed in seeds { _ = kept.add(folder, film().packet(seed)) }
+  var partial = Partial.new(key_of(name))
+  for seed in seeds { _ = partial.add(folder, film().packet(seed)) }
 }
 
 fn load(folder: io.Folder, name: Str) -> Decoder {
-  var kept = Partial.new(key_of(name))
-  kept.load(folder, _ => {})
+  var partial = Partial.new(key_of(name))
+  partial.load(folder, _ => {})
 }
 
 test "a partial is known by its exact name, and only to its own side" (key: Key) {
@@ -58,25 +58,25 @@ test "only its owner can read a partial" {
 
 test "a packet that can't be written is the only one lost" {
   folder = io.Folder.open_or_create("k")
-  var kept = Partial.new(key_of("a"))
+  var partial = Partial.new(key_of("a"))
   Fs.free_bytes = record_size + 100
-  expect kept.add(folder, film().packet(4)) == 1
-  expect kept.add(folder, film().packet(0)) is none
+  expect partial.add(folder, film().packet(4)) == 1
+  expect partial.add(folder, film().packet(0)) is none
 
   Fs.free_bytes = record_size
-  expect kept.add(folder, film().packet(6)) == 2
+  expect partial.add(folder, film().packet(6)) == 2
   expect load(folder, "a").kept == 2
 }
 
 test "a partial that's dropped while it's open frees its room, and the next packet begins another" {
   folder = io.Folder.open_or_create("k")
   free = Fs.free_bytes
-  var kept = Partial.new(key_of("a"))
-  expect kept.add(folder, film().packet(4)) == 1
+  var partial = Partial.new(key_of("a"))
+  expect partial.add(folder, film().packet(4)) == 1
 
   drop(folder, key_of("a"))
   expect Fs.free_bytes == free and folder.list_names().is_empty()
-  expect kept.add(folder, film().packet(0)) == 1
+  expect partial.add(folder, film().packet(0)) == 1
   expect load(folder, "a").kept == 1
 }
 

@@ -79,9 +79,9 @@ pub fn Desk.remember(edit self, questions: [Question], reply: Answer) {
 
   // No other question gets this answer, or loses or gains a turn.
   claim @waiting == (old @waiting).filter(question => not questions.has(question))
-  claim every other: Question, kept: Answer {
-    if @has_answered(other, kept) {
-      (old self).has_answered(other, kept) or (questions.has(other) and kept == reply)
+  claim every other: Question, remembered: Answer {
+    if @has_answered(other, remembered) {
+      (old self).has_answered(other, remembered) or (questions.has(other) and remembered == reply)
     }
   }
 

@@ -105,10 +105,10 @@ test "a file that's being uploaded is missing, and asking leaves its upload and 
     while sent.missing > 0 {
       if sent.missing == 29 {
         [path] = partials_on(main_host()) else panic("no partial")
-        kept = read_file_bytes(path)
+        before = read_file_bytes(path)
         expect asker("bob", Int(seed)).ask(:question("film")) == :refused(:not_found)
         expect asker("bob").ask(:question(path.trim_prefix("files/"))) == :refused(:bad_name)
-        expect ann.ask(put) == :progress(29) and read_file_bytes(path) == kept
+        expect ann.ask(put) == :progress(29) and read_file_bytes(path) == before
       }
 
       _ = ann.ask(:packet(source.packet(seed)))

@@ -29,10 +29,10 @@ pub fn recover(folder: io.Folder, limit: Size) -> Catalog {
   }
 
   found.sort_by(((_, entry)) => entry.worth())
-  kept = found.split_off(max(found.size - limit, 0))
+  best = found.split_off(max(found.size - limit, 0))
   for (key, _) in found { partial.drop(folder, key) }
 
-  Catalog.new(limit, Map.of_pairs(kept))
+  Catalog.new(limit, Map.of_pairs(best))
 }
 
 // Returns the hashes of those of the keys' names that a file has.
@@ -79,40 +79,40 @@ fn forget_deleted(folder: io.Folder) fails io.Error {
 // However an upload's task ends, it stops using its partial.
 unique type User { id: u64 } cleanup Partials.leave(id)
 
-// Keeps the packets of one upload.
-pub type Keeper { folder: read io.Folder, user: User, pub readonly kept: Partial }
+// Keeps the packets of one upload to the server.
+pub type ServerKeeper { folder: read io.Folder, user: User, pub readonly partial: Partial }
 
-pub fn Keeper.new(folder: io.Folder, name: Name, manifest: Manifest) -> Keeper {
-  claim result.kept.key.manifest == manifest
+pub fn ServerKeeper.new(folder: io.Folder, name: Name, manifest: Manifest) -> ServerKeeper {
+  claim result.partial.key.manifest == manifest
 
   key = Key.new(:put, name, manifest)
-  Keeper { folder, user: User { id: Partials.join(key) }, kept: Partial.new(key) }
+  ServerKeeper { folder, user: User { id: Partials.join(key) }, partial: Partial.new(key) }
 }
 
 // A file that isn't in the catalog is one that couldn't be dropped, so it's left unread. The counts
 // that `meanwhile` gets may be too high, so it gets none until the load has taken a second.
-pub fn Keeper.load(edit self, meanwhile: fn(BlockCount)) -> Decoder {
-  claim result.manifest == @kept.key.manifest and @kept.key == old @kept.key
+pub fn ServerKeeper.load(edit self, meanwhile: fn(BlockCount)) -> Decoder {
+  claim result.manifest == @partial.key.manifest and @partial.key == old @partial.key
 
   drop_expired(@folder)
-  if Partials.has(@kept.key) {
+  if Partials.has(@partial.key) {
     began = Clock.monotonic()
-    @kept.load(@folder, missing => {
+    @partial.load(@folder, missing => {
       if Clock.monotonic() - began >= 1s { meanwhile(missing) }
     })
   } else {
-    Decoder.new(@kept.key.manifest)
+    Decoder.new(@partial.key.manifest)
   }
 }
 
 // Takes a packet that was useful to the upload.
-pub fn Keeper.add(edit self, packet: Packet, meanwhile: fn()) {
+pub fn ServerKeeper.add(edit self, packet: Packet, meanwhile: fn()) {
   // It's written only if the disk was just found to have room, beyond its last 64 MiB.
   claim before io.File.write_at(_, _, bytes) {
     last storage.has_room(_, length, freed) returned true and length == bytes.size and freed == 0
   }
 
-  if @kept.count_in(@folder, packet, meanwhile) is :redundant { return }
+  if @partial.count_in(@folder, packet, meanwhile) is :redundant { return }
   if Partials.lacks_room_for(@user.id) {
     forget_deleted(@folder) catch _ { return }  // That costs this packet, and no other partial.
   }
@@ -124,41 +124,41 @@ pub fn Keeper.add(edit self, packet: Packet, meanwhile: fn()) {
     :granted => {}
   }
 
-  if @kept.add(@folder, packet) is some(packets) {
-    Partials.note(@kept.key, Entry { packets, last_useful: Clock.now() })
+  if @partial.add(@folder, packet) is some(packets) {
+    Partials.note(@partial.key, Entry { packets, last_useful: Clock.now() })
   }
 }
 
 // A client tries only once more after a mismatch, so a power loss mustn't bring the partial back.
-pub fn Keeper.drop_spoiled(self) {
-  drop(@folder, @kept.key)
-  partial.sync(@folder, [@kept.key])
+pub fn ServerKeeper.drop_spoiled(self) {
+  drop(@folder, @partial.key)
+  partial.sync(@folder, [@partial.key])
 }
 
 // Drops every partial of the name, now that a file has it.
-pub fn Keeper.close_name(self) {
-  for key in Partials.close_name(@kept.key.name_hash) { drop(@folder, key) }
+pub fn ServerKeeper.close_name(self) {
+  for key in Partials.close_name(@partial.key.name_hash) { drop(@folder, key) }
 }
 
 // ## Room for the file itself
 
 // Fails unless the file would fit without the partials. Idle ones make way for it now, and those in
 // use only when it's saved, since by then they may not have to.
-pub fn Keeper.make_room(self) fails Refusal {
-  while not storage.has_room(@folder, @kept.key.manifest.length) {
+pub fn ServerKeeper.make_room(self) fails Refusal {
+  while not storage.has_room(@folder, @partial.key.manifest.length) {
     if not @would_fit() { fail :disk_full }
     drop(@folder, Partials.first_idle() else return)
   }
 }
 
 // Saves the file, and drops as many partials as that takes.
-pub fn Keeper.save(self, name: Name, file: Verified) fails Refusal {
+pub fn ServerKeeper.save(self, name: Name, file: Verified) fails Refusal {
   claim never fails Refusal.mismatch
 
   loop {
     storage.save(@folder, name, file) catch :disk_full {
       if not @would_fit() { fail :disk_full }
-      drop(@folder, Partials.next_for_room(@kept.key) else fail :disk_full)
+      drop(@folder, Partials.next_for_room(@partial.key) else fail :disk_full)
       continue
     }
 
@@ -166,7 +166,7 @@ pub fn Keeper.save(self, name: Name, file: Verified) fails Refusal {
   }
 }
 
-fn Keeper.would_fit(self) -> Bool {
+fn ServerKeeper.would_fit(self) -> Bool {
   taken = Partials.keys().sum(key => partial.room_taken(@folder, key))
-  storage.has_room(@folder, @kept.key.manifest.length, freed: taken)
+  storage.has_room(@folder, @partial.key.manifest.length, freed: taken)
 }

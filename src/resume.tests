@@ -144,19 +144,19 @@ test "however uploads overlap and are cut off, each counts the kept packets and 
 ) {
   with_server(() => {
     source = Source.new(file_of(8 * 1024))
-    var kept = Model.new(), running = Map<Int, Modeled>()
+    var on_disk = Model.new(), running = Map<Int, Modeled>()
     for step in steps {
       match step {
         :send(slot, seed) => {
           edit upload = running.get_or_insert_by(slot, () => {
-            Modeled { sender: Sender.new("a", source, "port-{checkpoint().at}"), counted: kept }
+            Modeled { sender: Sender.new("a", source, "port-{checkpoint().at}"), counted: on_disk }
           })
 
           expect upload.sender.progress() == 8 - upload.counted.rank()
           if upload.counted.rank() < 8 {
             upload.sender.send([u64(seed)])
             _ = upload.counted.add(fountain.blocks_of(seed, 8))
-            _ = kept.add(fountain.blocks_of(seed, 8))
+            _ = on_disk.add(fountain.blocks_of(seed, 8))
           }
 
           if upload.counted.rank() == 8 {
@@ -175,7 +175,7 @@ test "however uploads overlap and are cut off, each counts the kept packets and 
 
       // The partial has no redundant packet, whoever it was useful to.
       bytes = partials().sum(path => read_file_bytes(path)?.size else panic("it was listed"))
-      expect bytes == kept.rank() * partial.record_size
+      expect bytes == on_disk.rank() * partial.record_size
     }
   })
 }
@@ -297,8 +297,8 @@ test "if a partial loads within a second, the first count shows all of it" {
 fn plant_partial(source: Source, seeds: [u64]) {
   main_host().run_function(() => {
     folder = io.Folder.open_or_create("files") catch e { panic("no folder: {e}") }
-    var kept = Partial.new(Key.new(:put, "a", source.manifest))
-    for seed in seeds { _ = kept.add(folder, source.packet(seed)) }
+    var planted = Partial.new(Key.new(:put, "a", source.manifest))
+    for seed in seeds { _ = planted.add(folder, source.packet(seed)) }
   })
 
   start(server_arguments)
@@ -330,11 +330,11 @@ test "whatever a partial holds, no count is too low or goes up, and the last is 
     chosen = each(1..128)
     seeds = List.filled_by(7, seed => u64(seed)).filter(seed => ((chosen >> seed) & 1) == 1)
     plant_partial(film(), seeds)
-    var kept = Model.new()
-    for seed in seeds { _ = kept.add(fountain.blocks_of(seed, 3)) }
+    var on_disk = Model.new()
+    for seed in seeds { _ = on_disk.add(fountain.blocks_of(seed, 3)) }
 
     counts = Sender.new("a").counts_after_stall(2s)
-    expect counts.reversed().is_sorted() and counts.last() == 3 - kept.rank()
+    expect counts.reversed().is_sorted() and counts.last() == 3 - on_disk.rank()
   })
 }
 

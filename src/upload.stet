@@ -7,7 +7,7 @@ import ./decoder { Decoder, Report, Summary }
 import ./fountain { FileSize, Manifest }
 import ./link { Abandoned, Link }
 import ./partial
-import ./resume { Keeper }
+import ./resume { ServerKeeper }
 import ./storage { Name }
 import ./wire { Refusal, Reply, Upload }
 
@@ -51,7 +51,7 @@ pub fn run(edit link: Link, folder: io.Folder, upload: Upload) -> Reply {
   // waits while some are missing.
   claim before Decoder.add(_, packet) {
     (last Link.receive returned some(:packet(sent)) and sent == packet)
-      or (last partial.Partial.read returned kept and kept.has(packet))
+      or (last partial.Partial.read returned earlier and earlier.has(packet))
   }
 
   claim before Link.receive(_, _) { last Decoder.missing returned count and count > 0 }
@@ -68,11 +68,11 @@ pub fn run(edit link: Link, folder: io.Folder, upload: Upload) -> Reply {
 
   // However it ends, each packet that it received was either redundant or passed on to be kept.
   claim after Link.receive(_, _) returned some(:packet(sent)) {
-    Decoder.add(packet: sent) returned false or Keeper.add(packet: sent) called
+    Decoder.add(packet: sent) returned false or ServerKeeper.add(packet: sent) called
   }
 
   // A mismatch drops the partial.
-  claim if fails Refusal.mismatch { Keeper.drop_spoiled called }
+  claim if fails Refusal.mismatch { ServerKeeper.drop_spoiled called }
 
   // It's refused for lack of packets only if some are missing and none is waiting to be read, and
   // only once 2 minutes have passed since it began, and since each packet that it received.
@@ -88,7 +88,9 @@ pub fn run(edit link: Link, folder: io.Folder, upload: Upload) -> Reply {
   name = storage.parse_name(upload.name)
   length = FileSize.of(upload.length) else fail Refusal.too_large
   manifest = Manifest { length, checksum: upload.checksum }
-  var keeper = Keeper.new(folder, name, manifest)  // From here on, it hears if the name is stored.
+
+  // From here on, it hears if the name is stored.
+  var keeper = ServerKeeper.new(folder, name, manifest)
   if storage.holds(folder, name, manifest) {
     keeper.close_name()
     return :already_stored
@@ -128,7 +130,7 @@ pub fn run(edit link: Link, folder: io.Folder, upload: Upload) -> Reply {
   :stored(report)
 }
 
-fn release(decoder: Decoder, keeper: Keeper, name: Name) -> Report {
+fn release(decoder: Decoder, keeper: ServerKeeper, name: Name) -> Report {
   claim never fails Refusal.no_packets
 
   rebuilt = cores.compute(() => decoder.rebuild()) else fail Abandoned {}

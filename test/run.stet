@@ -42,9 +42,9 @@ fn cut_off(step: Str, folder: Path, port: net.Port) -> Text {
     exec.Start {},
   ) else panic("the client didn't start")
   for _ in 0..10_000 {
-    if partials_in(folder) is [kept] and kept.stat.size >= 12 << 20 {
+    if partials_in(folder) is [partial] and partial.stat.size >= 12 << 20 {
       _ = exec.stop(client, :kill, 10s)
-      return kept.name
+      return partial.name
     }
 
     _ = tasks.sleep(10ms)
