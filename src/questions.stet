@@ -3,6 +3,7 @@
 // shares this state, so a panic here would end the whole server.
 import net
 import tasks
+import ./recent { Recent }
 import ./storage { Name }
 import ./wire { Answer, Ticket }
 
@@ -22,19 +23,11 @@ pub data Batch { name: Name, questions: List<Question> }
 
 // A client repeats its question many times in a round trip, and the repeats shouldn't each cost a
 // reading. An answer is kept only for its own question, since a file can change at any time.
-pub type Desk {
-  waiting: List<Question> = [],
-  answers: Map<Question, Answer> = Map(),
-  older_answers: Map<Question, Answer> = Map(),
-}
+pub type Desk { waiting: List<Question> = [], answers: Recent<Question, Answer> }
   claim @waiting.size <= max_waiting
-  claim @answers.size <= min_answers and @older_answers.size <= min_answers
+  claim @answers.min_size == min_answers and @answers.size() <= 2 * min_answers
 
-spec fn Desk.has_answered(self, question: Question, reply: Answer) -> Bool {
-  @answers.get(question) == reply or @older_answers.get(question) == reply
-}
-
-pub fn Desk.new() -> Desk { Desk {} }
+pub fn Desk.new() -> Desk { Desk { answers: Recent.new(min_answers) } }
 
 pub const question_arrived = tasks.Notify.new()
 
@@ -43,10 +36,10 @@ pub fn Desk.ask(edit self, take question: Question) -> Answer? {
   claim never panics
 
   // It gets its own earlier answer or one turn in the queue, and never both.
-  claim if result is some(reply) { @has_answered(old question, reply) }
+  claim if result is some(reply) { @answers.holds(old question, reply) }
   claim @waiting == old @waiting or (result is none and @waiting == old @waiting + [old question])
 
-  if (@answers.get(question) else @older_answers.get(question)) is some(reply) { return reply }
+  if @answers.get(question) is some(reply) { return reply }
 
   // What doesn't fit is lost, as on the network, and clients allow for that.
   if @waiting.size < max_waiting and not @waiting.has(question) {
@@ -80,15 +73,12 @@ pub fn Desk.remember(edit self, questions: [Question], reply: Answer) {
   // No other question gets this answer, or loses or gains a turn.
   claim @waiting == (old @waiting).filter(question => not questions.has(question))
   claim every other: Question, remembered: Answer {
-    if @has_answered(other, remembered) {
-      (old self).has_answered(other, remembered) or (questions.has(other) and remembered == reply)
+    if @answers.holds(other, remembered) {
+      (old @answers).holds(other, remembered) or (questions.has(other) and remembered == reply)
     }
   }
 
-  for question in questions {
-    if @answers.size >= min_answers { @older_answers = replace(edit @answers, Map()) }
-    @answers[question] = reply
-  }
+  for question in questions { @answers.put(question, reply) }
 
   // Repeats may have come during the reading.
   @waiting.retain(question => not questions.has(question))

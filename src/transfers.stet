@@ -2,6 +2,7 @@
 // Every task shares this state, so a panic here would end the whole server.
 import addr
 import tasks
+import ./recent { MinSize, Recent }
 import ./used { Used, is_stale_by }
 import ./wire { Reply, Request }
 
@@ -12,7 +13,7 @@ pub data Limits {
   max_running: Size = 64,
   max_per_origin: Size = 16,
   max_inbox: Size = 1024,
-  min_endings: Size = 10_000,  // At least this many are remembered, and at most twice as many.
+  min_endings: MinSize = 10_000,  // At least this many are remembered, and at most twice as many.
 }
 
 pub shared port Transfers = Table { route, has_mail, has_packet, next_mail, end }
@@ -25,14 +26,13 @@ type Running { origin: Origin, inbox: Deque<Request> = Deque() }
 pub type Table {
   limits: Limits,
   running: Map<u64, Running> = Map(),
-  endings: Map<u64, Reply> = Map(),
-  older_endings: Map<u64, Reply> = Map(),
+  endings: Recent<u64, Reply>,
   used: Used,  // The tickets of all the endings, including those that are forgotten.
 }
   claim @running.size <= @limits.max_running
   claim every origin: Origin { @places_of(origin) <= @limits.max_per_origin }
   claim every number: u64 {
-    if @endings.has(number) or @older_endings.has(number) { @used.has(number) }
+    if @endings.has(number) { @used.has(number) }
   }
 
   // A ticket that's used stays used, even once its ending is forgotten.
@@ -51,7 +51,7 @@ spec fn Table.places_of(self, origin: Origin) -> Int {
 pub fn Table.new(limits: Limits = Limits {}) -> Table {
   claim every number: u64 { not result.is_used(number) }
 
-  Table { limits, used: Used.new() }
+  Table { limits, endings: Recent.new(limits.min_endings), used: Used.new() }
 }
 
 // What the server has to do about a request.
@@ -107,7 +107,7 @@ pub fn Table.route(
     return :nothing
   }
 
-  if @ending(number) is some(reply) { return :answer(reply) }
+  if @endings.get(number) is some(reply) { return :answer(reply) }
   if not is_fresh or @used.has(number) { return :answer(:expired) }
 
   match request {
@@ -157,19 +157,14 @@ pub fn Table.end(edit self, number: u64, take ending: Reply) {
   if @running.swap_remove(number) is not none { @remember(number, ending) }
 }
 
-fn Table.ending(self, number: u64) -> read Reply? {
-  @endings.get(number) else @older_endings.get(number)
-}
-
 fn Table.has_room_for(self, origin: Origin) -> Bool {
   @running.size < @limits.max_running
     and @running.count((_, transfer) => transfer.origin == origin) < @limits.max_per_origin
 }
 
 fn Table.remember(edit self, number: u64, take ending: Reply) {
-  if @endings.size >= @limits.min_endings { @older_endings = replace(edit @endings, Map()) }
   @used.add(number)
-  @endings[number] = ending
+  @endings.put(number, ending)
 }
 
 pub fn origin_of(address: addr.Addr) -> Origin {

@@ -88,7 +88,7 @@ test "no ticket begins two transfers, however little is remembered" (events: Lis
       :end(number) => table.end(number, :stopped)
     }
 
-    expect table.endings.size + table.older_endings.size <= 2
+    expect table.endings.size() <= 2
   }
 }
 
