@@ -57,18 +57,18 @@ test "info fails as get does" {
   })
 }
 
-// Expects a question, and returns what it has in place of a ticket.
+// Expects a question, and returns its made-up ticket.
 fn next_question() -> Ticket {
-  (nonce, :question(name)) = pretend.hear() else panic("no question")
+  (ticket, :question(name)) = pretend.hear() else panic("no question")
   expect name == "a"
-  nonce
+  ticket
 }
 
-test "info sends nothing but its question, and heeds only a reply that has all of its nonce" {
+test "info sends nothing but its question, and heeds only a reply that has all of its ticket" {
   with_server(() => {
     pretend.listen()
     process = start_command("info a --server 127.0.0.1:9001")
-    nonce = next_question()
+    ticket = next_question()
     forged: List<Reply> = [
       :answer(Source.new(song()).manifest),
       :refused(:not_found),
@@ -76,32 +76,32 @@ test "info sends nothing but its question, and heeds only a reply that has all o
       :welcome(none),
     ]
 
-    for ticket in [
+    for other in [
       wire.no_ticket,
-      Ticket { ..nonce, number: nonce.number ^ 1 },
-      Ticket { ..nonce, seal: nonce.seal ^ 1 },
+      Ticket { ..ticket, number: ticket.number ^ 1 },
+      Ticket { ..ticket, seal: ticket.seal ^ 1 },
     ] {
-      for reply in forged { pretend.say(reply, ticket) }
+      for reply in forged { pretend.say(reply, other) }
 
-      expect next_question() == nonce
+      expect next_question() == ticket
     }
 
     wait(300ms)  // Its repeats pile up, and any stop would come behind them.
-    pretend.say(:answer(text_source("hello").manifest), nonce)
+    pretend.say(:answer(text_source("hello").manifest), ticket)
     expect process.wait_for_exit(10ms) == 0 and process.stdout() == hello_line
-    while pretend.hear() is some(sent) { expect sent == (nonce, :question("a")) }
+    while pretend.hear() is some(sent) { expect sent == (ticket, :question("a")) }
   })
 }
 
-test "each run of info has its own nonce" {
+test "each run of info has its own ticket" {
   with_server(() => {
     pretend.listen()
     halves = List.filled_by(3, _ => {
       process = start_command("info a --server 127.0.0.1:9001")
-      nonce = next_question()
+      ticket = next_question()
       process.signal(:kill)
       pretend.skip_waiting()
-      [nonce.number, nonce.seal]
+      [ticket.number, ticket.seal]
     })
 
     expect Set.of(halves.flat_map(pair => pair)).size == 6

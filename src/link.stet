@@ -1,8 +1,13 @@
-// A transfer's line to its client.
+// The server's way to its clients: single replies, and a line for each transfer.
 import net
 import tasks
 import ./transfers { Transfers }
 import ./wire { Reply, Request, Ticket }
+
+// A reply that can't be sent is just one more that's lost.
+pub fn send_reply(socket: net.Socket, to: net.Peer, ticket: Ticket, reply: Reply) {
+  _ = Udp.reply(socket, to, reply.encode(ticket))
+}
 
 // A transfer ends if its client says nothing for this long.
 const max_silence = 30s
@@ -10,6 +15,7 @@ const max_silence = 30s
 // If the server has been held up, it gets this long to read what reached its socket meanwhile.
 const catch_up_time = 100ms
 
+// A transfer's line to its client.
 pub type Link {
   socket: read net.Socket,
   client: net.Peer,
@@ -23,8 +29,7 @@ pub fn Link.new(socket: net.Socket, client: net.Peer, ticket: Ticket) -> Link {
   Link { socket, client, ticket, last_heard: now, last_spaced: now }
 }
 
-// A reply that can't be sent is just one more that's lost.
-pub fn Link.send(self, reply: Reply) { _ = Udp.reply(@socket, @client, reply.encode(@ticket)) }
+pub fn Link.send(self, reply: Reply) { send_reply(@socket, @client, @ticket, reply) }
 
 // Sends the reply, unless this has sent one within that time.
 pub fn Link.send_spaced(edit self, reply: Reply, gap: Duration) {

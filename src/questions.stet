@@ -1,6 +1,6 @@
 // Keeps the questions that are waiting for a file to be read, and the recent answers. Questions
-// need no ticket, so anyone can send any number, and all that's kept of them is bounded. Every task
-// shares this state, so a panic here would end the whole server.
+// need no genuine ticket, so anyone can send any number, and all that's kept of them is bounded.
+// Every task shares this state, so a panic here would end the whole server.
 import net
 import tasks
 import ./recent { Recent }
@@ -14,8 +14,8 @@ const min_answers = 1024
 
 pub shared port Questions = Desk { ask, next_batch, remember }
 
-// The nonce is what came in place of a ticket. It tells a repeat from a new question.
-pub data Question { nonce: Ticket, asker: net.Peer, name: Name }
+// The asker made up the ticket, so it proves nothing. It tells a repeat from a new question.
+pub data Question { ticket: Ticket, asker: net.Peer, name: Name }
 
 // Questions that one reading of a file will answer. They all came before it began, so it can't tell
 // any of them about a file that had already gone.

@@ -14,7 +14,7 @@ fn with_a_and_b(scene: fn()) {
   with_server(files: [("files/a", "hello"), ("files/b", "roses")], scene)
 }
 
-// A client that has said no hello. Each number is another nonce.
+// A client that has said no hello. Each number makes up another ticket.
 fn asker(port_name: Str, number: Int = 1) -> Caller {
   udp_connect_to(port_name, 8090)
   Caller { name: port_name, ticket: Ticket { number: u64(number), seal: 7 } }
@@ -164,7 +164,7 @@ fn with_questions(count: Size, check: fn([Question])) {
   with_a_and_b(() => {
     peer = main_host().run_function(some_peer)
     check(List.filled_by(count, i => Question {
-      nonce: Ticket { number: u64(i), seal: 0 },
+      ticket: Ticket { number: u64(i), seal: 0 },
       asker: peer,
       name: if i % 2 == 0 { "a" } else { "b" },
     }))

@@ -6,7 +6,7 @@ import net
 import tasks
 import ./catalog { Partials }
 import ./download
-import ./link { Abandoned, Link }
+import ./link { Abandoned, Link, send_reply }
 import ./partial
 import ./questions { Batch, Desk, Question, Questions }
 import ./resume
@@ -138,7 +138,7 @@ fn Server.handle_datagram(self, sender: net.Peer, datagram: [u8]) -> Job? {
   claim before Questions.ask(question) {
     question.asker == sender
       and datagram.size >= wire.max_answer_size
-      and wire.decode_request(datagram) == (question.nonce, :question(question.name))
+      and wire.decode_request(datagram) == (question.ticket, :question(question.name))
   }
 
   claim Questions.ask.calls.size <= 1
@@ -156,25 +156,27 @@ fn Server.handle_datagram(self, sender: net.Peer, datagram: [u8]) -> Job? {
   endpoint = sender.endpoint() else panic("a UDP sender has an address")
   now = Clock.monotonic()
   if request is :hello(nonce) {
-    Link.new(@socket, sender, Tickets.issue(endpoint, now)).send(:welcome(nonce))
+    send_reply(@socket, sender, Tickets.issue(endpoint, now), :welcome(nonce))
     return none
   }
 
-  link = Link.new(@socket, sender, ticket)
   if request is :question(name) {
-    if take_question(ticket, sender, name) is some(reply) { link.send(reply) }
+    if take_question(ticket, sender, name) is some(reply) {
+      send_reply(@socket, sender, ticket, reply)
+    }
+
     return none
   }
 
   if not Tickets.is_genuine(ticket, endpoint) {
-    link.send(:expired)
+    send_reply(@socket, sender, ticket, :expired)
     return none
   }
 
   origin = transfers.origin_of(endpoint.address)
   match Transfers.route(ticket.number, Tickets.is_fresh(ticket, now), origin, request) {
     :start_task => return Job { client: sender, ticket, request }
-    :answer(reply) => link.send(reply)
+    :answer(reply) => send_reply(@socket, sender, ticket, reply)
     :nothing => {}
   }
 
@@ -182,9 +184,9 @@ fn Server.handle_datagram(self, sender: net.Peer, datagram: [u8]) -> Job? {
 }
 
 // Returns the reply, if no file has to be read for it.
-fn take_question(nonce: Ticket, asker: net.Peer, text: Str) -> Answer? {
+fn take_question(ticket: Ticket, asker: net.Peer, text: Str) -> Answer? {
   name = storage.parse_name(text) catch refusal { return :refused(refusal) }
-  Questions.ask(Question { nonce, asker, name })
+  Questions.ask(Question { ticket, asker, name })
 }
 
 spec fn is_from_reading(name: Str, reply: Reply) -> Bool {
@@ -203,7 +205,7 @@ fn Server.answer(self, batch: Batch) {
   }
 
   // What it sends and remembers comes from a new reading of the file that was asked about.
-  claim before Link.send(_, reply) { is_from_reading(batch.name, reply) }
+  claim before send_reply(_, _, _, reply) { is_from_reading(batch.name, reply) }
   claim before Questions.remember(asked, reply) {
     asked == batch.questions and is_from_reading(batch.name, reply)
   }
@@ -216,9 +218,7 @@ fn Server.answer(self, batch: Batch) {
   }
 
   Questions.remember(batch.questions, reply)
-  for question in batch.questions {
-    Link.new(@socket, question.asker, question.nonce).send(reply)
-  }
+  for question in batch.questions { send_reply(@socket, question.asker, question.ticket, reply) }
 }
 
 fn Server.run_job(self, take job: Job) {
