@@ -49,9 +49,9 @@ SPEC.md and README.md give the rest.
 ### Partials
 - A partial is for one name, length and checksum. It's made at the first useful packet, and never makes a name taken.
 - Ctrl-C, SIGTERM and giving up lose no packet that was counted. A crash or a power loss loses at most the last 5 seconds' packets.
-- A partial that's cut short or can't be written costs only the packets concerned. One that has a second name, by a hard link, isn't added to.
+- A partial that's damaged, cut short or can't be written costs only the packets concerned. One that has a second name, by a hard link, isn't added to.
 - If a partial is dropped while a transfer is using it, that transfer's next useful packet begins another, unless the server has stored that name.
-- After a mismatch, `get` begins again only if it began with kept packets, and only once.
+- After a mismatch, `get` drops its partial. It begins again only if it began with kept packets, and only once.
 - An upload's partial outlasts silence, a refusal for lack of packets, a failed save and a restart. Any upload of the same name, length and checksum begins with all that it has. Uploads that run together each count only their own new packets, and the partial gains from all of them.
 - All of the server's partials of a name go when a file of that name is stored. If the file was put there by hand, they go at an *already stored* or a restart. A partial expires even if it's in use.
 - A packet that another transfer has made redundant isn't added to a partial, so it doesn't raise its count or renew it. If the server is stopped while it's finding that out, it keeps the packet.
