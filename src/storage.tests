@@ -5,8 +5,8 @@ import ./fountain { Source }
 
 with Fs, Disk, FileInfo, FileControl = FakeDisk.new()
 
-// It has three chunks, so there are six pauses in describing it.
-fn film() -> List<u8> { file_of(3 * chunk_size) }
+// There are six pauses in describing it.
+fn three_chunks() -> List<u8> { file_of(3 * chunk_size) }
 
 fn folder_with(contents: [u8]) -> io.Folder {
   folder = io.Folder.open_or_create("k")
@@ -44,10 +44,10 @@ test "what can't be downloaded is refused for the same reason" {
   }
 }
 
-// Describes the film, and makes the change in one of the pauses.
+// Describes that file, and makes the change in one of the pauses.
 fn describe_during(turn: Int, change: fn() fails io.Error) -> Manifest? {
   var pauses = 0
-  describe(folder_with(film()), "a", () => {
+  describe(folder_with(three_chunks()), "a", () => {
     if pauses == turn {
       change() catch e { panic("can't change it: {e}") }
     }
@@ -66,7 +66,7 @@ test "a file that's overwritten meanwhile is never described as part old and par
     if keeps_time { file_details.set_times("k/a", was, was) }
   })
 
-  expect described is none or (keeps_time and described == Source.new(film()).manifest)
+  expect described is none or (keeps_time and described == Source.new(three_chunks()).manifest)
 }
 
 test "a file that's replaced or removed meanwhile is described as it was" {
@@ -75,5 +75,5 @@ test "a file that's replaced or removed meanwhile is described as it was" {
     if is_removed { io.remove("k/a") } else { io.save("k/a", "roses") }
   })
 
-  expect described == Source.new(film()).manifest
+  expect described == Source.new(three_chunks()).manifest
 }

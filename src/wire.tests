@@ -1,7 +1,9 @@
 import codec
 
 // A Packet's payload has to be a whole block, which a generated list seldom is.
-fn packet_of(seed: u64, fill: u8) -> Packet { Packet { seed, payload: List.filled(1024, fill) } }
+fn filled_packet(seed: u64, fill: u8) -> Packet {
+  Packet { seed, payload: List.filled(1024, fill) }
+}
 
 test "a message has the bytes that the protocol says" {
   request = Request.get(Download { name: "a.txt", rate: 1000 })
@@ -17,7 +19,7 @@ fn framed_hex(kind: u8, body: Str, crc: Str) -> Text {
 test "so does every other kind of message" {
   ticket = Ticket { number: 1, seal: 2 }
   (checksum, checksum_hex) = ([u8(0xcc); 32], "cc".repeat(32))
-  (packet, packet_hex) = (packet_of(0x304, 0xee), "0000000000000304" + "ee".repeat(1024))
+  (packet, packet_hex) = (filled_packet(0x304, 0xee), "0000000000000304" + "ee".repeat(1024))
   requests: List<(Request, u8, Text, Text)> = [
     (:hello(none), 'H', "", "dfea9aa4"),
     (:hello(0x0102_0304_0506_0708), 'H', "0102030405060708", "e60f98ad"),
@@ -82,10 +84,10 @@ test "each refusal has the number that the protocol says" {
 }
 
 test "a packet reads back in both directions" (manifest: Manifest, seed: u64, fill: u8) {
-  request = Request.packet(packet_of(seed, fill))
+  request = Request.packet(filled_packet(seed, fill))
   expect decode_request(request.encode(no_ticket)) == (no_ticket, request)
 
-  reply = Reply.packet(manifest, packet_of(seed, fill))
+  reply = Reply.packet(manifest, filled_packet(seed, fill))
   expect decode_reply(reply.encode(no_ticket)) == (no_ticket, reply)
   expect reply.encode(no_ticket).size == 1093
 }
